@@ -1,0 +1,56 @@
+test "tables, keys, variables and constants are numbered in order" {
+  mapping = parse("""
+    # A comment.
+    source north(serial, "Room no.")
+    target item(serial, room, owner) key(serial) key(owner, room)
+    rule copy: north(s, "5"" bay"), north(_, _) -> exists o: item(s, "5"" bay", o)
+    """)
+  expect mapping.tables == [
+    Table { name: "north", side: :source, columns: ["serial", "Room no."] },
+    Table {
+      name: "item",
+      side: :target,
+      columns: ["serial", "room", "owner"],
+      keys: [[0], [1, 2]],
+    },
+  ]
+  expect mapping.constants == [`5" bay`]
+  expect mapping.rules == [
+    Rule {
+      name: "copy",
+      variables: ["s", "_", "_", "o"],
+      body: [
+        Atom { table: 0, terms: [:variable(0), :constant(0)] },
+        Atom { table: 0, terms: [:variable(1), :variable(2)] },
+      ],
+      head: [Atom { table: 1, terms: [:variable(0), :constant(0), :variable(3)] }],
+    },
+  ]
+}
+
+// Returns the column and message of the mistake in a line that follows two tables.
+fn mistake(line: Str) -> Text {
+  _ = parse("source s(a) target t(a, b)\n{line}") catch e { return "{e.column}: {e.message}" }
+  "none"
+}
+
+test mistake {
+  "rule r: s(x) -> t(x, _)"           => "none"
+  "table u(a)"                        => "1: expected source, target or rule"
+  "source t(a)"                       => "8: there's already a table called t"
+  "target exists(a)"                  => "8: a table can't be called exists"
+  "source u()"                        => "10: expected a name"
+  "source u(a, a)"                    => "13: the column a is listed twice"
+  "source u(a) key(a)"                => "13: only a target can have a key"
+  "target u(a) key(b)"                => "13: u has no column called b"
+  "rule r: u(x) -> t(x, x)"           => "9: no table called u has been declared"
+  "rule r: t(x, y) -> s(x)"           => "20: a rule can't add rows to the source s"
+  "rule r: s(x) -> t(x)"              => "17: t has 2 columns, not 1"
+  "rule r: s(x) -> t(x, y)"           => "22: y is neither before the arrow nor listed after exists"
+  "rule r: s(x) -> exists x: t(x, x)" => "24: x is already a variable"
+  "rule r: s(x) -> exists y: t(x, x)" => "6: y is listed after exists, but isn't used"
+  "rule r: s(42) -> t(_, _)"          => "11: a name can't start with a digit"
+  `rule r: s("") -> t(_, _)`          => "11: a quoted text can't be empty"
+  `rule r: s("a) -> t(_, _)`          => "11: a quote isn't closed"
+  "rule r: s(x) -> t(x, x) rule r:"   => "30: there's already a rule called r"
+}
