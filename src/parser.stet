@@ -14,7 +14,7 @@ pub fn parse(text: Str) -> Mapping {
       mapping.tables.push(parse_table(edit input, mapping, :target))
     } else if input.eat_keyword("rule", name_bytes) {
       rule = parse_rule(edit input, edit mapping)
-      mapping.rules.push(rule)
+      mapping.rules.append(rule.split())
     } else {
       fail input.error("expected source, target or rule")
     }

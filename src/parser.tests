@@ -54,3 +54,11 @@ test mistake {
   `rule r: s("a) -> t(_, _)`          => "11: a quote isn't closed"
   "rule r: s(x) -> t(x, x) rule r:"   => "30: there's already a rule called r"
 }
+
+test "a head is split where no placeholder ties it together" {
+  mapping = parse("""
+    source s(a) target t(a, b) target u(a, b) target v(a, b) target w(a, b)
+    rule r: s(x) -> exists y, z: t(x, y), u(x, _), v(z, x), w(y, z)
+    """)
+  expect mapping.rules.map(rule => rule.head.map(atom => atom.table)) == [[1, 3, 4], [2]]
+}
