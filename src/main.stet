@@ -3,6 +3,8 @@ import cli
 import io
 import scan
 import system
+import ./cycles
+import ./mapping { Mapping }
 import ./parser
 
 // Maps rows from one schema into another.
@@ -12,31 +14,48 @@ type Command =
 Command is cli.Cli
 
 // Why a command stopped, in words for the user.
-data Refused { message: Text }
+data Refused { message: Text, details: List<Text> = [] }
 
-fn check(file: cli.File) {
-  mapping = parser.parse(io.read_text(file.path())) catch scan.ParseError(e) {
-    fail Refused { message: "{file.text()}:{e.line}:{e.column}: {e.message}" }
+// Parses a mapping, and refuses it unless its chase is sure to end. `name` is for messages.
+fn accept_mapping(name: Str, text: Str) -> Mapping {
+  claim if succeeds { cycles.find_cycle(result) is none }
+
+  mapping = parser.parse(text) catch scan.ParseError(e) {
+    fail Refused { message: "{name}:{e.line}:{e.column}: {e.message}" }
   }
 
+  if cycles.find_cycle(mapping) is some(steps) {
+    fail Refused {
+      message: "{name}: these rules could invent placeholders forever:",
+      details: steps,
+    }
+  }
+
+  mapping
+}
+
+fn check(file: cli.File) {
+  mapping = accept_mapping(file.text(), io.read_text(file.path()))
   for rule in mapping.rules { Console.print("rule {rule.name}") }
 }
 
 fn run(command: Command) {
   match command {
-    :check(mapping) => check(mapping)
+    :check(file) => check(file)
   }
 }
 
-fn report(exit_code: u8, message: Str) -> u8 {
-  io.report(exit_code, "exchange: {system.unquoted_line(message)}")
+fn report(exit_code: u8, message: Str, details: [Text] = []) -> u8 {
+  Log.line("exchange: {system.unquoted_line(message)}")
+  for detail in details { Log.line("  {system.unquoted_line(detail)}") }
+  exit_code
 }
 
 fn main() -> u8 {
   command = cli.read<Command>("exchange") catch e { return cli.report(e) }
   run(command) catch failure {
     return match failure {
-      Refused(refused) => report(2, refused.message)
+      Refused(refused) => report(2, refused.message, refused.details)
       io.Error(e) => report(3, e.unquoted())
     }
   }

@@ -16,3 +16,17 @@ test "check says where a mapping's mistake is" with scenarios {
       == CommandResult { exit_code: 3, stderr: "exchange: absent.map: no such file or folder\n" }
   })
 }
+
+const endless = "target staff(name, boss) rule boss: staff(_, b) -> staff(b, _)"
+
+const endless_message = """
+  endless.map: these rules could invent placeholders forever:
+    rule boss invents staff.boss for each staff.boss
+  """
+
+test "check refuses a cycle that creates placeholders" with scenarios {
+  with_tool(() => {
+    write_file("endless.map", endless)
+    expect run_command("check endless.map") == refusal(endless_message)
+  })
+}
