@@ -1,0 +1,36 @@
+// The rows of a source table, as they're read from a CSV file.
+import bytes { Bytes }
+import csv
+
+pub data Source {
+  file: Text,              // The name that messages use.
+  lines: List<Int> = [],   // The line that each row starts on.
+  cells: List<Text> = [],  // Row after row. An empty cell is an unknown value.
+}
+
+pub Source is Bytes { is_saved = true }
+
+pub data BadFile { line: Int, message: Text }
+
+// Takes these columns from the file, by the names in its first row, and ignores any others.
+pub fn read_csv(file: Str, text: Str, columns: [Text]) -> Source {
+  read_rows(file, text, columns) catch csv.ParseError(e) {
+    fail BadFile { line: e.line, message: "{e.kind.message()}" }
+  }
+}
+
+fn read_rows(file: Str, text: Str, columns: [Text]) -> Source {
+  var reader = csv.named_reader(text, ',')
+  positions = columns.map(column => {
+    reader.names.find(column)
+      else fail BadFile { line: reader.line, message: "there's no column called {column}" }
+  })
+
+  var source = Source { file }
+  while reader.next() {
+    source.lines.push(reader.line)
+    for position in positions { source.cells.push(reader.row[position]) }
+  }
+
+  source
+}

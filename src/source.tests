@@ -1,0 +1,22 @@
+test "columns are found by name, and each row keeps its line" {
+  text = "\u{feff}b,extra,a\r\n1,x,2\r\n\r\n\"3\n4\",y,\r\n\"5,\"\"\",z, 6\r\n"
+  expect read_csv("f", text, ["a", "b"])
+    == Source { file: "f", lines: [2, 4, 6], cells: ["2", "1", "", "3\n4", " 6", "5,\""] }
+}
+
+fn mistake(text: Str) -> Text {
+  _ = read_csv("f", text, ["a", "b"]) catch e { return "{e.line}: {e.message}" }
+  "none"
+}
+
+test mistake {
+  "a,b"        => "none"
+  ""           => "1: there's no column called a"
+  "a,c\n1,2"   => "1: there's no column called b"
+  "a,b\n1,\"2" => "2: a quote isn't closed"
+}
+
+test "a short row and a repeated column are refused" {
+  expect read_csv("f", "a,b\n1,2\n3", ["a"]) fails BadFile { line: 3, .. }
+  expect read_csv("f", "a,a\n1,2", ["a"]) fails BadFile { line: 1, .. }
+}
