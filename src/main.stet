@@ -6,10 +6,11 @@ import system
 import ./cycles
 import ./mapping { Mapping }
 import ./parser
+import ./plan
 
 // Maps rows from one schema into another.
 type Command =
-  | check(mapping: cli.File)  // check a mapping
+  | check(mapping: cli.File)  // check a mapping, and print each rule's joins
 
 Command is cli.Cli
 
@@ -36,7 +37,7 @@ fn accept_mapping(name: Str, text: Str) -> Mapping {
 
 fn check(file: cli.File) {
   mapping = accept_mapping(file.text(), io.read_text(file.path()))
-  for rule in mapping.rules { Console.print("rule {rule.name}") }
+  for line in plan.describe(mapping) { Console.print(line) }
 }
 
 fn run(command: Command) {

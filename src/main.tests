@@ -30,3 +30,11 @@ test "check refuses a cycle that creates placeholders" with scenarios {
     expect run_command("check endless.map") == refusal(endless_message)
   })
 }
+
+test "check prints each rule's joins" with scenarios {
+  with_tool(() => {
+    write_file("copy.map", "source s(a) target t(a, b) rule copy: s(x) -> t(x, _)")
+    expect run_command("check copy.map")
+      == CommandResult { stdout: "rule copy\n  for each new row of s\n  look for t by (a)\n" }
+  })
+}

@@ -1,0 +1,37 @@
+import ./parser
+
+fn plan_of(rule: Str) -> List<Text> {
+  tables = "source a(x, y) source b(x, y) target k(x, y) key(x) target t(x, y) target u(x, y)"
+  describe(parser.parse("{tables} rule r: {rule}"))[1..].map(line => Text(line.trim()))
+}
+
+test "a join follows shared variables, wherever it starts" {
+  expect plan_of("a(p, q), b(r, s), t(q, r) -> u(p, s)") == [
+    "for each new row of a, then t by (x), then b by (x)",
+    "for each new row of b, then t by (y), then a by (y)",
+    "for each new row of t, then a by (y), then b by (x)",
+    "look for u by (x, y)",
+  ]
+}
+
+test "a key comes first, and a constant after a variable" {
+  expect plan_of(`a(p, q), b("c", _), t(p, _), k(q, "c") -> u(_, _)`)[0]
+    == "for each new row of a, then k by (x), then t by (x), then b by (x)"
+}
+
+test "a head is looked for from either end, unless a key pins one down" {
+  expect plan_of("a(p, q) -> exists z: t(z, p), u(z, q)")[1..]
+    == ["look for t by (y), then u by (x, y)", "look for u by (y), then t by (x, y)"]
+  expect plan_of("a(p, q) -> exists z: t(z, p), k(q, z)")[1..]
+    == ["look for k by (x), then t by (x, y)"]
+}
+
+test "a variable that's repeated in an atom is set once, and then has to match" {
+  probe = plan_probe(
+    parser.parse("source a(x, y)"),
+    [Atom { table: 0, terms: [:variable(0), :variable(0)] }],
+    0,
+    Set(),
+  )
+  expect probe.binds == [true, false] and probe.columns.is_empty()
+}
