@@ -1,0 +1,104 @@
+// The chase, a round at a time. A round finds the matches whose heads are missing, fires their
+// rules, and enforces the keys after each firing.
+//
+// What a round does depends only on the instance, and not on the order of any index or on how many
+// rows count as changed. That's why a resumed chase gives exactly the same tables.
+import ./equalities { Value }
+import ./instance { Firing, Instance, Merge, Step }
+import ./join { Match, ensure_indexes, for_each_match, has_match }
+import ./live { Live }
+import ./plan { RulePlan, plan_rule }
+
+pub type Chase {
+  pub readonly live: Live,
+  plans: List<RulePlan>,
+  order: List<Int>,  // The order in which the rules fire.
+  reported: Int,     // How many of the instance's steps earlier rounds have returned.
+}
+
+pub type Round =
+  | finished  // Every rule and key is satisfied.
+  | progress(List<Step>)
+  | clashed(List<Merge>)  // No tables can satisfy the mapping, so the chase can't go on.
+
+pub fn Chase.new(take instance: Instance) -> Chase {
+  rules = instance.mapping.rules
+  plans = rules.map(rule => plan_rule(instance.mapping, rule))
+
+  // Rules that invent nothing go first, as their rows may make a placeholder unnecessary.
+  order = List.filled_by(rules.size, rule => rule).sorted_by(number => {
+    rules[number].head.any(atom => atom.terms.any(term => rules[number].invents(term)))
+  })
+
+  reported = instance.steps.size
+  Chase { live: Live.new(instance), plans, order, reported }
+}
+
+pub fn Chase.run_round(edit self) -> Round {
+  changed = List.filled_by(@live.instance.mapping.tables.size, table => @live.take_changed(table))
+  triggers = @order.map(rule => find_triggers(edit @live, rule, @plans[rule], changed))
+  for position, matches in take triggers {
+    rule = @order[position]
+    for rows in take matches {
+      fire_if_missing(edit @live, @plans[rule], Firing { rule, rows })
+    }
+  }
+
+  if not @live.clashes.is_empty() { return :clashed(@live.clashes) }
+  if @live.instance.steps.size == @reported { return :finished }
+
+  steps = copy @live.instance.steps[@reported..]
+  @reported = @live.instance.steps.size
+  :progress(steps)
+}
+
+// For each head that's missing, finds the earliest rows that call for it. A match of rows that
+// haven't changed was dealt with in an earlier round, so each join starts from the changed ones.
+fn find_triggers(
+  edit live: Live,
+  number: Int,
+  plan: RulePlan,
+  changed: [List<Int>],
+) -> List<List<Int>> {
+  rule = live.instance.mapping.rules[number]
+  if rule.body.any(atom => live.live_count(atom.table) == 0) { return [] }
+
+  // If all of one atom's rows have changed, then its join alone finds every match.
+  whole = rule.body.find_where(atom => changed[atom.table].size == live.live_count(atom.table))
+
+  var earliest = Map<List<Value>, List<Int>>(), shared = List<Value>()
+  var body = Match.new(rule, rule.body.size), head = Match.new(rule, rule.head.size)
+  for start, join in plan.body {
+    rows = changed[rule.body[start].table]
+    if rows.is_empty() or (whole is some(only) and only != start) { continue }
+
+    ensure_indexes(edit live, join.probes[1..])
+    for each in plan.head { ensure_indexes(edit live, each.probes) }
+    for_each_match(live, join, rows, edit body, found => {
+      for variable in plan.shared { head.values[variable] = found.values[variable] }
+      if has_match(live, plan.head, edit head) { return }
+
+      shared.clear()
+      for variable in plan.shared { shared.push(found.values[variable]) }
+      edit best = earliest.get_or_insert_by(shared, () => copy found.rows)
+      if found.rows < best { best = found.rows }
+    })
+  }
+
+  var triggers = earliest.values()
+  triggers.sort()
+  triggers
+}
+
+// An earlier firing in this round may have supplied the head.
+fn fire_if_missing(edit live: Live, plan: RulePlan, take firing: Firing) {
+  rule = live.instance.mapping.rules[firing.rule]
+  var head = Match.new(rule, rule.head.size)
+  for variable, binding in live.instance.bindings(firing) {
+    if binding is some(value) {
+      head.values[variable] = live.instance.equalities.resolve(value)
+    }
+  }
+
+  if not has_match(live, plan.head, edit head) { live.fire(firing) }
+}
