@@ -1,0 +1,57 @@
+import ./chase { Chase }
+import ./samples { instance_of }
+
+fn report(mapping: Str, files: [Text]) -> Text {
+  var chase = Chase.new(instance_of(mapping, files))
+  loop {
+    match chase.run_round() {
+      :finished => return "none"
+      :progress(_) => {}
+      :clashed(clashes) => {
+        instance = chase.live.instance
+        return explain(instance, clashes).flat_map(each => each.describe(instance)).join("\n")
+      }
+    }
+  }
+}
+
+test "a conflict names the rows that gave the values, and not others with that key" {
+  mapping = "source s(id, room) target t(id, room) key(id) rule copy: s(i, r) -> t(i, r)"
+  expect report(mapping, ["id,room\n1,lab\n2,yard\n1,\n1,\"5\"\" bay\""]) == """
+    t with id "1" has two values for room: "lab" and "5"" bay"
+      s.csv:2: s("1", "lab")
+      s.csv:5: s("1", "5"" bay")
+    """
+}
+
+test "a conflict that comes by way of placeholders names each row on the way" {
+  mapping = """
+    source same(a, b) source room(id, name)
+    target at(id, place) key(id) target place(id, name) key(id)
+    rule together: same(a, b) -> exists p: at(a, p), at(b, p)
+    rule named: room(i, n) -> exists p: at(i, p), place(p, n)
+    """
+  expect report(mapping, ["a,b\n1,2\n2,9\n7,8\n2,3", "id,name\n1,lab\n7,yard\n3,hall"]) == """
+    place with id _ has two values for name: "lab" and "hall"
+      same.csv:2: same("1", "2")
+      same.csv:5: same("2", "3")
+      room.csv:2: room("1", "lab")
+      room.csv:4: room("3", "hall")
+    """
+}
+
+test "a conflict names the row that let a join match" {
+  mapping = """
+    source s(id, room) source zone(room, name)
+    target at(id, room) key(id) target zoned(id, name) key(id)
+    rule copy: s(i, r) -> at(i, r)
+    rule locate: at(i, r), zone(r, z) -> zoned(i, z)
+    """
+  expect report(mapping, ["id,room\n1,\n1,lab", "room,name\nyard,east\nlab,east\nlab,west"]) == """
+    zoned with id "1" has two values for name: "east" and "west"
+      s.csv:2: s("1", _)
+      s.csv:3: s("1", "lab")
+      zone.csv:3: zone("lab", "east")
+      zone.csv:4: zone("lab", "west")
+    """
+}
