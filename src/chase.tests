@@ -1,3 +1,6 @@
+import ./conflict
+import ./cycles
+import ./model { Fact, Problem, is_placeholder }
 import ./samples { instance_of }
 
 // Returns how many steps each round took, and then how many live rows the last table has.
@@ -50,4 +53,87 @@ test "a round reports all of its clashes" {
   var chase = Chase.new(instance_of(mapping, ["a,b\n1,x\n2,x\n1,y\n2,y"]))
   expect chase.run_round() is :clashed(clashes)
     and clashes.map(clash => (clash.first, clash.second)) == [(0, 2), (1, 3)]
+}
+
+// Every row of the instance, in the model's form.
+fn facts_of(instance: Instance) -> List<Fact> {
+  var facts = List<Fact>()
+  for table, width in model.widths {
+    for row in 0..instance.row_count(table) {
+      cells = List.filled_by(width, column => {
+        value = instance.value(table, row, column)
+        if instance.equalities.is_known(value) { Text(instance.text_of(value)) } else { "?{value}" }
+      })
+
+      facts.push_unique(Fact { table, cells })
+    }
+  }
+
+  facts
+}
+
+// Whether some values for the placeholders make each of `facts` one of `others`. Facts that no
+// placeholder ties together are tried apart, or the search would take too long.
+fn says_no_more(facts: [Fact], others: [Fact]) -> Bool {
+  var left = copy facts
+  while left.pop() is some(first) {
+    var block: List<Fact> = [first]
+    while left.find_where(fact => is_tied(fact, block)) is some(at) { block.push(left.remove(at)) }
+    if model.matches(block, others, Map(), is_placeholder, false).is_empty() { return false }
+  }
+
+  true
+}
+
+fn is_tied(fact: Fact, block: [Fact]) -> Bool {
+  fact.cells.any(cell => is_placeholder(cell) and block.any(other => other.cells.has(cell)))
+}
+
+type Ending = refused | conflicted | solved
+
+fn compare_with_model(problem: Problem) -> Ending {
+  start = instance_of(problem.mapping_text(), problem.source_files())
+  expect (cycles.find_cycle(start.mapping) is none) == problem.is_weakly_acyclic()
+  if not problem.is_weakly_acyclic() { return :refused }
+
+  var chase = Chase.new(start), replayed = start
+  loop {
+    // A chase that resumes from the checkpoints so far has to do exactly the same.
+    var resumed = Chase.new(replayed)
+    round = chase.run_round()
+    expect resumed.run_round() == round
+
+    match round {
+      :progress(steps) => for step in steps { _ = replayed.apply(step) }
+      :clashed(clashes) => {
+        expect problem.solve() is none
+        for found in conflict.explain(chase.live.instance, clashes) {
+          facts =
+            found.sources.map(id => problem.facts.filter(fact => fact.table == id.table)[id.row])
+          expect Problem { ..problem, facts }.solve() is none
+        }
+
+        return :conflicted
+      }
+      :finished => {
+        facts = facts_of(replayed)
+        expect model.missing_head(problem.laws, facts, 0) is none
+        expect model.broken_key(problem.keys, facts) is none
+        expect problem.solve() is some(wanted)
+          and says_no_more(facts, wanted)
+          and says_no_more(wanted, facts)
+        return :solved
+      }
+    }
+  }
+}
+
+test "the chase agrees with the model" (seed: Int) {
+  _ = compare_with_model(model.random_problem(seed))
+}
+
+test "a run of problems agrees with the model, and ends in each way" {
+  set_time_limit(120s)
+  endings = List.filled_by(5000, seed => compare_with_model(model.random_problem(seed)))
+  expect Ending.all.all(ending => endings.count(each => each == ending) >= 300)
 }
