@@ -1,0 +1,188 @@
+// Keeps a mapping, its source tables and the chase's checkpoints in a folder.
+//
+// Data files are only added to. The manifest says which of them count, and how much of each, with a
+// checksum. A change writes and syncs its data, and then takes effect all at once when the manifest
+// is replaced. So whatever a crash leaves past those sizes is ignored, and damage within them can't
+// be mistaken for a crash.
+import bytes { Bytes }
+import crc
+import file_trees
+import io
+import ./instance { Step }
+import ./source { Source }
+
+const magic = "exchange store 1\n"
+const data_prefix = "data-"
+
+// The part of a data file that has been committed.
+data Extent { file: Int, size: Size = 0, checksum: u32 = 0 }
+
+data Manifest {
+  mapping: Text,
+  sources: Map<Text, Extent> = Map(),
+  rounds: Extent? = none,  // The steps of each round in turn.
+  round_count: Int = 0,
+  is_finished: Bool = false,
+  next_file: Int = 1,
+}
+
+Manifest is Bytes { is_saved = true }
+
+pub type StoreError = not_a_store | not_empty | other_mapping | damaged(file: Text)
+pub type Access = reading | writing
+
+// Other commands wait while one has the store open for writing.
+pub type Store { folder: Path, manifest: Manifest, _lock: io.Lock }
+
+// Does nothing if the folder already is a store for this mapping.
+pub fn create(folder: Path, mapping: Str) {
+  io.make_folders(folder)
+  _lock = io.lock("{folder}/")
+  if read_manifest(folder) is some(manifest) {
+    if manifest.mapping != mapping { fail StoreError.other_mapping }
+    return io.sync(folder)
+  }
+
+  if not io.list_names(folder).all(name => file_trees.is_unfinished(name)) {
+    fail StoreError.not_empty
+  }
+
+  save_manifest(folder, Manifest { mapping })
+}
+
+pub fn open(folder: Path, access: Access) -> Store {
+  lock = io.lock("{folder}/", shared: access is :reading) catch io.Error { reason: :missing, .. } {
+    fail StoreError.not_a_store
+  }
+
+  manifest = read_manifest(folder) else fail StoreError.not_a_store
+  store = Store { folder, manifest, _lock: lock }
+  if access is :writing {
+    // The last writer may have been killed before its manifest was durable, or before it tidied up.
+    io.sync(folder)
+    store.remove_unused()
+  }
+
+  store
+}
+
+pub fn Store.mapping(self) -> Str { @manifest.mapping }
+pub fn Store.round_count(self) -> Int { @manifest.round_count }
+pub fn Store.is_finished(self) -> Bool { @manifest.is_finished }
+
+// Returns none if the table hasn't been loaded.
+pub fn Store.source(self, table: Str) -> Source? {
+  extent = try @manifest.sources.get(table)
+  bytes.try_decode<Source>(@read(extent)) else fail StoreError.damaged(extent.name())
+}
+
+// Replaces a table's rows, and drops the checkpoints, which came from the old ones. Returns false,
+// and changes nothing, if it has just those rows already.
+pub fn Store.put_source(edit self, table: Str, source: Source) -> Bool {
+  claim before save_manifest(_, _) { io.File.sync returned _ }
+
+  // Loading a table again is how to mend it.
+  saved = @source(table) catch StoreError(_) { none }
+  if saved == source { return false }
+
+  var manifest = @manifest.without_rounds()
+  manifest.sources[table] = @append(manifest.new_extent(), bytes.encode(source))
+  @commit(manifest)
+  @remove_unused()
+  true
+}
+
+// Passes `apply` each step of each checkpoint. It returns false for one that makes no sense.
+pub fn Store.replay(self, apply: fn(Step) -> Bool) {
+  extent = @manifest.rounds else return
+  saved = @read(extent)
+  var at = 0
+  while at < saved.size {
+    step = bytes.try_decode_at<Step>(saved, edit at) else fail StoreError.damaged(extent.name())
+    if not apply(step) { fail StoreError.damaged(extent.name()) }
+  }
+}
+
+pub fn Store.add_round(edit self, steps: [Step]) {
+  claim before save_manifest(_, _) { io.File.sync returned _ }
+
+  var encoded = List<u8>()
+  for step in steps { bytes.encode_to(step, edit encoded) }
+
+  var manifest = @manifest
+  extent = manifest.rounds else manifest.new_extent()
+  manifest.rounds = @append(extent, encoded)
+  manifest.round_count += 1
+  manifest.is_finished = false
+  @commit(manifest)
+}
+
+pub fn Store.finish(edit self) {
+  if not @is_finished() { @commit(Manifest { ..@manifest, is_finished: true }) }
+}
+
+pub fn Store.drop_rounds(edit self) {
+  @commit(@manifest.without_rounds())
+  @remove_unused()
+}
+
+fn Manifest.without_rounds(self) -> Manifest {
+  Manifest { ..self, rounds: none, round_count: 0, is_finished: false }
+}
+
+fn Manifest.new_extent(edit self) -> Extent {
+  @next_file += 1
+  Extent { file: @next_file - 1 }
+}
+
+fn Extent.name(self) -> Text { "{data_prefix}{@file}" }
+
+fn Store.read(self, extent: Extent) -> List<u8> {
+  file = io.open("{@folder}/{extent.name()}") catch io.Error { reason: :missing, .. } {
+    fail StoreError.damaged(extent.name())
+  }
+
+  saved = file.read_exact(0, extent.size) else fail StoreError.damaged(extent.name())
+  if crc.crc32c(0, saved) != extent.checksum { fail StoreError.damaged(extent.name()) }
+  saved
+}
+
+// Writes durably after the extent's end, over anything that a crash left there.
+fn Store.append(self, extent: Extent, data: [u8]) -> Extent {
+  file = io.open_to_write("{@folder}/{extent.name()}", create: extent.size == 0)
+  file.resize(extent.size)
+  file.write_at(extent.size, data)
+  file.sync()
+  Extent { ..extent, size: extent.size + data.size, checksum: crc.crc32c(extent.checksum, data) }
+}
+
+fn Store.commit(edit self, take manifest: Manifest) {
+  save_manifest(@folder, manifest)
+  @manifest = manifest
+}
+
+fn Store.remove_unused(self) {
+  var used = @manifest.sources.map((_, extent) => extent.name())
+  if @manifest.rounds is some(extent) { used.push(extent.name()) }
+  for name in io.list_names(@folder) {
+    is_data = name.strip_prefix(data_prefix) is some(number) and number.to_u64() is not none
+    if is_data and not used.has(name) { io.remove("{@folder}/{name}") }
+  }
+}
+
+fn save_manifest(folder: Path, manifest: Manifest) {
+  body = bytes.encode(manifest)
+  io.save("{folder}/manifest", concat([magic, crc.crc32c(0, body).le_bytes(), body]))
+}
+
+fn read_manifest(folder: Path) -> Manifest? {
+  saved = io.read("{folder}/manifest") catch io.Error { reason: :missing, .. } { return none }
+  decode_manifest(saved) else fail StoreError.damaged("manifest")
+}
+
+fn decode_manifest(saved: [u8]) -> Manifest? {
+  rest = try saved.strip_prefix(magic)
+  checksum = try rest.le32(0)
+  if crc.crc32c(0, rest[4..]) != checksum { return none }
+  bytes.try_decode<Manifest>(rest[4..])
+}

@@ -1,0 +1,89 @@
+import system { FakeDisk }
+import ./instance { Firing }
+
+with Fs, Disk, FileInfo, FileControl = FakeDisk.new()
+
+fn rows(cell: Str) -> Source { Source { file: "f", lines: [2], cells: [cell] } }
+fn step(row: Int) -> Step { :fired(Firing { rule: 0, rows: [row] }) }
+
+// Makes a store with a source in data-1, and two rounds in data-2.
+fn fill() {
+  create("db", "mapping")
+  var store = open("db", :writing)
+  _ = store.put_source("s", rows("a"))
+  store.add_round([step(1), step(2)])
+  store.add_round([step(3)])
+  store.finish()
+}
+
+fn contents() -> (Source?, List<Step>) {
+  store = open("db", :reading)
+  var steps = List<Step>()
+  store.replay(each => {
+    steps.push(each)
+    true
+  })
+
+  (store.source("s"), steps)
+}
+
+fn put(source: Source) -> Bool {
+  var store = open("db", :writing)
+  store.put_source("s", source)
+}
+
+test "the same rows keep the checkpoints, and other rows drop them" {
+  fill()
+  expect not put(rows("a"))
+  expect contents() == (rows("a"), [step(1), step(2), step(3)])
+  expect put(rows("b"))
+  expect contents() == (rows("b"), []) and not open("db", :reading).is_finished()
+  expect io.list_names("db") == ["data-3", "manifest"]
+}
+
+test "what a crash left after the last checkpoint is ignored, and then replaced" {
+  fill()
+  Fs.files["db/data-2"] = Fs.files["db/data-2"] + bytes.encode(step(9)) + [1, 2, 3]
+  expect contents().1 == [step(1), step(2), step(3)]
+
+  var store = open("db", :writing)
+  store.add_round([step(4)])
+  _ = take store
+  expect contents().1 == [step(1), step(2), step(3), step(4)]
+}
+
+test "any changed or lost byte is reported" {
+  fill()
+  for name in ["manifest", "data-1", "data-2"] {
+    whole = copy Fs.files["db/{name}"]
+    for at in 0..whole.size {
+      var changed = whole
+      changed[at] ^= 1
+      for damaged in [changed, copy whole[..at]] {
+        Fs.files["db/{name}"] = damaged
+        expect contents() fails StoreError.damaged(file) and file == name
+      }
+    }
+
+    Fs.files["db/{name}"] = whole
+  }
+}
+
+test "a lost source is reported, and loading it again mends it" {
+  fill()
+  io.remove("db/data-1")
+  expect contents() fails StoreError.damaged("data-1")
+  expect put(rows("a")) and contents() == (rows("a"), [])
+}
+
+test "a store is only made in an empty folder, and keeps its mapping" {
+  expect open("db", :reading) fails StoreError.not_a_store
+  fill()
+  create("db", "mapping")
+  expect contents().0 == rows("a")
+  expect create("db", "other") fails StoreError.other_mapping
+
+  io.remove("db/manifest")
+  expect create("db", "mapping") fails StoreError.not_empty
+  expect open("db", :writing) fails StoreError.not_a_store
+}
