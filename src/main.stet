@@ -1,48 +1,32 @@
-// The command line. README.md describes each command.
+// The command line, and the exit code for each kind of failure.
 import cli
 import io
-import scan
 import system
-import ./cycles
-import ./mapping { Mapping }
-import ./parser
-import ./plan
+import ./commands { Input, Refused }
+import ./store { StoreError }
 
 // Maps rows from one schema into another.
 type Command =
-  | check(mapping: cli.File)  // check a mapping, and print each rule's joins
+  | check(mapping: cli.File)  // check a mapping, and print its joins
+  | init(store: cli.File, mapping: cli.File)  // make a store for a mapping
+  | load(store: cli.File, table: Text, file: cli.File)  // set a source table's rows from a CSV file
+  | status(store: cli.File)  // say what's loaded, and how far the chase is
 
 Command is cli.Cli
 
-// Why a command stopped, in words for the user.
-data Refused { message: Text, details: List<Text> = [] }
+const exit_refused: u8 = 2
+const exit_file_problem: u8 = 3
 
-// Parses a mapping, and refuses it unless its chase is sure to end. `name` is for messages.
-fn accept_mapping(name: Str, text: Str) -> Mapping {
-  claim if succeeds { cycles.find_cycle(result) is none }
-
-  mapping = parser.parse(text) catch scan.ParseError(e) {
-    fail Refused { message: "{name}:{e.line}:{e.column}: {e.message}" }
-  }
-
-  if cycles.find_cycle(mapping) is some(steps) {
-    fail Refused {
-      message: "{name}: these rules could invent placeholders forever:",
-      details: steps,
-    }
-  }
-
-  mapping
-}
-
-fn check(file: cli.File) {
-  mapping = accept_mapping(file.text(), io.read_text(file.path()))
-  for line in plan.describe(mapping) { Console.print(line) }
+fn read_input(file: cli.File) -> Input {
+  Input { name: file.text(), text: io.read_text(file.path()) }
 }
 
 fn run(command: Command) {
   match command {
-    :check(file) => check(file)
+    :check(file) => commands.check(read_input(file))
+    :init(folder, file) => commands.init(folder.path(), read_input(file))
+    :load(folder, table, file) => commands.load(folder.path(), table, read_input(file))
+    :status(folder) => commands.status(folder.path())
   }
 }
 
@@ -52,12 +36,22 @@ fn report(exit_code: u8, message: Str, details: [Text] = []) -> u8 {
   exit_code
 }
 
+fn report_store_error(problem: StoreError) -> u8 {
+  match problem {
+    :not_a_store => report(exit_refused, "there's no store there, so run init first")
+    :not_empty => report(exit_refused, "that folder has other files in it")
+    :other_mapping => report(exit_refused, "that store already has a different mapping")
+    :damaged(file) => report(exit_file_problem, "the store's file {file} is damaged")
+  }
+}
+
 fn main() -> u8 {
   command = cli.read<Command>("exchange") catch e { return cli.report(e) }
   run(command) catch failure {
     return match failure {
-      Refused(refused) => report(2, refused.message, refused.details)
-      io.Error(e) => report(3, e.unquoted())
+      Refused(refused) => report(exit_refused, refused.message, refused.details)
+      StoreError(problem) => report_store_error(problem)
+      io.Error(e) => report(exit_file_problem, e.unquoted())
     }
   }
 

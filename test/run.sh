@@ -2,5 +2,8 @@
 # Runs the built program, $PROGRAM, in an empty folder.
 set -e
 
-echo 'source s(a) target t(a) rule r: s(x) -> t(x)' > copy.map
-"$PROGRAM" check copy.map | grep -q 'rule r'
+example=$(dirname "$0")/../example
+"$PROGRAM" check "$example/inventory.map" | grep -q 'rule from_south'
+"$PROGRAM" init db "$example/inventory.map"
+for table in north south models; do "$PROGRAM" load db $table "$example/$table.csv"; done
+"$PROGRAM" status db | grep -q 'north: 3 rows'

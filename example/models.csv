@@ -1,0 +1,3 @@
+model,kind
+T14,laptop
+U27,monitor

@@ -1,0 +1,86 @@
+// What each command does. README.md describes them.
+import scan
+import ./cycles
+import ./mapping { Mapping, Side }
+import ./parser
+import ./plan
+import ./source { BadFile, Source }
+import ./store { Store }
+
+// The user asked for something that can't be done, and nothing has changed.
+pub data Refused { message: Text, details: List<Text> = [] }
+
+// A file that the user named. `name` is for messages.
+pub data Input { name: Text, text: Text }
+
+// Parses a mapping, and refuses it unless its chase is sure to end.
+fn accept_mapping(name: Str, text: Str) -> Mapping {
+  claim if succeeds { cycles.find_cycle(result) is none }
+
+  mapping = parser.parse(text) catch scan.ParseError(e) {
+    fail Refused { message: "{name}:{e.line}:{e.column}: {e.message}" }
+  }
+
+  if cycles.find_cycle(mapping) is some(steps) {
+    fail Refused {
+      message: "{name}: these rules could invent placeholders forever:",
+      details: steps,
+    }
+  }
+
+  mapping
+}
+
+fn mapping_of(saved: Store) -> Mapping { accept_mapping("the store's mapping", saved.mapping()) }
+
+fn find_table(mapping: Mapping, side: Side, name: Str) -> Int {
+  if mapping.find_table(name) is some(table) and mapping.tables[table].side == side { return table }
+  fail Refused { message: "the mapping has no {side.name} called {name}" }
+}
+
+fn count_rows(count: Int) -> Text { count.with_noun("row", "rows") }
+
+pub fn check(file: Input) {
+  for line in plan.describe(accept_mapping(file.name, file.text)) { Console.print(line) }
+}
+
+pub fn init(folder: Path, file: Input) {
+  claim before store.create(_, text) { accept_mapping(_, text) returned _ }
+
+  _ = accept_mapping(file.name, file.text)
+  store.create(folder, file.text)
+}
+
+pub fn load(folder: Path, table: Str, file: Input) {
+  claim before Store.put_source(_, _, _) { accept_mapping returned _ }
+
+  var saved = store.open(folder, :writing)
+  mapping = mapping_of(saved)
+  columns = mapping.tables[find_table(mapping, :source, table)].columns
+  rows = source.read_csv(file.name, file.text, columns) catch BadFile(e) {
+    fail Refused { message: "{file.name}:{e.line}: {e.message}" }
+  }
+
+  had_rounds = saved.round_count() > 0
+  is_changed = saved.put_source(table, rows)
+  note = if not is_changed {
+    ", as before"
+  } else if had_rounds {
+    ", so the chase will start again"
+  } else {
+    ""
+  }
+
+  Console.print("{table}: {count_rows(rows.lines.size)}{note}")
+}
+
+pub fn status(folder: Path) {
+  saved = store.open(folder, :reading)
+  for table in mapping_of(saved).tables {
+    if table.side is :target { continue }
+    Console.print(match saved.source(table.name) {
+      some(rows) => "{table.name}: {count_rows(rows.lines.size)} from {rows.file}"
+      none => "{table.name}: not loaded"
+    })
+  }
+}
