@@ -1,6 +1,9 @@
 // What each command does. README.md describes them.
 import scan
+import ./chase { Chase }
+import ./conflict
 import ./cycles
+import ./instance { Instance, Step }
 import ./mapping { Mapping, Side }
 import ./parser
 import ./plan
@@ -9,6 +12,9 @@ import ./store { Store }
 
 // The user asked for something that can't be done, and nothing has changed.
 pub data Refused { message: Text, details: List<Text> = [] }
+
+// The sources disagree. `lines` describes each conflict.
+pub data Conflicts { count: Int, lines: List<Text> }
 
 // A file that the user named. `name` is for messages.
 pub data Input { name: Text, text: Text }
@@ -39,6 +45,27 @@ fn find_table(mapping: Mapping, side: Side, name: Str) -> Int {
 }
 
 fn count_rows(count: Int) -> Text { count.with_noun("row", "rows") }
+fn count_rounds(saved: Store) -> Text { saved.round_count().with_noun("round", "rounds") }
+
+// Rebuilds the tables as they were at the last checkpoint.
+fn restore(saved: Store) -> Instance {
+  mapping = mapping_of(saved)
+  var sources = Map<Text, Source>()
+  for table in mapping.tables {
+    if table.side is :target { continue }
+    sources[table.name] = saved.source(table.name)
+      else fail Refused { message: "the source {table.name} hasn't been loaded" }
+  }
+
+  var instance = Instance.new(mapping, sources)
+  saved.replay(step => {
+    if not instance.is_justified(step) { return false }
+    _ = instance.apply(step)
+    true
+  })
+
+  instance
+}
 
 pub fn check(file: Input) {
   for line in plan.describe(accept_mapping(file.name, file.text)) { Console.print(line) }
@@ -83,4 +110,48 @@ pub fn status(folder: Path) {
       none => "{table.name}: not loaded"
     })
   }
+
+  Console.print(progress(saved))
+}
+
+fn progress(saved: Store) -> Text {
+  if saved.is_finished() { return "finished after {count_rounds(saved)}" }
+  "not finished after {count_rounds(saved)}"
+}
+
+// A finished store is chased like any other, so running this again checks it from scratch.
+pub fn run_chase(folder: Path, max_rounds: Int?, restarts: Bool) {
+  // Tables only count as finished once a round has found nothing to do.
+  claim before Store.finish(_) { last Chase.run_round returned :finished }
+
+  var saved = store.open(folder, :writing)
+  if restarts { saved.drop_rounds() }
+
+  var chase = Chase.new(restore(saved)), rounds_run = 0
+  while rounds_run != max_rounds {
+    match chase.run_round() {
+      :progress(steps) => {
+        saved.add_round(steps)
+        rounds_run += 1
+        Console.print("round {saved.round_count()}: {summary(steps)}")
+      }
+      :finished => {
+        saved.finish()
+        break
+      }
+      :clashed(clashes) => {
+        instance = chase.live.instance
+        lines = conflict.explain(instance, clashes).flat_map(each => each.describe(instance))
+        fail Conflicts { count: clashes.size, lines }
+      }
+    }
+  }
+
+  Console.print(progress(saved))
+}
+
+fn summary(steps: [Step]) -> Text {
+  firings = steps.count(step => step is :fired(_))
+  merges = steps.size - firings
+  "{firings.with_noun("firing", "firings")}, {merges.with_noun("merge", "merges")}"
 }

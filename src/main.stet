@@ -2,7 +2,7 @@
 import cli
 import io
 import system
-import ./commands { Input, Refused }
+import ./commands { Conflicts, Input, Refused }
 import ./store { StoreError }
 
 // Maps rows from one schema into another.
@@ -10,10 +10,20 @@ type Command =
   | check(mapping: cli.File)  // check a mapping, and print its joins
   | init(store: cli.File, mapping: cli.File)  // make a store for a mapping
   | load(store: cli.File, table: Text, file: cli.File)  // set a source table's rows from a CSV file
+  | chase(store: cli.File, ChaseOptions)  // run the rules, from the last checkpoint
   | status(store: cli.File)  // say what's loaded, and how far the chase is
 
-Command is cli.Cli
+data ChaseOptions {
+  rounds: RoundCount?,  // stop after N more rounds
+  restart: Bool,        // drop the checkpoints first
+}
 
+type RoundCount = Int where it >= 1
+
+Command is cli.Cli
+ChaseOptions is cli.Cli { rounds as "--rounds N" }
+
+const exit_conflict: u8 = 1
 const exit_refused: u8 = 2
 const exit_file_problem: u8 = 3
 
@@ -26,6 +36,7 @@ fn run(command: Command) {
     :check(file) => commands.check(read_input(file))
     :init(folder, file) => commands.init(folder.path(), read_input(file))
     :load(folder, table, file) => commands.load(folder.path(), table, read_input(file))
+    :chase(folder, options) => commands.run_chase(folder.path(), options.rounds, options.restart)
     :status(folder) => commands.status(folder.path())
   }
 }
@@ -49,6 +60,11 @@ fn main() -> u8 {
   command = cli.read<Command>("exchange") catch e { return cli.report(e) }
   run(command) catch failure {
     return match failure {
+      Conflicts(conflicts) => report(
+        exit_conflict,
+        "{conflicts.count.with_noun("conflict", "conflicts")}:",
+        conflicts.lines,
+      )
       Refused(refused) => report(exit_refused, refused.message, refused.details)
       StoreError(problem) => report_store_error(problem)
       io.Error(e) => report(exit_file_problem, e.unquoted())

@@ -1,5 +1,7 @@
 // These tests run the real main on a simulated machine.
-import server/scenarios { CommandResult, check_all_or_nothing, run_command, write_file }
+import server/scenarios {
+  CommandResult, check_all_or_nothing, read_file_bytes, run_command, write_file,
+}
 
 const example = embed "../example/"
 
@@ -77,7 +79,7 @@ test "a load is kept, and a bad one changes nothing" with scenarios {
     expect run_command("load db location north.csv")
       == refusal("the mapping has no source called location")
     expect output("status db")
-      == "north: 3 rows from north.csv\nsouth: not loaded\nmodels: not loaded\n"
+      == "north: 3 rows from north.csv\nsouth: not loaded\nmodels: not loaded\nnot finished after 0 rounds\n"
   })
 }
 
@@ -90,5 +92,71 @@ test "whatever fails, a table has its old rows or its new ones" with scenarios {
     load_example()
     write_file("new.csv", "serial,kind,room\nSN9,desk,Attic")
     check_all_or_nothing("load db north new.csv", reads: ["status db"])
+  })
+}
+
+test "a chase can be paused, and running it again adds nothing" with scenarios {
+  with_tool(() => {
+    load_example()
+    expect output("chase db --rounds 1")
+      == "round 1: 8 firings, 5 merges\nnot finished after 1 round\n"
+    expect output("chase db") == "round 2: 1 firing, 0 merges\nfinished after 2 rounds\n"
+
+    before = ["manifest", "data-4"].map(name => read_file_bytes("db/{name}"))
+    expect before.all(contents => contents is not none)
+    expect output("load db north north.csv") == "north: 3 rows, as before\n"
+    expect output("chase db") == "finished after 2 rounds\n"
+    expect ["manifest", "data-4"].map(name => read_file_bytes("db/{name}")) == before
+  })
+}
+
+test "a chase needs every source" with scenarios {
+  with_tool(() => {
+    _ = output("init db inventory.map")
+    expect run_command("chase db") == refusal("the source north hasn't been loaded")
+  })
+}
+
+test "a conflict names its source rows, and mending one of them ends it" with scenarios {
+  with_tool(() => {
+    load_example()
+    _ = output("chase db")
+    write_file("new.csv", "serial,kind,room\nSN2,printer,Lobby\nSN1,tablet,Lab 2")
+    expect output("load db north new.csv") == "north: 2 rows, so the chase will start again\n"
+    stderr = """
+      exchange: 1 conflict:
+        equipment with serial "SN1" has two values for kind: "tablet" and "laptop"
+          new.csv:3: north("SN1", "tablet", "Lab 2")
+          south.csv:2: south("SN1", "T14", "Ada")
+          models.csv:2: models("T14", "laptop")
+
+      """
+    for _ in 0..2 {
+      expect run_command("chase db") == CommandResult { exit_code: 1, stderr }
+    }
+
+    expect output("status db").ends_with("\nnot finished after 0 rounds\n")
+
+    _ = output("load db north north.csv")
+    expect output("chase db").ends_with("\nfinished after 2 rounds\n")
+  })
+}
+
+test "damaged checkpoints are reported, and a restart replaces them" with scenarios {
+  with_tool(() => {
+    load_example()
+    first = output("chase db")
+    write_file("db/data-4", "damaged")
+    expect run_command("chase db")
+      == CommandResult { exit_code: 3, stderr: "exchange: the store's file data-4 is damaged\n" }
+    expect output("chase db --restart") == first
+  })
+}
+
+test "whatever fails, a round is checkpointed whole or not at all" with scenarios {
+  with_tool(() => {
+    load_example()
+    if each(false, true) { _ = output("chase db --rounds 1") }
+    check_all_or_nothing("chase db --rounds 1", reads: ["status db"])
   })
 }
