@@ -1,5 +1,8 @@
 // What each command does. README.md describes them.
+import file_trees
+import io
 import scan
+import system
 import ./chase { Chase }
 import ./conflict
 import ./cycles
@@ -7,6 +10,7 @@ import ./instance { Instance, Step }
 import ./mapping { Mapping, Side }
 import ./parser
 import ./plan
+import ./solution { Solution }
 import ./source { BadFile, Source }
 import ./store { Store }
 
@@ -154,4 +158,46 @@ fn summary(steps: [Step]) -> Text {
   firings = steps.count(step => step is :fired(_))
   merges = steps.size - firings
   "{firings.with_noun("firing", "firings")}, {merges.with_noun("merge", "merges")}"
+}
+
+// This lets go of the store before anything is printed, so a slow reader holds nobody up.
+fn finished_instance(folder: Path) -> Instance {
+  saved = store.open(folder, :reading)
+  if not saved.is_finished() { fail Refused { message: "the chase hasn't finished" } }
+  restore(saved)
+}
+
+pub fn show(folder: Path, name: Str) {
+  instance = finished_instance(folder)
+  table = find_table(instance.mapping, :target, name)
+  io.with_stdout(add => add(Solution.of(instance).table_csv(table)))
+}
+
+pub fn unknowns(folder: Path) {
+  instance = finished_instance(folder)
+  io.with_stdout(add => add(Solution.of(instance).unknowns_csv()))
+}
+
+// The folder appears whole or not at all, and never replaces anything.
+pub fn export(folder: Path, to: Path) {
+  instance = finished_instance(folder)
+  if io.exists(to) {
+    fail Refused { message: "the folder to export to already exists" }
+  }
+
+  solution = Solution.of(instance)
+  var lines = List<Text>()
+  options = system.TreeOptions { max_total_bytes: Size.largest(), mode: 0o666 }
+  file_trees.save_tree_with(to, options, (edit tree) => {
+    tree.add_file("unknowns.csv", add => add(solution.unknowns_csv()))
+    tree.add_folder("tables")
+    for number, table in instance.mapping.tables {
+      if table.side is :source { continue }
+      tree.add_file("tables/{table.name}.csv", add => add(solution.table_csv(number)))
+      lines.push("{table.name}: {count_rows(solution.row_count(number))}")
+    }
+  })
+
+  for line in lines { Console.print(line) }
+  Console.print(solution.unknown_count().with_noun("unknown", "unknowns"))
 }

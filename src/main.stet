@@ -1,5 +1,6 @@
 // The command line, and the exit code for each kind of failure.
 import cli
+import error
 import io
 import system
 import ./commands { Conflicts, Input, Refused }
@@ -12,16 +13,22 @@ type Command =
   | load(store: cli.File, table: Text, file: cli.File)  // set a source table's rows from a CSV file
   | chase(store: cli.File, ChaseOptions)  // run the rules, from the last checkpoint
   | status(store: cli.File)  // say what's loaded, and how far the chase is
+  | show(store: cli.File, table: Text)  // print a finished target table
+  | unknowns(store: cli.File)  // list the remaining unknowns
+  | export(store: cli.File, ExportOptions)  // write those tables and that list to a new folder
 
 data ChaseOptions {
   rounds: RoundCount?,  // stop after N more rounds
   restart: Bool,        // drop the checkpoints first
 }
 
+data ExportOptions { to: cli.File }
+
 type RoundCount = Int where it >= 1
 
 Command is cli.Cli
 ChaseOptions is cli.Cli { rounds as "--rounds N" }
+ExportOptions is cli.Cli { to as "--to FOLDER" }
 
 const exit_conflict: u8 = 1
 const exit_refused: u8 = 2
@@ -38,6 +45,9 @@ fn run(command: Command) {
     :load(folder, table, file) => commands.load(folder.path(), table, read_input(file))
     :chase(folder, options) => commands.run_chase(folder.path(), options.rounds, options.restart)
     :status(folder) => commands.status(folder.path())
+    :show(folder, table) => commands.show(folder.path(), table)
+    :unknowns(folder) => commands.unknowns(folder.path())
+    :export(folder, options) => commands.export(folder.path(), options.to.path())
   }
 }
 
@@ -68,6 +78,7 @@ fn main() -> u8 {
       Refused(refused) => report(exit_refused, refused.message, refused.details)
       StoreError(problem) => report_store_error(problem)
       io.Error(e) => report(exit_file_problem, e.unquoted())
+      error.Error(e) => io.report(exit_file_problem, "exchange: {e}")
     }
   }
 

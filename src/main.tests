@@ -1,6 +1,7 @@
 // These tests run the real main on a simulated machine.
 import server/scenarios {
-  CommandResult, check_all_or_nothing, read_file_bytes, run_command, write_file,
+  CommandResult, check_all_or_nothing, check_concurrent, read_file, read_file_bytes, run_command,
+  write_file,
 }
 
 const example = embed "../example/"
@@ -158,5 +159,100 @@ test "whatever fails, a round is checkpointed whole or not at all" with scenario
     load_example()
     if each(false, true) { _ = output("chase db --rounds 1") }
     check_all_or_nothing("chase db --rounds 1", reads: ["status db"])
+  })
+}
+
+const equipment = """
+  serial,kind,owner,location
+  SN1,laptop,Ada,Lab 2
+  SN2,printer,?1,Lobby
+  SN3,monitor,Bo,Lab 2
+  SN4,laptop,Cy,?2
+
+  """
+
+const locations = "name,site\nLab 2,North\nLobby,North\n?2,?3\n"
+
+const unknowns = """
+  placeholder,table,row,column,origin
+  ?1,equipment,3,owner,rule from_north
+  ?2,equipment,5,location,rule from_south
+  ?2,location,4,name,rule from_south
+  ?3,location,4,site,rule located
+
+  """
+
+test "the example's tables and unknowns are printed and exported" with scenarios {
+  with_tool(() => {
+    load_example()
+    _ = output("chase db")
+    expect output("show db equipment") == equipment and output("unknowns db") == unknowns
+    expect run_command("show db north") == refusal("the mapping has no target called north")
+
+    expect output("export db --to out") == "equipment: 4 rows\nlocation: 3 rows\n3 unknowns\n"
+    expect read_file("out/tables/equipment.csv") == equipment
+    expect read_file("out/tables/location.csv") == locations
+    expect read_file("out/unknowns.csv") == unknowns
+    expect run_command("export db --to out") == refusal("the folder to export to already exists")
+  })
+}
+
+test "unfinished tables, or ones from rows that have been replaced, aren't given out"
+    with scenarios {
+  with_tool(() => {
+    load_example()
+    if each(false, true) {
+      _ = output("chase db --rounds 1")
+    } else {
+      _ = output("chase db")
+      write_file("models.csv", "model,kind")
+      _ = output("load db models models.csv")
+    }
+
+    for command in ["show db equipment", "unknowns db", "export db --to out"] {
+      expect run_command(command) == refusal("the chase hasn't finished")
+    }
+  })
+}
+
+test "whatever interrupts a chase, running it again gives the same tables" with scenarios {
+  with_tool(() => {
+    load_example()
+    check_all_or_nothing("chase db", reads: ["show db equipment", "unknowns db"])
+  })
+}
+
+test "whatever fails, new rows never go with the old rows' tables" with scenarios {
+  with_tool(() => {
+    load_example()
+    _ = output("chase db")
+    write_file("new.csv", "serial,kind,room\nSN9,desk,Attic")
+    check_all_or_nothing("load db north new.csv", reads: ["status db", "show db equipment"])
+  })
+}
+
+test "whatever fails, an export is whole or missing" with scenarios {
+  with_tool(() => {
+    load_example()
+    _ = output("chase db")
+    check_all_or_nothing("export db --to out")
+  })
+}
+
+table Concurrent | arguments: Str {
+  load           | "load db north new.csv"
+  restart        | "chase db --restart"
+  show           | "show db equipment"
+}
+
+test "two commands at once act as if one ran after the other" (
+  first: Concurrent,
+  second: Concurrent,
+) with scenarios {
+  with_tool(() => {
+    load_example()
+    _ = output("chase db")
+    write_file("new.csv", "serial,kind,room\nSN9,desk,Attic")
+    check_concurrent(first.arguments, second.arguments, reads: ["status db", "show db equipment"])
   })
 }
