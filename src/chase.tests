@@ -43,6 +43,13 @@ test "a value that a key fills in lets an old row join" {
   expect outline(mapping, ["id,room\n1,x\n2,x", "id,room\n1,kiln", "room\nkiln"]) == ([3, 2, 1], 1)
 }
 
+test "an atom that only has to exist doesn't multiply the work" {
+  body = each("item(i, s), staff(_, s)", "staff(_, s), item(i, s)")
+  mapping = "source item(id, site) source staff(id, site) target t(id) rule r: {body} -> t(i)"
+  rows = "id,site\n" + List.filled_by(20_000, id => "{id},main").join("\n")
+  expect outline(mapping, [rows, rows]) == ([20_000], 20_000)
+}
+
 test "empty cells don't join with each other" {
   mapping = "source s(a) source r(a) target t(a) rule both: s(x), r(x) -> t(x)"
   expect outline(mapping, ["a,b\n,1", "a,b\n,1"]) == ([], 0)

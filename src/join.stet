@@ -24,12 +24,24 @@ pub fn ensure_indexes(edit live: Live, probes: [Probe]) {
   for probe in probes { live.ensure_index(probe.table, probe.columns) }
 }
 
-// Calls `visit` for each match of the join whose first atom is one of these rows.
+// Calls `visit` for the matches of the join whose first atom is one of these rows, which have to be
+// in order. It may skip a match if one with earlier rows gives the head the same values.
 pub fn for_each_match(live: Live, join: Join, rows: [Int], edit found: Match, visit: fn(Match)) {
-  _ = search(live, join.probes, rows, edit found, each => {
-    visit(each)
-    false
-  })
+  first = join.probes[0]
+  may_repeat = join.probes.size > 1 and first.outputs.size < first.binds.count(binds => binds)
+  var seen = Set<List<Value>>()
+  for row in rows {
+    if may_repeat {
+      if not try_row(live, first, row, edit found) { continue }
+      outputs = first.outputs.map(column => found.value_of(first.terms[column]))
+      if not seen.put(outputs) { continue }
+    }
+
+    _ = search(live, join.probes, [row], edit found, each => {
+      visit(each)
+      false
+    })
+  }
 }
 
 // Whether the joins, which all ask the same thing, have a match for the values in `found`.
@@ -53,7 +65,7 @@ fn search(
   edit found: Match,
   is_wanted: fn(Match) -> Bool,
 ) -> Bool {
-  for row in rows {
+  for position, row in rows {
     if not try_row(live, probes[0], row, edit found) { continue }
     is_done = if probes.size == 1 {
       is_wanted(found)
@@ -62,6 +74,9 @@ fn search(
     }
 
     if is_done { return true }
+
+    // The atom only has to exist, and its earliest row has shown that.
+    if position == 0 and probes[0].outputs.is_empty() { break }
   }
 
   false

@@ -6,9 +6,10 @@ pub data Probe {
   atom: Int,
   table: Int,
   terms: List<Term>,
-  binds: List<Bool>,   // For each column, whether it sets its variable. If not, it has to match.
+  binds: List<Bool>,  // For each column, whether it sets its variable. If not, it has to match.
   columns: List<Int>,  // The columns to look the rows up by.
-  is_unique: Bool,     // Whether those pin down the row.
+  is_unique: Bool,  // Whether those pin down the row.
+  outputs: List<Int> = [],  // The columns that set a variable that's needed afterward.
 }
 
 pub data Join { probes: List<Probe> }
@@ -23,18 +24,27 @@ pub fn plan_rule(mapping: Mapping, rule: Rule) -> RulePlan {
   shared = List
     .filled_by(rule.variables.size, variable => variable)
     .filter(variable => mentions(rule.body, variable) and mentions(rule.head, variable))
-  body = List.filled_by(rule.body.size, start => plan_join(mapping, rule.body, Set(), start))
+  body =
+    List.filled_by(rule.body.size, start => plan_join(mapping, rule.body, Set(), start, rule.head))
 
-  var head =
-    List.filled_by(rule.head.size, start => plan_join(mapping, rule.head, Set.of(shared), start))
+  var head = List.filled_by(
+    rule.head.size,
+    start => plan_join(mapping, rule.head, Set.of(shared), start, []),
+  )
   if head.first_where(join => join.probes[0].is_unique) is some(best) { head = [copy best] }
 
   RulePlan { body, head, shared }
 }
 
 // After `start`, takes whichever atom is best pinned down by those before it, or on a tie, the one
-// that's written first.
-fn plan_join(mapping: Mapping, atoms: [Atom], take known: Set<Int>, start: Int) -> Join {
+// that's written first. `afterward` are the atoms that use the join's variables.
+fn plan_join(
+  mapping: Mapping,
+  atoms: [Atom],
+  take known: Set<Int>,
+  start: Int,
+  afterward: [Atom],
+) -> Join {
   var probes = List<Probe>(), bound = known, next = plan_probe(mapping, atoms, start, bound)
   var waiting = List.filled_by(atoms.size, atom => atom)
   loop {
@@ -43,6 +53,13 @@ fn plan_join(mapping: Mapping, atoms: [Atom], take known: Set<Int>, start: Int) 
     }
 
     waiting.retain(atom => atom != next.atom)
+    later = waiting.map(atom => copy atoms[atom]) + afterward
+    for column, term in next.terms {
+      if next.binds[column] and term is :variable(variable) and mentions(later, variable) {
+        next.outputs.push(column)
+      }
+    }
+
     probes.push(next)
 
     choices = waiting.map(atom => plan_probe(mapping, atoms, atom, bound))
