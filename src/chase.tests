@@ -96,43 +96,52 @@ fn is_tied(fact: Fact, block: [Fact]) -> Bool {
   fact.cells.any(cell => is_placeholder(cell) and block.any(other => other.cells.has(cell)))
 }
 
-type Ending = refused | conflicted | solved
-
-fn compare_with_model(problem: Problem) -> Ending {
-  start = instance_of(problem.mapping_text(), problem.source_files())
-  expect (cycles.find_cycle(start.mapping) is none) == problem.is_weakly_acyclic()
-  if not problem.is_weakly_acyclic() { return :refused }
-
-  var chase = Chase.new(start), replayed = start
+// Chases to the end. Before each round, a second chase resumes from the checkpoints so far, and has
+// to do exactly the same. Returns the instance and its clashes.
+fn chase_with_resumes(problem: Problem) -> (Instance, List<Merge>) {
+  var replayed = instance_of(problem.mapping_text(), problem.source_files())
+  var chase = Chase.new(replayed)
   loop {
-    // A chase that resumes from the checkpoints so far has to do exactly the same.
     var resumed = Chase.new(replayed)
     round = chase.run_round()
     expect resumed.run_round() == round
 
     match round {
       :progress(steps) => for step in steps { _ = replayed.apply(step) }
-      :clashed(clashes) => {
-        expect problem.solve() is none
-        for found in conflict.explain(chase.live.instance, clashes) {
-          facts =
-            found.sources.map(id => problem.facts.filter(fact => fact.table == id.table)[id.row])
-          expect Problem { ..problem, facts }.solve() is none
-        }
-
-        return :conflicted
-      }
-      :finished => {
-        facts = facts_of(replayed)
-        expect model.missing_head(problem.laws, facts, 0) is none
-        expect model.broken_key(problem.keys, facts) is none
-        expect problem.solve() is some(wanted)
-          and says_no_more(facts, wanted)
-          and says_no_more(wanted, facts)
-        return :solved
-      }
+      :clashed(clashes) => return (copy chase.live.instance, copy clashes)
+      :finished => return (replayed, [])
     }
   }
+}
+
+fn expect_sources_conflict(problem: Problem, instance: Instance, clashes: [Merge]) {
+  for found in conflict.explain(instance, clashes) {
+    facts = found.sources.map(id => problem.facts.filter(fact => fact.table == id.table)[id.row])
+    expect Problem { ..problem, facts }.solve() is none
+  }
+}
+
+type Ending = refused | conflicted | solved
+
+fn compare_with_model(problem: Problem) -> Ending {
+  mapping = instance_of(problem.mapping_text(), problem.source_files()).mapping
+  expect (cycles.find_cycle(mapping) is none) == problem.is_weakly_acyclic()
+  if not problem.is_weakly_acyclic() { return :refused }
+
+  (instance, clashes) = chase_with_resumes(problem)
+  if not clashes.is_empty() {
+    expect problem.solve() is none
+    expect_sources_conflict(problem, instance, clashes)
+    return :conflicted
+  }
+
+  facts = facts_of(instance)
+  expect model.missing_head(problem.laws, facts, 0) is none
+  expect model.broken_key(problem.keys, facts) is none
+  expect problem.solve() is some(wanted)
+    and says_no_more(facts, wanted)
+    and says_no_more(wanted, facts)
+  :solved
 }
 
 test "the chase agrees with the model" (seed: Int) {
@@ -143,4 +152,14 @@ test "a run of problems agrees with the model, and ends in each way" {
   set_time_limit(120s)
   endings = List.filled_by(5000, seed => compare_with_model(model.random_problem(seed)))
   expect Ending.all.all(ending => endings.count(each => each == ending) >= 300)
+}
+
+// These are too large for the model to solve whole.
+test "busier problems resume exactly, and their conflicts name enough rows" {
+  set_time_limit(120s)
+  for seed in 0..1000 {
+    problem = model.busy_problem(seed)
+    (instance, clashes) = chase_with_resumes(problem)
+    expect_sources_conflict(problem, instance, clashes.first_items(3))
+  }
 }

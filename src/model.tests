@@ -48,6 +48,25 @@ pub fn random_problem(seed: Int) -> Problem {
   Problem { keys, laws, facts }
 }
 
+// Mostly unknown values, and more rules and rows, so that merges ripple through several rounds.
+pub fn busy_problem(seed: Int) -> Problem {
+  var rng = random.new(seed), problem = random_problem(seed)
+  problem.laws.clear()
+  for _ in 0..4 {
+    for law in random_problem(rng.below(1 << 40)).laws {
+      problem.laws.push(law)
+      if not problem.is_weakly_acyclic() { _ = problem.laws.pop() }
+    }
+  }
+
+  problem.facts = List.filled_by(12, number => {
+    cells = List.filled_by(2, column => if rng.below(4) == 0 { "A" } else { "?s{number}.{column}" })
+    Fact { table: rng.below(2), cells }
+  })
+
+  problem
+}
+
 pub fn Problem.mapping_text(self) -> Text {
   var text = ""
   for table, width in widths {
