@@ -41,6 +41,7 @@ pub fn Live.new(take instance: Instance) -> Live {
 }
 
 pub fn Live.fire(edit self, take firing: Firing) {
+  // allow(slow-guard): Checking each step only reads the few rows that it names.
   added = @instance.apply(:fired(firing))
   @admit(added)
 }
@@ -113,6 +114,7 @@ fn Live.unite(edit self, id: RowId, key: Int, rival: Int) {
     if @instance.equalities.clash(a, b) {
       @clashes.push(merge)
     } else if @instance.equalities.resolve(a) != @instance.equalities.resolve(b) {
+      // allow(slow-guard): As in `fire`.
       for changed in @instance.apply(:merged(merge)) { @recheck(changed) }
     }
   }

@@ -79,7 +79,7 @@ pub fn Store.source(self, table: Str) -> Source? {
 // Replaces a table's rows, and drops the checkpoints, which came from the old ones. Returns false,
 // and changes nothing, if it has just those rows already.
 pub fn Store.put_source(edit self, table: Str, source: Source) -> Bool {
-  claim before save_manifest(_, _) { io.File.sync returned _ }
+  claim before save_manifest(_, _) { Store.append returned _ }
 
   // Loading a table again is how to mend it.
   saved = @source(table) catch StoreError(_) { none }
@@ -104,7 +104,7 @@ pub fn Store.replay(self, apply: fn(Step) -> Bool) {
 }
 
 pub fn Store.add_round(edit self, steps: [Step]) {
-  claim before save_manifest(_, _) { io.File.sync returned _ }
+  claim before save_manifest(_, _) { Store.append returned _ }
 
   var encoded = List<u8>()
   for step in steps { bytes.encode_to(step, edit encoded) }
@@ -149,6 +149,10 @@ fn Store.read(self, extent: Extent) -> List<u8> {
 
 // Writes durably after the extent's end, over anything that a crash left there.
 fn Store.append(self, extent: Extent, data: [u8]) -> Extent {
+  claim if succeeds {
+    after io.File.write_at(_, _, _) returned _ { io.File.sync returned _ }
+  }
+
   file = io.open_to_write("{@folder}/{extent.name()}", create: extent.size == 0)
   file.resize(extent.size)
   file.write_at(extent.size, data)
