@@ -1,0 +1,60 @@
+#!/bin/sh
+# Runs the built program, $PROGRAM, on inputs large enough that quadratic work would never end.
+set -e
+
+example=$(dirname "$0")/../example
+
+# rows HEADER FIRST END FORMAT prints a CSV file. FORMAT is an awk expression of the row's number, i.
+rows() { awk "BEGIN { print \"$1\"; for (i = $2; i < $3; i++) print $4 }"; }
+
+# Two inventories of 200,000 items, half of which are in both.
+rows 'serial,kind,room' 0 200000 'i ",kind" i % 10 ",room" i % 500' > north.csv
+rows 'Serial no.,model,custodian' 100000 300000 'i ",model" i % 100 ",person" i % 3000' > south.csv
+rows 'model,kind' 0 100 '"model" i ",kind" i % 10' > models.csv
+"$PROGRAM" init inventory "$example/inventory.map"
+for table in north south models; do "$PROGRAM" load inventory $table $table.csv; done
+"$PROGRAM" chase inventory
+"$PROGRAM" export inventory --to merged > summary
+printf 'equipment: 300,000 rows\nlocation: 100,500 rows\n300,000 unknowns\n' | diff - summary
+grep -qx '150007,kind7,person7,room7' merged/tables/equipment.csv
+
+# A conflict that takes a chain of 100,000 rows to explain.
+cat > chain.map <<'END'
+source same(a, b)
+source room(id, name)
+target at(id, place) key(id)
+target place(id, name) key(id)
+rule together: same(a, b) -> exists p: at(a, p), at(b, p)
+rule named: room(i, n) -> exists p: at(i, p), place(p, n)
+END
+rows 'a,b' 0 100000 'i * 7919 % 100000 "," i * 7919 % 100000 + 1' > same.csv
+printf 'id,name\n0,lab\n100000,hall\n' > room.csv
+"$PROGRAM" init chain chain.map
+for table in same room; do "$PROGRAM" load chain $table $table.csv; done
+code=0
+"$PROGRAM" chase chain 2> conflicts || code=$?
+test $code = 1
+test "$(grep -c '\.csv:' conflicts)" = 100002
+
+# A chase of 500 rounds, which is killed once it has reported one, and then resumed.
+cat > reach.map <<'END'
+source link(a, b)
+target reached(a)
+rule start: link("0", b) -> reached(b)
+rule follow: reached(a), link(a, b) -> reached(b)
+END
+rows 'a,b' 0 500 'i "," i + 1' > link.csv
+"$PROGRAM" init reach reach.map
+"$PROGRAM" load reach link link.csv
+mkfifo progress
+"$PROGRAM" chase reach > progress &
+chase=$!
+read -r first_round < progress
+kill -9 $chase 2> /dev/null || true  # It may have ended already.
+wait $chase || true
+test "$first_round" = 'round 1: 1 firing, 0 merges'
+"$PROGRAM" chase reach > resumed
+test "$(grep -c '^round 1:' resumed)" = 0
+test "$(tail -n 1 resumed)" = 'finished after 500 rounds'
+rows a 1 501 i > expected
+"$PROGRAM" show reach reached | diff expected -
