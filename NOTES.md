@@ -16,3 +16,22 @@
 5. A rule set that could invent placeholders forever is refused before any row is loaded.
 6. A crash loses at most the round in progress, and the resumed chase gives the same tables.
 7. A damaged store is reported, and never read as if it were whole.
+
+## Other rules
+- Values are compared exactly, as text: spaces, case and leading zeros count.
+- A CSV file is UTF-8 with commas. Blank lines and undeclared columns are ignored.
+- A quote inside a mapping's quoted text is doubled, and a quoted text can't be empty.
+- Every source has to be loaded before a chase. A file with only a header will do.
+- The same rows under another file name, or on other lines, count as changed, since messages name both.
+- A store's mapping can't be changed. To try another, make a new store.
+- A chase reports all the conflicts of the first round that has any, and doesn't save that round.
+  Later rounds may find more once those are mended. A conflict's rows aren't always the fewest possible.
+- Nothing is shown or exported until the chase has finished.
+- Once a key fills in an empty source cell, rules see that value in the source row too.
+- A table without a key can keep a row with placeholders that a later, fuller row makes redundant.
+- Placeholders are numbered from `?1` as they appear in the target tables, so a new load may renumber them.
+- A known value that's one or more `?` and then digits is written with one more `?`.
+- In the list of unknowns, rows are numbered as in a spreadsheet, with the header as row 1.
+- Commands on one store wait for each other, except that several can read at once.
+- Loading a damaged source again mends it, and `chase --restart` replaces damaged checkpoints. A
+  damaged manifest needs a new store.
