@@ -89,7 +89,6 @@ pub fn Equalities.equate(edit self, a: Value, b: Value) -> List<Value> {
   var moved = replace(edit @followers[dropped], [])
   moved.push(dropped)
   for at, value in moved {
-    invariant @leaders.size == old @leaders.size
     invariant every each, was in old @leaders {
       @leaders[each] == if moved[..at].has(each) { kept } else { was }
     }
