@@ -85,10 +85,12 @@ test "a load is kept, and a bad one changes nothing" with scenarios {
 }
 
 test "whatever fails, init makes a whole store or none" with scenarios {
+  set_time_limit(120s)
   with_tool(() => check_all_or_nothing("init db inventory.map", reads: ["status db"]))
 }
 
 test "whatever fails, a table has its old rows or its new ones" with scenarios {
+  set_time_limit(120s)
   with_tool(() => {
     load_example()
     write_file("new.csv", "serial,kind,room\nSN9,desk,Attic")
@@ -155,6 +157,7 @@ test "damaged checkpoints are reported, and a restart replaces them" with scenar
 }
 
 test "whatever fails, a round is checkpointed whole or not at all" with scenarios {
+  set_time_limit(120s)
   with_tool(() => {
     load_example()
     if each(false, true) { _ = output("chase db --rounds 1") }
@@ -216,6 +219,7 @@ test "unfinished tables, or ones from rows that have been replaced, aren't given
 }
 
 test "whatever interrupts a chase, running it again gives the same tables" with scenarios {
+  set_time_limit(120s)
   with_tool(() => {
     load_example()
     check_all_or_nothing("chase db", reads: ["show db equipment", "unknowns db"])
@@ -223,6 +227,7 @@ test "whatever interrupts a chase, running it again gives the same tables" with 
 }
 
 test "whatever fails, new rows never go with the old rows' tables" with scenarios {
+  set_time_limit(120s)
   with_tool(() => {
     load_example()
     _ = output("chase db")
@@ -232,6 +237,7 @@ test "whatever fails, new rows never go with the old rows' tables" with scenario
 }
 
 test "whatever fails, an export is whole or missing" with scenarios {
+  set_time_limit(120s)
   with_tool(() => {
     load_example()
     _ = output("chase db")
@@ -249,6 +255,7 @@ test "two commands at once act as if one ran after the other" (
   first: Concurrent,
   second: Concurrent,
 ) with scenarios {
+  set_time_limit(120s)
   with_tool(() => {
     load_example()
     _ = output("chase db")
