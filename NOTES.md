@@ -33,5 +33,7 @@
 - A known value that's one or more `?` and then digits is written with one more `?`.
 - In the list of unknowns, rows are numbered as in a spreadsheet, with the header as row 1.
 - Commands on one store wait for each other, except that several can read at once.
+- `status` checks every file before it prints anything. `load` checks only the manifest and its own
+  table, so that damaged sources can be mended one at a time.
 - Loading a damaged source again mends it, and `chase --restart` replaces damaged checkpoints. A
   damaged manifest needs a new store.

@@ -106,7 +106,11 @@ pub fn load(folder: Path, table: Str, file: Input) {
 }
 
 pub fn status(folder: Path) {
+  // It says nothing about a store until all of that store's files have been checked.
+  claim before Console.print(_) { Store.verify returned _ }
+
   saved = store.open(folder, :reading)
+  saved.verify()
   for table in mapping_of(saved).tables {
     if table.side is :target { continue }
     Console.print(match saved.source(table.name) {

@@ -156,6 +156,25 @@ test "damaged checkpoints are reported, and a restart replaces them" with scenar
   })
 }
 
+test "one changed byte in any file is reported by each command that speaks for the whole store"
+    with scenarios {
+  with_tool(() => {
+    load_example()
+    _ = output("chase db")
+    name = each("manifest", "data-1", "data-2", "data-3", "data-4")
+    var contents = read_file_bytes("db/{name}") else panic("the store has this file")
+    contents[contents.size - 1] ^= 1
+    write_file("db/{name}", contents)
+
+    stderr = "exchange: the store's file {name} is damaged\n"
+    for command in [
+      "status db", "chase db", "show db location", "unknowns db", "export db --to o",
+    ] {
+      expect run_command(command) == CommandResult { exit_code: 3, stderr }
+    }
+  })
+}
+
 test "whatever fails, a round is checkpointed whole or not at all" with scenarios {
   set_time_limit(120s)
   with_tool(() => {

@@ -70,6 +70,17 @@ pub fn Store.mapping(self) -> Str { @manifest.mapping }
 pub fn Store.round_count(self) -> Int { @manifest.round_count }
 pub fn Store.is_finished(self) -> Bool { @manifest.is_finished }
 
+// Fails if any of the data files is damaged.
+pub fn Store.verify(self) {
+  claim if succeeds {
+    (every _, extent in @manifest.sources { Store.read(_, extent) returned _ })
+      and if @manifest.rounds is some(extent) { Store.read(_, extent) returned _ }
+  }
+
+  for _, extent in @manifest.sources { _ = @read(extent) }
+  if @manifest.rounds is some(extent) { _ = @read(extent) }
+}
+
 // Returns none if the table hasn't been loaded.
 pub fn Store.source(self, table: Str) -> Source? {
   extent = try @manifest.sources.get(table)
@@ -138,6 +149,10 @@ fn Manifest.new_extent(edit self) -> Extent {
 fn Extent.name(self) -> Text { "{data_prefix}{@file}" }
 
 fn Store.read(self, extent: Extent) -> List<u8> {
+  claim if succeeds {
+    result.size == extent.size and crc.crc32c(0, result) == extent.checksum
+  }
+
   file = io.open("{@folder}/{extent.name()}") catch io.Error { reason: :missing, .. } {
     fail StoreError.damaged(extent.name())
   }
