@@ -98,8 +98,8 @@ fn is_tied(fact: Fact, block: [Fact]) -> Bool {
 
 // Chases to the end. Before each round, a second chase resumes from the checkpoints so far, and has
 // to do exactly the same. Returns the instance and its clashes.
-fn chase_with_resumes(problem: Problem) -> (Instance, List<Merge>) {
-  var replayed = instance_of(problem.mapping_text(), problem.source_files())
+fn chase_with_resumes(mapping: Str, files: [Text]) -> (Instance, List<Merge>) {
+  var replayed = instance_of(mapping, files)
   var chase = Chase.new(replayed)
   loop {
     var resumed = Chase.new(replayed)
@@ -112,6 +112,19 @@ fn chase_with_resumes(problem: Problem) -> (Instance, List<Merge>) {
       :finished => return (replayed, [])
     }
   }
+}
+
+// The unbroken chase's index gets the second pair last, and a resumed one's has them in order.
+test "a resumed chase cites the same row, when the earliest one in an index doesn't fit" {
+  mapping = """
+    source site(name) source pair(site, a, b)
+    target only(id, site) key(id) target found(site)
+    rule named: site(s), pair(s, _, _) -> only("one", s)
+    rule filled: pair(s, _, _) -> only("one", s)
+    rule wanted: only(_, s), pair(s, v, v) -> found(s)
+    """
+  (instance, _) = chase_with_resumes(mapping, ["name\nlab", "site,a,b\nlab,x,y\n,x,x\nlab,y,y"])
+  expect instance.steps.last() == :fired(Firing { rule: 2, rows: [0, 1] })
 }
 
 fn expect_sources_conflict(problem: Problem, instance: Instance, clashes: [Merge]) {
@@ -128,7 +141,7 @@ fn compare_with_model(problem: Problem) -> Ending {
   expect (cycles.find_cycle(mapping) is none) == problem.is_weakly_acyclic()
   if not problem.is_weakly_acyclic() { return :refused }
 
-  (instance, clashes) = chase_with_resumes(problem)
+  (instance, clashes) = chase_with_resumes(problem.mapping_text(), problem.source_files())
   if not clashes.is_empty() {
     expect problem.solve() is none
     expect_sources_conflict(problem, instance, clashes)
@@ -159,7 +172,7 @@ test "busier problems resume exactly, and their conflicts name enough rows" {
   set_time_limit(120s)
   for seed in 0..1000 {
     problem = model.busy_problem(seed)
-    (instance, clashes) = chase_with_resumes(problem)
+    (instance, clashes) = chase_with_resumes(problem.mapping_text(), problem.source_files())
     expect_sources_conflict(problem, instance, clashes.first_items(3))
   }
 }
