@@ -1,6 +1,11 @@
 // A mapping: the source and target tables, and the rules between them. Tables, columns, variables
 // and constants are referred to by their positions.
+part proofs/mapping
+
 import graph
+import ./meaning {
+  Choice, Tables, fills_head, has_head, has_term, is_match, satisfies_rule, value_of,
+}
 
 pub type Side = source | target
 
@@ -48,16 +53,57 @@ pub fn Rule.invents(self, term: Term) -> Bool {
 // mean the same as the whole, but a missing row then doesn't make the chase invent the others
 // again.
 pub fn Rule.split(self) -> List<Rule> {
-  var groups = graph.UnionFind.new()
-  for later, atom in @head {
-    for earlier, other in @head[..later] {
-      if atom.terms.any(term => @invents(term) and other.terms.has(term)) {
-        _ = groups.union(earlier, later)
+  claim every tables: Tables {
+    satisfies_rule(tables, self) == every each in result { satisfies_rule(tables, each) }
+  } by {
+    split_keeps_meaning(self, result, tables)
+  }
+
+  groups = @head_groups()
+  var heads = Map<Int, List<Atom>>()
+  for position, atom in @head {
+    invariant every at in 0..position {
+      heads.get(groups[at]) is some(head) and head.has(@head[at])
+    }
+
+    invariant every group, head in heads {
+      every member in head {
+        any at in 0..position { @head[at] == member and groups[at] == group }
       }
+    }
+
+    heads.get_or_insert(groups[position], []).push(atom)
+  }
+
+  parts = heads.map((_, head) => Rule { ..self, head })
+  prove is_split(self, parts)
+  parts
+}
+
+// Gives each atom of the head a number, which is the same for any two that share a placeholder.
+fn Rule.head_groups(self) -> List<Size> {
+  claim result.size == @head.size
+  claim every later, atom in @head {
+    every earlier in 0..later {
+      if @ties(atom, @head[earlier]) { result[earlier] == result[later] }
     }
   }
 
-  var heads = Map<Int, List<Atom>>()
-  for position, atom in @head { heads.get_or_insert(groups.find(position), []).push(atom) }
-  heads.map((_, head) => Rule { ..self, head })
+  var groups = graph.UnionFind.new()
+  for later, atom in @head {
+    invariant every at in 0..later { is_grouped(self, groups, at, at) }
+
+    for earlier, other in @head[..later] {
+      invariant every at in 0..later { is_grouped(self, groups, at, at) }
+      invariant is_grouped(self, groups, later, earlier)
+
+      if @ties(atom, other) { _ = groups.union(earlier, later) }
+    }
+  }
+
+  groups.labels(@head.size)
+}
+
+fn Rule.ties(self, atom: Atom, other: Atom) -> Bool {
+  atom.terms.any(term => @invents(term) and other.terms.has(term))
 }
