@@ -5,6 +5,7 @@ import bytes { Bytes }
 import ./equalities { Equalities, Value }
 import ./mapping { Mapping }
 import ./source { Source }
+import ./texts { Texts }
 
 pub data RowId { table: Int, row: Int }
 pub type Origin = line(Int) | step(Int)
@@ -29,44 +30,135 @@ pub type Instance {
   pub readonly equalities: Equalities,
   pub readonly steps: List<Step> = [],
   // The known values. The mapping's constants come first, and keep their numbers.
-  texts: Set<Text>,
+  pub readonly texts: Texts,
   tables: List<Rows>,
   uses: List<List<RowId>> = [],  // The rows that each placeholder was written to, oldest first.
+}
+  claim @tables.size == @mapping.tables.size
+    and every at, rows in @tables { rows.width == @mapping.tables[at].columns.size }
+
+  // So Equalities, which never joins two known numbers, never joins two different texts.
+  claim @equalities.known_count == @texts.count()
+  claim every number, constant in @mapping.constants { @texts.names(number, constant) }
+
+// The table was written with just the source's rows: each text's own number, and a placeholder for
+// each empty cell.
+pub spec fn Instance.holds_source(self, table: Int, source: Source) -> Bool {
+  0 <= table < @tables.size
+    and @tables[table].origins.size == source.lines.size
+    and @tables[table].cells.size == source.lines.size * @tables[table].width
+    and spell_cells(@texts, @tables[table].cells, source.cells)
+}
+
+// The values stand for as many of the cells.
+spec fn spell_cells(texts: Texts, values: [Value], cells: [Text]) -> Bool {
+  values.size <= cells.size and every at, value in values {
+    if cells[at] == "" { value >= texts.count() } else { texts.names(value, cells[at]) }
+  }
 }
 
 // `sources` has the rows of each source table, by its name.
 pub fn Instance.new(mapping: Mapping, sources: Map<Text, Source>) -> Instance {
-  var texts = Set.of(mapping.constants)
-  for _, source in sources {
-    for cell in source.cells {
-      if not cell.is_empty() { texts.add(cell) }
+  claim result.mapping == mapping
+  claim every number, table in mapping.tables {
+    if table.side is :source {
+      sources.get(table.name) is some(source) and result.holds_source(number, source)
     }
   }
 
-  equalities = Equalities.new(texts.size)
+  var texts = Texts.new()
+  for number, constant in mapping.constants {
+    invariant every done in 0..number { texts.names(done, mapping.constants[done]) }
+
+    if texts.number(constant) != number { panic("the parser lists each constant once") }
+  }
+
+  // The placeholders' numbers come after those of all the texts.
+  var numbered = List<List<Value?>>()
+  for number, table in mapping.tables {
+    invariant every done, constant in mapping.constants { texts.names(done, constant) }
+    invariant numbered.size == number and names_sources(texts, numbered, mapping, sources)
+
+    numbered.push(
+      if table.side is :source { texts.number_cells(sources[table.name].cells) } else { [] }
+    )
+  }
+
+  equalities = Equalities.new(texts.count())
   tables = mapping.tables.map(table => Rows { width: table.columns.size })
   var instance = Instance { mapping, equalities, texts, tables }
   for number, table in mapping.tables {
-    if table.side is :source { instance.add_source(number, sources[table.name]) }
+    invariant instance.mapping == mapping
+      and names_sources(instance.texts, numbered, mapping, sources)
+    invariant instance.tables.size == mapping.tables.size
+    invariant every at, rows in instance.tables {
+      if at >= number { rows.cells.is_empty() and rows.origins.is_empty() }
+    }
+
+    invariant every at, done in mapping.tables[..number] {
+      if done.side is :source {
+        sources.get(done.name) is some(source) and instance.holds_source(at, source)
+      }
+    }
+
+    if table.side is :source {
+      instance.add_source(number, sources[table.name], numbered[number])
+    }
   }
 
   instance
 }
 
-fn Instance.add_source(edit self, table: Int, source: Source) {
+spec fn names_sources(
+  texts: Texts,
+  numbered: [List<Value?>],
+  mapping: Mapping,
+  sources: Map<Text, Source>,
+) -> Bool {
+  numbered.size <= mapping.tables.size and every at, values in numbered {
+    if mapping.tables[at].side is :source {
+      sources.get(mapping.tables[at].name) is some(source)
+        and texts.names_cells(values, source.cells)
+    }
+  }
+}
+
+fn Instance.add_source(edit self, table: Int, source: Source, numbered: [Value?]) {
+  proved require @texts.names_cells(numbered, source.cells)
+  proved require 0 <= table < @tables.size
+    and @tables[table].cells.is_empty()
+    and @tables[table].origins.is_empty()
+  claim @holds_source(table, source) and @only_adds_to(table, old self)
+
   width = @tables[table].width
   @tables[table].file = source.file
   for row, line in source.lines {
-    values = source.cells[row * width..(row + 1) * width].map(cell => {
-      if cell.is_empty() {
-        @invent()
-      } else {
-        @texts.position(cell) else panic("new adds them all")
-      }
-    })
+    invariant @only_adds_to(table, old self)
+    invariant @tables[table].origins.size == row and @tables[table].cells.size == row * width
+    invariant spell_cells(@texts, @tables[table].cells, source.cells)
 
+    values = @fill_in(numbered[row * width..(row + 1) * width])
     _ = @add_row(table, values, :line(line))
   }
+}
+
+spec fn Instance.only_adds_to(self, table: Int, earlier: Instance) -> Bool {
+  identical(@texts, earlier.texts)
+    and @mapping == earlier.mapping
+    and @tables.size == earlier.tables.size
+    and every at, rows in earlier.tables {
+      @tables[at].width == rows.width and (at == table or @tables[at] == rows)
+    }
+}
+
+// Invents a placeholder for each value that's missing.
+fn Instance.fill_in(edit self, known: [Value?]) -> List<Value> {
+  claim identical(@texts, old @texts) and @mapping == old @mapping and @tables == old @tables
+  claim result.size == known.size and every at, value in result {
+    if known[at] is some(number) { value == number } else { value >= @texts.count() }
+  }
+
+  known.map(value => value else @invent())
 }
 
 fn Instance.invent(edit self) -> Value {
@@ -88,7 +180,7 @@ fn Instance.add_row(edit self, table: Int, values: [Value], origin: Origin) -> R
 pub fn Instance.row_count(self, table: Int) -> Int { @tables[table].origins.size }
 pub fn Instance.file_of(self, table: Int) -> Str { @tables[table].file }
 pub fn Instance.origin(self, id: RowId) -> Origin { @tables[id.table].origins[id.row] }
-pub fn Instance.text_of(self, known: Value) -> Str { @texts.key_at(known) }
+pub fn Instance.text_of(self, known: Value) -> Str { @texts.text_of(known) }
 
 pub fn Instance.uses_of(self, placeholder: Value) -> [RowId] {
   @uses[placeholder - @equalities.known_count]
@@ -190,10 +282,28 @@ fn Instance.can_merge(self, merge: Merge) -> Bool {
   @equalities.resolve(a) != @equalities.resolve(b) and not @equalities.clash(a, b)
 }
 
+// No text or written cell has changed since `earlier`, and nor has any value that was known.
+pub spec fn Instance.keeps(self, earlier: Instance) -> Bool {
+  (was, now) = (earlier.equalities, @equalities)
+  identical(@texts, earlier.texts)
+    and @mapping == earlier.mapping
+    and @tables.size == earlier.tables.size
+    and (every at, rows in earlier.tables {
+      @tables[at].width == rows.width
+        and rows.cells.is_prefix_of(@tables[at].cells)
+        and rows.origins.is_prefix_of(@tables[at].origins)
+    })
+    and was.leaders.size <= now.leaders.size
+    and every value, leader in was.leaders {
+      if leader < was.known_count { now.leaders[value] == leader }
+    }
+}
+
 // Takes a step, which is the only way that an instance changes. Returns the rows that it added, or
 // that now stand for something else.
 pub fn Instance.apply(edit self, take step: Step) -> List<RowId> {
   require @is_justified(step)
+  claim @keeps(old self)
 
   touched = match step {
     :fired(firing) => @fire(firing)
@@ -205,6 +315,8 @@ pub fn Instance.apply(edit self, take step: Step) -> List<RowId> {
 }
 
 fn Instance.fire(edit self, firing: Firing) -> List<RowId> {
+  claim @keeps(old self)
+
   var bindings = @bindings(firing), added = List<RowId>()
   for position in 0..@mapping.rules[firing.rule].head.size {
     atom = @mapping.rules[firing.rule].head[position]
