@@ -197,6 +197,32 @@ pub fn Instance.value(self, table: Int, row: Int, column: Int) -> Value {
   @equalities.resolve(@tables[table].cells[row * @tables[table].width + column])
 }
 
+// What a whole row stands for now.
+pub fn Instance.resolved(self, table: Int, row: Int) -> List<Value> {
+  claim @row_is(table, row, result)
+
+  @written(table, row).map(value => @equalities.resolve(value))
+}
+
+pub spec fn Instance.row_is(self, table: Int, row: Int, values: [Value]) -> Bool {
+  rows = @tables.get(table) else return false
+  values.size == rows.width and every column, value in values {
+    rows.cells.get(row * rows.width + column) is some(cell)
+      and @equalities.leaders.get(cell) == value
+  }
+}
+
+// These are the table's rows as they now stand, with none left out and none added.
+pub spec fn Instance.table_is(self, table: Int, rows: [List<Value>]) -> Bool {
+  count = @tables.get(table)?.origins.size else return false
+  (every row in 0..count {
+    any values in rows { @row_is(table, row, values) }
+  })
+    and every values in rows {
+      any row in 0..count { @row_is(table, row, values) }
+    }
+}
+
 // The two values that a merge equates, as they were written.
 pub fn Instance.values_of(self, merge: Merge) -> (Value, Value) {
   (

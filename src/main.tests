@@ -1,4 +1,5 @@
 // These tests run the real main on a simulated machine.
+import csv
 import server/scenarios {
   CommandResult, check_all_or_nothing, check_concurrent, read_file, read_file_bytes, run_command,
   write_file,
@@ -281,4 +282,53 @@ test "two commands at once act as if one ran after the other" (
     write_file("new.csv", "serial,kind,room\nSN9,desk,Attic")
     check_concurrent(first.arguments, second.arguments, reads: ["status db", "show db equipment"])
   })
+}
+
+// Loads the texts as one column, copies them to a target, and expects `show` to give them back.
+fn expect_round_trip(texts: [Text]) {
+  with_tool(() => {
+    quoted = texts.map(text => "\"{text.replace("\"", "\"\"")}\"")
+    write_file("copy.map", "source s(a) target t(a) key(a) rule copy: s(x) -> t(x)")
+    write_file("s.csv", "a\n{quoted.join("\n")}")
+    for command in ["init db copy.map", "load db s s.csv", "chase db"] { _ = output(command) }
+
+    shown = csv.rows(output("show db t"), ',') catch e { panic("show writes CSV: {e}") }
+    expect shown[1..].map(row => without_mark(row[0])) == Set.of(texts).keys()
+  })
+}
+
+fn without_mark(cell: Str) -> Text {
+  number = cell[cell.skip(0, "?")..]
+  is_marked = cell.starts_with("?") and number != "" and number.bytes.all(c => c.is_digit())
+  if is_marked { cell[1..] } else { cell }
+}
+
+type Known = Text where it.size > 0
+
+test "any texts stay apart, and come out as they went in" (texts: List<Known>) with scenarios {
+  expect_round_trip(texts.map(text => Text(text)))
+}
+
+test "texts that look like labels, like CSV or like each other do too" with scenarios {
+  expect_round_trip([
+    "?1",
+    "??1",
+    "?01",
+    "?",
+    "1",
+    "01",
+    " 1",
+    " ",
+    "a",
+    "A",
+    "a,b",
+    "\"",
+    "\n",
+    "\r",
+    "\r\n",
+    "\u{feff}a",
+    "=1",
+    "\u{0}",
+    "1",
+  ])
 }
