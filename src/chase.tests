@@ -1,7 +1,8 @@
 import ./conflict
 import ./cycles
-import ./model { Fact, Problem, is_placeholder }
+import ./model { Fact, Problem, says_no_more }
 import ./samples { instance_of }
+import ./solution { Solution }
 
 // Returns how many steps each round took, and then how many live rows the last table has.
 fn outline(mapping: Str, files: [Text]) -> (List<Int>, Int) {
@@ -62,38 +63,28 @@ test "a round reports all of its clashes" {
     and clashes.map(clash => (clash.first, clash.second)) == [(0, 2), (1, 3)]
 }
 
-// Every row of the instance, in the model's form.
+// The target tables as they're written out, and the sources, which never are, with the same labels.
 fn facts_of(instance: Instance) -> List<Fact> {
-  var facts = List<Fact>()
-  for table, width in model.widths {
+  tables = Solution.of(instance)
+  var facts = model.read_targets(model.targets.map(table => tables.table_csv(table)))
+  model.expect_unknowns(facts, tables.unknowns_csv())
+
+  // Labels are given in the order that placeholders appear in the targets.
+  var labeled = Set<Value>()
+  for table in model.targets + [0, 1] {
     for row in 0..instance.row_count(table) {
-      cells = List.filled_by(width, column => {
+      cells = List.filled_by(model.widths[table], column => {
         value = instance.value(table, row, column)
-        if instance.equalities.is_known(value) { Text(instance.text_of(value)) } else { "?{value}" }
+        if instance.equalities.is_known(value) { return Text(instance.text_of(value)) }
+        labeled.add(value)
+        "?{(labeled.position(value) else panic("it was just added")) + 1}"
       })
 
-      facts.push_unique(Fact { table, cells })
+      if not model.targets.has(table) { facts.push_unique(Fact { table, cells }) }
     }
   }
 
   facts
-}
-
-// Whether some values for the placeholders make each of `facts` one of `others`. Facts that no
-// placeholder ties together are tried apart, or the search would take too long.
-fn says_no_more(facts: [Fact], others: [Fact]) -> Bool {
-  var left = copy facts
-  while left.pop() is some(first) {
-    var block: List<Fact> = [first]
-    while left.find_where(fact => is_tied(fact, block)) is some(at) { block.push(left.remove(at)) }
-    if model.matches(block, others, Map(), is_placeholder, false).is_empty() { return false }
-  }
-
-  true
-}
-
-fn is_tied(fact: Fact, block: [Fact]) -> Bool {
-  fact.cells.any(cell => is_placeholder(cell) and block.any(other => other.cells.has(cell)))
 }
 
 // Chases to the end. Before each round, a second chase resumes from the checkpoints so far, and has
@@ -134,6 +125,11 @@ fn expect_sources_conflict(problem: Problem, instance: Instance, clashes: [Merge
   }
 }
 
+fn expect_satisfied(problem: Problem, facts: [Fact]) {
+  expect model.missing_head(problem.laws, facts, 0) is none
+  expect model.broken_key(problem.keys, facts) is none
+}
+
 type Ending = refused | conflicted | solved
 
 fn compare_with_model(problem: Problem) -> Ending {
@@ -149,8 +145,7 @@ fn compare_with_model(problem: Problem) -> Ending {
   }
 
   facts = facts_of(instance)
-  expect model.missing_head(problem.laws, facts, 0) is none
-  expect model.broken_key(problem.keys, facts) is none
+  expect_satisfied(problem, facts)
   expect problem.solve() is some(wanted)
     and says_no_more(facts, wanted)
     and says_no_more(wanted, facts)
@@ -168,11 +163,12 @@ test "a run of problems agrees with the model, and ends in each way" {
 }
 
 // These are too large for the model to solve whole.
-test "busier problems resume exactly, and their conflicts name enough rows" {
+test "busier problems resume exactly, and end satisfied or in conflicts that name enough rows" {
   set_time_limit(120s)
   for seed in 0..1000 {
     problem = model.busy_problem(seed)
     (instance, clashes) = chase_with_resumes(problem.mapping_text(), problem.source_files())
     expect_sources_conflict(problem, instance, clashes.first_items(3))
+    if clashes.is_empty() { expect_satisfied(problem, facts_of(instance)) }
   }
 }

@@ -4,6 +4,7 @@ import server/scenarios {
   CommandResult, check_all_or_nothing, check_concurrent, read_file, read_file_bytes, run_command,
   write_file,
 }
+import ./model { Problem, says_no_more }
 
 const example = embed "../example/"
 
@@ -331,4 +332,39 @@ test "texts that look like labels, like CSV or like each other do too" with scen
     "\u{0}",
     "1",
   ])
+}
+
+// Each round is a run of its own, so all of them go through the checkpoints.
+fn compare_commands_with_model(problem: Problem) {
+  write_file("random.map", problem.mapping_text())
+  expect run_command("init db random.map").exit_code
+    == if problem.is_weakly_acyclic() { 0 } else { 2 }
+  if not problem.is_weakly_acyclic() { return }
+
+  for table, text in problem.source_files() {
+    write_file("t{table}.csv", text)
+    _ = output("load db t{table} t{table}.csv")
+  }
+
+  var chased = run_command("chase db --rounds 1")
+  while chased.stdout.contains("not finished") { chased = run_command("chase db --rounds 1") }
+  solved = problem.solve()
+  expect chased.exit_code == if solved is none { 1 } else { 0 }
+  wanted = solved?.filter(fact => model.targets.has(fact.table)) else return
+
+  _ = output("export db --to out")
+  shown = model.targets.map(table => output("show db t{table}"))
+  for at, table in model.targets { expect read_file("out/tables/t{table}.csv") == shown[at] }
+  expect read_file("out/unknowns.csv") == output("unknowns db")
+
+  written = model.read_targets(shown)
+  model.expect_unknowns(written, output("unknowns db"))
+  expect model.broken_key(problem.keys, written) is none
+  expect says_no_more(written, wanted) and says_no_more(wanted, written)
+}
+
+test "the tables that show and export write agree with the model" with scenarios {
+  set_time_limit(120s)
+  problem = model.random_problem(each(0..200))
+  with_tool(() => compare_commands_with_model(problem))
 }

@@ -1,6 +1,7 @@
 // A slow and obvious chase, written from the spec, and random problems to try it on. It uses none
 // of the engine's code. A cell or a term is a text: "?…" is a placeholder, a capital letter is a
 // known value, and a small letter is a variable.
+import csv
 import random { Rng }
 
 pub data Fact { table: Int, cells: List<Text> }
@@ -10,6 +11,7 @@ pub data Law { body: List<Fact>, head: List<Fact> }
 pub data Problem { keys: List<List<List<Int>>>, laws: List<Law>, facts: List<Fact> }
 
 pub const widths = [2, 2, 2, 2, 3]
+pub const targets: List<Int> = [2, 3, 4]
 
 pub fn is_placeholder(cell: Str) -> Bool { cell.starts_with("?") }
 fn is_variable(term: Str) -> Bool { term[0] is 'a'..='z' }
@@ -241,4 +243,52 @@ pub fn Problem.is_weakly_acyclic(self) -> Bool {
   }
 
   not invents.any(((from, to)) => reaches.has((to, from)))
+}
+
+// Whether some values for the placeholders make each of `facts` one of `others`. Facts that no
+// placeholder ties together are tried apart, or the search would take too long.
+pub fn says_no_more(facts: [Fact], others: [Fact]) -> Bool {
+  var left = copy facts
+  while left.pop() is some(first) {
+    var block: List<Fact> = [first]
+    while left.find_where(fact => is_tied(fact, block)) is some(at) { block.push(left.remove(at)) }
+    if matches(block, others, Map(), is_placeholder, false).is_empty() { return false }
+  }
+
+  true
+}
+
+fn is_tied(fact: Fact, block: [Fact]) -> Bool {
+  fact.cells.any(cell => is_placeholder(cell) and block.any(other => other.cells.has(cell)))
+}
+
+fn csv_rows(text: Str) -> List<List<Text>> {
+  csv.rows(text, ',') catch e { panic("the engine writes CSV: {e}") }
+}
+
+// Reads a CSV text for each target.
+pub fn read_targets(files: [Text]) -> List<Fact> {
+  var facts = List<Fact>()
+  for at, table in targets {
+    rows = csv_rows(files[at])
+    expect rows[0] == List.filled_by(widths[table], column => "c{column}")
+    for cells in rows[1..] { facts.push(Fact { table, cells }) }
+  }
+
+  expect Set.of(facts).size == facts.size
+  facts
+}
+
+// The list of unknowns has to name each cell that holds a placeholder, once, and no others.
+pub fn expect_unknowns(written: [Fact], list: Str) {
+  var places = List<Text>()
+  for table in targets {
+    for row, fact in written.filter(each => each.table == table) {
+      for column, cell in fact.cells {
+        if is_placeholder(cell) { places.push("{cell},t{table},{row + 2},c{column}") }
+      }
+    }
+  }
+
+  expect csv_rows(list)[1..].map(line => line[..4].join(",")).sorted() == places.sorted()
 }
