@@ -54,3 +54,14 @@ pub spec fn satisfies_rule(tables: Tables, rule: Rule) -> Bool {
     if is_match(rule.body, choice.values, tables) { has_head(rule, choice.values, tables) }
   }
 }
+
+// Rows that agree on the key are the same row.
+pub spec fn obey_key(first: [Value], second: [Value], key: [Int]) -> Bool {
+  first == second or any column in key { first.get(column) != second.get(column) }
+}
+
+pub spec fn satisfies_key(rows: [Row], key: [Int]) -> Bool {
+  every first in rows {
+    every second in rows { obey_key(first, second, key) }
+  }
+}
