@@ -2,17 +2,14 @@
 // takes hints from the plans, but is proved to pass no bad tables whatever those say.
 import ./lookup { Lookup }
 import ./mapping { Mapping }
-import ./meaning { Tables, obey_key, satisfies_key }
+import ./meaning { Tables, obey_key, satisfies, satisfies_key, satisfies_rule }
+import ./rule_audit { check_rule }
 
-pub type Violation = key(table: Text)
+pub type Violation = key(table: Text) | rule(name: Text)
 
 pub fn find_violation(mapping: Mapping, tables: Tables) -> Violation? {
   require tables.size == mapping.tables.size
-  claim if result is none {
-    every number, table in mapping.tables {
-      every key in table.keys { satisfies_key(tables[number], key) }
-    }
-  }
+  claim if result is none { satisfies(tables, mapping) }
 
   var lookup = Lookup.new(tables)
   for number, table in mapping.tables {
@@ -28,6 +25,13 @@ pub fn find_violation(mapping: Mapping, tables: Tables) -> Violation? {
       lookup.ensure_index(number, key)
       if not check_key(lookup, number, key) { return :key(table.name) }
     }
+  }
+
+  for number, rule in mapping.rules {
+    invariant identical(lookup.tables, tables)
+    invariant every done in mapping.rules[..number] { satisfies_rule(tables, done) }
+
+    if not check_rule(edit lookup, mapping, rule) { return :rule(rule.name) }
   }
 
   none
@@ -49,7 +53,7 @@ fn check_key(lookup: Lookup, table: Int, key: [Int]) -> Bool {
       return false
     }
 
-    prove every rival, other in rows { obey_key(row, other, key) }
+    prove every other in rows { obey_key(row, other, key) }
   }
 
   true

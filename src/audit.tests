@@ -1,3 +1,6 @@
+import random
+import ./meaning { Row }
+import ./model { Fact, Problem }
 import ./parser
 
 fn violation(mapping_text: Str, tables: Tables) -> Violation? {
@@ -10,4 +13,61 @@ test "each key is checked, on all of its columns" {
   expect violation(keyed, [[[1, 2, 3], [2, 2, 4], [3, 3, 3], [1, 2, 3]]]) is none
   expect violation(keyed, [[[1, 2, 3], [2, 5, 5], [1, 2, 4]]]) == :key("t")
   expect violation(keyed, [[[1, 2, 3], [2, 5, 5], [4, 2, 3]]]) == :key("t")
+}
+
+test "a head needs one value for a placeholder, in all of its atoms" {
+  tied = "source s(a) target t(a, b) target u(b) rule r: s(x) -> exists p: t(x, p), u(p)"
+  expect violation(tied, [[[1]], [[1, 7], [1, 8]], [[8]]]) is none
+  expect violation(tied, [[[1]], [[1, 7], [2, 8]], [[8]]]) == :rule("r")
+  expect violation(tied, [[[1]], [], []]) == :rule("r")
+  expect violation(tied, [[], [], []]) is none
+}
+
+// Expects the audit and the model to give the same verdict, and returns it.
+fn is_satisfied(problem: Problem, facts: [Fact]) -> Bool {
+  parsed = parser.parse(problem.mapping_text())
+  var cells = copy parsed.constants, tables: Tables = [[], [], [], [], []]
+  for fact in facts {
+    for cell in fact.cells { cells.push_unique(cell) }
+    tables[fact.table].push(fact.cells.map(cell => cells.find(cell) else panic("it was added")))
+  }
+
+  wanted = model.missing_head(problem.laws, facts, 0) is none
+    and model.broken_key(problem.keys, facts) is none
+  expect (find_violation(parsed, tables) is none) == wanted
+  wanted
+}
+
+test "the audit agrees with the model on solutions, and on those with a row lost or changed" {
+  set_time_limit(120s)
+  var verdicts = List<Bool>()
+  for seed in 0..3000 {
+    problem = model.random_problem(seed)
+    if not problem.is_weakly_acyclic() { continue }
+    solved = problem.solve() else continue
+    expect is_satisfied(problem, solved)
+
+    var rng = random.new(seed), lost = copy solved, changed = copy solved
+    _ = lost.remove(rng.below(solved.size))
+    changed[rng.below(solved.size)].cells[rng.below(2)] = "B"
+    for facts in [lost, changed] { verdicts.push(is_satisfied(problem, facts)) }
+  }
+
+  expect [true, false].all(verdict => verdicts.count(each => each == verdict) >= 1000)
+}
+
+test "a join that would be quadratic from one start, or without stopping early, isn't" {
+  body = each("a(x, s), b(_, s)", "b(_, s), a(x, s)", "a(x, s), b(y, s), c(y)")
+  text = "source a(x, s) source b(y, s) target c(y) target t(x) rule r: {body} -> t(x)"
+  rows = List<Row>.filled_by(20_000, id => [id, 0])
+  heads = List<Row>.filled_by(20_000, id => [id])
+  expect violation(text, [rows, rows, [[7]], heads]) is none
+  expect violation(text, [rows, rows, [[7]], heads[..19_999]]) == :rule("r")
+}
+
+test "a join that's long from every start is still checked to its end" {
+  closure = "target t(a, b) rule r: t(x, y), t(y, z) -> t(x, z)"
+  pairs = List<Row>.filled_by(400, at => [at / 20, at % 20])
+  expect violation(closure, [pairs]) is none
+  expect violation(closure, [pairs[..399]]) == :rule("r")
 }

@@ -1,7 +1,7 @@
 // What it means for tables to satisfy a mapping. The claims about rules and keys are stated in
 // these terms, so this file uses none of the code that they judge.
 import ./equalities { Value }
-import ./mapping { Atom, Rule, Term }
+import ./mapping { Atom, Mapping, Rule, Term }
 
 pub type Row = List<Value>
 
@@ -63,5 +63,34 @@ pub spec fn obey_key(first: [Value], second: [Value], key: [Int]) -> Bool {
 pub spec fn satisfies_key(rows: [Row], key: [Int]) -> Bool {
   every first in rows {
     every second in rows { obey_key(first, second, key) }
+  }
+}
+
+pub spec fn satisfies(tables: Tables, mapping: Mapping) -> Bool {
+  tables.size == mapping.tables.size
+    and (every rule in mapping.rules { satisfies_rule(tables, rule) })
+    and every number, table in mapping.tables {
+      every key in table.keys { satisfies_key(tables[number], key) }
+    }
+}
+
+// A check on these definitions: under a rule that copies one table to another, no row is lost.
+pub proof fn a_copy_loses_nothing(tables: Tables, rule: Rule, id: Value, value: Value) {
+  require tables.size == 2, satisfies_rule(tables, rule), tables[0].has([id, value])
+  require rule.body == [Atom { table: 0, terms: [:variable(0), :variable(1)] }]
+  require rule.head == [Atom { table: 1, terms: [:variable(0), :variable(1)] }]
+  claim tables[1].has([id, value])
+
+  choice = Choice { values: [id, value] }
+  prove spells(rule.body[0], choice.values, [id, value])
+  prove is_match(rule.body, choice.values, tables)
+  prove has_term(rule.body, rule.body[0].terms[0]) and has_term(rule.body, rule.body[0].terms[1])
+  prove every filled: Choice {
+    every row in tables[1] {
+      if fills_head(rule, choice.values, filled.values, tables)
+          and spells(rule.head[0], filled.values, row) {
+        row == [id, value]
+      }
+    }
   }
 }

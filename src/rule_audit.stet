@@ -1,0 +1,241 @@
+// The audit of one rule: it goes through the body's matches, and finds a head for each. The plan
+// says which atom to take next, what to look it up by, and which variables are no longer needed.
+import ./equalities { Value }
+import ./lookup { Lookup }
+import ./mapping { Atom, Mapping, Rule, Term }
+import ./meaning {
+  Choice, Tables, fills_head, has_head, is_match, satisfies_rule, spells, value_of,
+}
+import ./plan { Join, Probe, plan_rule }
+
+// The values that a search has found so far, for some of a rule's variables.
+type Partial = List<Value?>
+
+data Search { lookup: read Lookup, rule: read Rule, head_joins: [Join] }
+
+// `more` has all the values that `fewer` has.
+spec fn extends(more: [Value?], fewer: [Value?]) -> Bool {
+  every variable, value in fewer {
+    value is none or (variable < more.size and more[variable] == value)
+  }
+}
+
+// The head is there for each match of the body that has these values.
+spec fn is_covered(rule: Rule, values: [Value?], tables: Tables) -> Bool {
+  every choice: Choice {
+    if extends(choice.values, values) and is_match(rule.body, choice.values, tables) {
+      has_head(rule, choice.values, tables)
+    }
+  }
+}
+
+pub fn check_rule(edit lookup: Lookup, mapping: Mapping, rule: Rule) -> Bool {
+  claim identical(lookup.tables, old lookup.tables)
+  claim if result { satisfies_rule(lookup.tables, rule) }
+
+  plan = plan_rule(mapping, rule)
+
+  // One start can take far longer than another, so first look for one that takes linear time.
+  row_count = (rule.body + rule.head).sum(atom => lookup.tables[atom.table].size)
+  for join in plan.body {
+    invariant identical(lookup.tables, old lookup.tables)
+
+    var budget = 2 * row_count
+    if check_by(edit lookup, rule, join, plan.head, edit budget) { return true }
+    if budget >= 0 { return false }
+  }
+
+  // Otherwise start at a target if there is one, as the chase did when that first had rows.
+  start = rule.body.find_where(atom => mapping.tables[atom.table].side is :target) else 0
+  var unlimited = Int.max_value()
+  check_by(edit lookup, rule, plan.body[start], plan.head, edit unlimited)
+}
+
+fn check_by(
+  edit lookup: Lookup,
+  rule: Rule,
+  join: Join,
+  head_joins: [Join],
+  edit budget: Int,
+) -> Bool {
+  claim identical(lookup.tables, old lookup.tables)
+  claim if result { satisfies_rule(lookup.tables, rule) }
+
+  for probe in join.probes + head_joins.flat_map(each => each.probes) {
+    invariant identical(lookup.tables, old lookup.tables)
+
+    lookup.ensure_index(probe.table, probe.columns)
+  }
+
+  search = Search { lookup, rule, head_joins }
+  search.covers(join.probes, List<Value?>.filled(rule.variables.size, none), edit budget)
+}
+
+// Each row that's tried comes out of the budget, and it gives up if that goes below 0.
+fn Search.covers(self, probes: [Probe], values: Partial, edit budget: Int) -> Bool {
+  claim if result { is_covered(@rule, values, @lookup.tables) }
+
+  probe = probes.first() else return @finds_head(values)
+  atom = @rule.body[probe.atom]
+  rows = @candidates(atom, probe, values)
+  may_repeat =
+    rows.size > 1 and probes.size > 1 and probe.outputs.size < probe.binds.count(binds => binds)
+  var seen = Set<Partial>()
+  for at, row in rows {
+    invariant every each: Partial {
+      if seen.has(each) { is_covered(@rule, each, @lookup.tables) }
+    }
+
+    invariant every done in rows[..at] { @covers_row(atom, done, values) }
+
+    budget -= 1
+    if budget < 0 { return false }
+
+    bound = bind(atom, @lookup.tables[atom.table][row], values) else continue
+    next = without_unneeded(bound, probe)
+    if not (may_repeat and seen.has(next)) and not @covers(probes[1..], next, edit budget) {
+      return false
+    }
+
+    prove is_covered(@rule, next, @lookup.tables)
+    prove @covers_row(atom, row, values)
+
+    // The atom only has to exist, so its other rows would lead to the same.
+    if next == values { return true }
+    if may_repeat { seen.put(next) }
+  }
+
+  true
+}
+
+// The same as `is_covered`, for the matches that use this row for the atom.
+spec fn Search.covers_row(self, atom: Atom, row: Int, values: [Value?]) -> Bool {
+  rows = @lookup.tables.get(atom.table) else return false
+  cells = rows.get(row) else return false
+  every choice: Choice {
+    if extends(choice.values, values)
+        and spells(atom, choice.values, cells)
+        and is_match(@rule.body, choice.values, @lookup.tables) {
+      has_head(@rule, choice.values, @lookup.tables)
+    }
+  }
+}
+
+fn Search.finds_head(self, values: Partial) -> Bool {
+  claim if result { is_covered(@rule, values, @lookup.tables) }
+
+  join = @cheapest_head_join(values)
+  if not @is_ready(join, values) {
+    panic("a plan sets the shared variables, and joins the whole head")
+  }
+
+  filled = @fill(join.probes, values) else return false
+  prove is_match(@rule.head, filled, @lookup.tables)
+  prove every choice: Choice {
+    if extends(choice.values, values) {
+      fills_head(@rule, choice.values, Choice { values: filled }.values, @lookup.tables)
+    }
+  }
+
+  true
+}
+
+fn Search.cheapest_head_join(self, values: Partial) -> read Join {
+  from self
+
+  if @head_joins.size == 1 { return @head_joins[0] }
+  @head_joins.min_by(
+    join => @candidates(@rule.head[join.probes[0].atom], join.probes[0], values).size
+  ) else panic("a head has an atom")
+}
+
+// This is all that the proof needs of a plan.
+fn Search.is_ready(self, join: Join, values: Partial) -> Bool {
+  every at, atom in @rule.head {
+    join.probes.any(probe => probe.atom == at)
+      and atom.terms.all(term => known(term, values) is not none or @rule.invents(term))
+  }
+}
+
+// Looks for values that make rows of these atoms of the head.
+fn Search.fill(self, probes: [Probe], take values: Partial) -> Partial? {
+  claim if result is some(filled) {
+    extends(filled, old values) and every probe in probes {
+      @rule.head.get(probe.atom) is some(atom) and is_match([atom], filled, @lookup.tables)
+    }
+  }
+
+  probe = probes.first() else return values
+  atom = @rule.head[probe.atom]
+  for row in @candidates(atom, probe, values) {
+    bound = bind(atom, @lookup.tables[atom.table][row], values) else continue
+    filled = @fill(probes[1..], bound)
+    if filled is not none or probe.outputs.is_empty() { return filled }
+  }
+
+  none
+}
+
+fn Search.candidates(self, atom: Atom, probe: Probe, values: Partial) -> [Int] {
+  from self
+  claim 0 <= atom.table < @lookup.tables.size and every choice: Choice {
+    every at, row in @lookup.tables[atom.table] {
+      if extends(choice.values, values) and spells(atom, choice.values, row) { result.has(at) }
+    }
+  }
+
+  @lookup.candidates(atom.table, probe.columns, column => known(try atom.terms.get(column), values))
+}
+
+fn known(term: Term, values: [Value?]) -> Value? {
+  claim result == value_of(term, values)
+
+  match term {
+    :constant(constant) => constant
+    :variable(variable) => try values.get(variable)
+  }
+}
+
+// Adds just the values that make the atom into this row, or returns none if none could.
+fn bind(atom: Atom, row: [Value], values: Partial) -> Partial? {
+  claim if result is some(bound) { extends(bound, values) and spells(atom, bound, row) }
+  claim every choice: Choice {
+    if extends(choice.values, values) and spells(atom, choice.values, row) {
+      result is some(bound) and extends(choice.values, bound)
+    }
+  }
+
+  if row.size != atom.terms.size { return none }
+
+  var bound = values
+  for column, term in atom.terms {
+    invariant extends(bound, values)
+    invariant every done in 0..column { value_of(atom.terms[done], bound) == row[done] }
+    invariant every choice: Choice {
+      if extends(choice.values, values) and spells(atom, choice.values, row) {
+        extends(choice.values, bound)
+      }
+    }
+
+    if term is :variable(variable) and bound[variable] is none {
+      bound[variable] = row[column]
+    } else if known(term, bound) != row[column] {
+      return none
+    }
+  }
+
+  bound
+}
+
+// Forgets the variables that the probe set and nothing later uses.
+fn without_unneeded(take values: Partial, probe: Probe) -> Partial {
+  claim extends(old values, result)
+
+  for column, term in probe.terms {
+    if probe.binds[column] and not probe.outputs.has(column) and term is :variable(variable) {
+      values[variable] = none
+    }
+  }
+
+  values
+}
