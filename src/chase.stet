@@ -34,6 +34,9 @@ pub fn Chase.new(take instance: Instance) -> Chase {
   Chase { live: Live.new(instance), plans, order, reported }
 }
 
+// Frees the indexes.
+pub fn Chase.into_instance(take self) -> Instance { (take @live).into_instance() }
+
 pub fn Chase.run_round(edit self) -> Round {
   changed = List.filled_by(@live.instance.mapping.tables.size, table => @live.take_changed(table))
   triggers = @order.map(rule => find_triggers(edit @live, rule, @plans[rule], changed))

@@ -144,6 +144,8 @@ pub fn run_chase(folder: Path, max_rounds: Int?, restarts: Bool) {
         Console.print("round {saved.round_count()}: {summary(steps)}")
       }
       :finished => {
+        instance = chase.into_instance()
+        _ = Solution.of(instance)  // This audits the tables, in case a round missed a step.
         saved.finish()
         break
       }

@@ -40,6 +40,8 @@ pub fn Live.new(take instance: Instance) -> Live {
   live
 }
 
+pub fn Live.into_instance(take self) -> Instance { take @instance }
+
 pub fn Live.fire(edit self, take firing: Firing) {
   // allow(slow-guard): Checking each step only reads the few rows that it names.
   added = @instance.apply(:fired(firing))

@@ -3,7 +3,9 @@ import cli
 import error
 import io
 import system
+import ./audit { Violation }
 import ./commands { Conflicts, Input, Refused }
+import ./solution
 import ./store { StoreError }
 
 // Maps rows from one schema into another.
@@ -33,6 +35,9 @@ ExportOptions is cli.Cli { to as "--to FOLDER" }
 const exit_conflict: u8 = 1
 const exit_refused: u8 = 2
 const exit_file_problem: u8 = 3
+
+// No command, however it's reached, marks a store finished unless its tables have passed the audit.
+claim before store.Store.finish(_) { solution.Solution.of returned _ }
 
 fn read_input(file: cli.File) -> Input {
   Input { name: file.text(), text: io.read_text(file.path()) }
@@ -66,6 +71,15 @@ fn report_store_error(problem: StoreError) -> u8 {
   }
 }
 
+fn report_violation(violation: Violation) -> u8 {
+  broken = match violation {
+    :key(table) => "a key of {table}"
+    :rule(name) => "the rule {name}"
+  }
+
+  report(exit_file_problem, "the store's tables don't satisfy {broken}, so try chase --restart")
+}
+
 fn main() -> u8 {
   command = cli.read<Command>("exchange") catch e { return cli.report(e) }
   run(command) catch failure {
@@ -77,6 +91,7 @@ fn main() -> u8 {
       )
       Refused(refused) => report(exit_refused, refused.message, refused.details)
       StoreError(problem) => report_store_error(problem)
+      Violation(violation) => report_violation(violation)
       io.Error(e) => report(exit_file_problem, e.unquoted())
       error.Error(e) => io.report(exit_file_problem, "exchange: {e}")
     }

@@ -4,7 +4,9 @@ import server/scenarios {
   CommandResult, check_all_or_nothing, check_concurrent, read_file, read_file_bytes, run_command,
   write_file,
 }
+import ./instance { Firing, Step }
 import ./model { Problem, says_no_more }
+import ./source { Source }
 
 const example = embed "../example/"
 
@@ -367,4 +369,37 @@ test "the tables that show and export write agree with the model" with scenarios
   set_time_limit(120s)
   problem = model.random_problem(each(0..200))
   with_tool(() => compare_commands_with_model(problem))
+}
+
+// Writes the store that a faulty chase would: its steps are all allowed, but some were never taken.
+fn write_store_that_stopped_early(fired_rows: [Int]) {
+  var disk = system.FakeDisk.new()
+  with Fs, Disk, FileInfo, FileControl = edit disk {
+    store.create("db", "source s(a, b) target t(a, b) key(a) rule copy: s(x, y) -> t(x, y)")
+    var saved = store.open("db", :writing)
+    _ = saved.put_source("s", Source { file: "s.csv", lines: [2, 3], cells: ["1", "x", "1", ""] })
+    saved.add_round(fired_rows.map(row => Step.fired(Firing { rule: 0, rows: [row] })))
+    saved.finish()
+  }
+
+  for name in ["db/manifest", "db/data-1", "db/data-2"] { write_file(name, disk.files[name]) }
+}
+
+test "tables that lack a firing or a merge aren't given out, and a restart mends them"
+    with scenarios {
+  with_tool(() => {
+    lacks_firing = each(true, false)
+    write_store_that_stopped_early(if lacks_firing { [0] } else { [0, 1] }) catch _ {
+      panic("the fake disk works")
+    }
+
+    broken = if lacks_firing { "the rule copy" } else { "a key of t" }
+    stderr = "exchange: the store's tables don't satisfy {broken}, so try chase --restart\n"
+    for command in ["show db t", "unknowns db", "export db --to out"] {
+      expect run_command(command) == CommandResult { exit_code: 3, stderr }
+    }
+
+    _ = output("chase db --restart")
+    expect output("show db t") == "a,b\n1,x\n"
+  })
 }

@@ -1,8 +1,9 @@
 // The target tables and their remaining unknowns, as CSV.
 import csv
+import ./audit
 import ./equalities { Value }
 import ./instance { Instance }
-import ./meaning { Row, Tables }
+import ./meaning { Row, Tables, satisfies }
 
 pub type Solution {
   instance: read Instance,
@@ -12,10 +13,15 @@ pub type Solution {
   claim @tables.size == @instance.mapping.tables.size
   claim every number, rows in @tables { @instance.table_is(number, rows) }
 
+  // Only tables that satisfy every rule and key can be written out.
+  claim satisfies(@tables, @instance.mapping)
+
+// Fails with a Violation if the chase has left something undone.
 pub fn Solution.of(instance: Instance) -> Solution {
-  claim identical(result.instance, instance)
+  claim if succeeds { identical(result.instance, instance) }
 
   tables = List.filled_by(instance.mapping.tables.size, table => rows_of(instance, table))
+  if audit.find_violation(instance.mapping, tables) is some(violation) { fail violation }
   Solution { instance, unknowns: unknowns_in(instance, tables), tables }
 }
 
