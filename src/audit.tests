@@ -70,4 +70,9 @@ test "a join that's long from every start is still checked to its end" {
   pairs = List<Row>.filled_by(400, at => [at / 20, at % 20])
   expect violation(closure, [pairs]) is none
   expect violation(closure, [pairs[..399]]) == :rule("r")
+
+  // Only one of the first atom's rows leads to a missing head, wherever that row is.
+  var with_stray = copy pairs
+  with_stray.insert(each(0..20), [20, 0])
+  expect violation(closure, [with_stray]) == :rule("r")
 }

@@ -1,5 +1,6 @@
 // The audit of one rule: it goes through the body's matches, and finds a head for each. The plan
 // says which atom to take next, what to look it up by, and which variables are no longer needed.
+import parallel
 import ./equalities { Value }
 import ./lookup { Lookup }
 import ./mapping { Atom, Mapping, Rule, Term }
@@ -34,41 +35,61 @@ pub fn check_rule(edit lookup: Lookup, mapping: Mapping, rule: Rule) -> Bool {
   claim if result { satisfies_rule(lookup.tables, rule) }
 
   plan = plan_rule(mapping, rule)
+  unset = List<Value?>.filled(rule.variables.size, none)
+  ensure_indexes(edit lookup, plan.head.flat_map(join => join.probes))
 
   // One start can take far longer than another, so first look for one that takes linear time.
   row_count = (rule.body + rule.head).sum(atom => lookup.tables[atom.table].size)
   for join in plan.body {
     invariant identical(lookup.tables, old lookup.tables)
 
+    ensure_indexes(edit lookup, join.probes)
     var budget = 2 * row_count
-    if check_by(edit lookup, rule, join, plan.head, edit budget) { return true }
+    search = Search { lookup, rule, head_joins: plan.head }
+    if search.covers(join.probes, unset, edit budget) { return true }
     if budget >= 0 { return false }
   }
 
   // Otherwise start at a target if there is one, as the chase did when that first had rows.
   start = rule.body.find_where(atom => mapping.tables[atom.table].side is :target) else 0
-  var unlimited = Int.max_value()
-  check_by(edit lookup, rule, plan.body[start], plan.head, edit unlimited)
+  search = Search { lookup, rule, head_joins: plan.head }
+  search.covers_in_parallel(plan.body[start].probes, unset)
 }
 
-fn check_by(
-  edit lookup: Lookup,
-  rule: Rule,
-  join: Join,
-  head_joins: [Join],
-  edit budget: Int,
-) -> Bool {
+fn ensure_indexes(edit lookup: Lookup, probes: [Probe]) {
   claim identical(lookup.tables, old lookup.tables)
-  claim if result { satisfies_rule(lookup.tables, rule) }
 
-  for probe in join.probes + head_joins.flat_map(each => each.probes) {
-    invariant identical(lookup.tables, old lookup.tables)
+  for probe in probes { lookup.ensure_index(probe.table, probe.columns) }
+}
 
-    lookup.ensure_index(probe.table, probe.columns)
+// More shares would repeat more work, since each only skips the matches that it has seen itself.
+const share_count = 8
+
+fn Search.covers_in_parallel(self, probes: [Probe], values: Partial) -> Bool {
+  claim if result { is_covered(@rule, values, @lookup.tables) }
+
+  atom = @rule.body[probes[0].atom]
+  rows = @candidates(atom, probes[0], values)
+  shares =
+    List.filled_by(share_count, share => rows.filter(row => row.floor_mod(share_count) == share))
+  verdicts = parallel.map(shares, share => @covers_share(probes, share, values))
+  if verdicts.has(false) { return false }
+
+  prove every row in rows { @covers_row(atom, row, values) } by {
+    prove shares[row.floor_mod(share_count)].has(row) and verdicts[row.floor_mod(share_count)]
   }
 
-  search = Search { lookup, rule, head_joins }
-  search.covers(join.probes, List<Value?>.filled(rule.variables.size, none), edit budget)
+  true
+}
+
+fn Search.covers_share(self, probes: [Probe], rows: [Int], values: Partial) -> Bool {
+  require probes.size > 0, 0 <= probes[0].atom < @rule.body.size
+  claim if result {
+    every row in rows { @covers_row(@rule.body[probes[0].atom], row, values) }
+  }
+
+  var unlimited = Int.max_value()
+  @covers_rows(probes, rows, values, edit unlimited)
 }
 
 // Each row that's tried comes out of the budget, and it gives up if that goes below 0.
@@ -76,8 +97,24 @@ fn Search.covers(self, probes: [Probe], values: Partial, edit budget: Int) -> Bo
   claim if result { is_covered(@rule, values, @lookup.tables) }
 
   probe = probes.first() else return @finds_head(values)
+  @covers_rows(probes, @candidates(@rule.body[probe.atom], probe, values), values, edit budget)
+}
+
+// Tries these rows for the first probe.
+fn Search.covers_rows(
+  self,
+  probes: [Probe],
+  rows: [Int],
+  values: Partial,
+  edit budget: Int,
+) -> Bool {
+  require probes.size > 0, 0 <= probes[0].atom < @rule.body.size
+  claim if result {
+    every row in rows { @covers_row(@rule.body[probes[0].atom], row, values) }
+  }
+
+  probe = probes[0]
   atom = @rule.body[probe.atom]
-  rows = @candidates(atom, probe, values)
   may_repeat =
     rows.size > 1 and probes.size > 1 and probe.outputs.size < probe.binds.count(binds => binds)
   var seen = Set<Partial>()
@@ -110,8 +147,8 @@ fn Search.covers(self, probes: [Probe], values: Partial, edit budget: Int) -> Bo
 
 // The same as `is_covered`, for the matches that use this row for the atom.
 spec fn Search.covers_row(self, atom: Atom, row: Int, values: [Value?]) -> Bool {
-  rows = @lookup.tables.get(atom.table) else return false
-  cells = rows.get(row) else return false
+  rows = @lookup.tables.get(atom.table) else return true
+  cells = rows.get(row) else return true
   every choice: Choice {
     if extends(choice.values, values)
         and spells(atom, choice.values, cells)
