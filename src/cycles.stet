@@ -69,11 +69,7 @@ fn flows_of(mapping: Mapping) -> List<Flow> {
   claim every rule in mapping.rules { has_flows_of(mapping, rule, result) }
 
   var flows = List<Flow>()
-  for number, rule in mapping.rules {
-    invariant every done in mapping.rules[..number] { has_flows_of(mapping, done, flows) }
-
-    flows.append(rule_flows(mapping, number, rule))
-  }
+  for number, rule in mapping.rules { flows.append(rule_flows(mapping, number, rule)) }
 
   flows
 }
@@ -112,18 +108,9 @@ fn terms_by_column(mapping: Mapping, atoms: [Atom]) -> List<(Int, Term)> {
   }
 
   var terms = List<(Int, Term)>()
-  for at, atom in atoms {
-    invariant every done in atoms[..at] {
-      every each in 0..done.terms.size { lists_term(mapping, done, each, terms) }
-    }
-
+  for atom in atoms {
     first = mapping.tables[..atom.table].sum(table => table.columns.size)
-    spec before = terms
     terms.append(List.filled_by(atom.terms.size, column => (first + column, atom.terms[column])))
-    prove every column, term in atom.terms {
-      terms[before.size + column].0 == column_number(mapping, atom, column)
-        and terms[before.size + column].1 == term
-    }
   }
 
   terms

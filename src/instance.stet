@@ -133,10 +133,6 @@ fn Instance.add_source(edit self, table: Int, source: Source, numbered: [Value?]
   width = @tables[table].width
   @tables[table].file = source.file
   for row, line in source.lines {
-    invariant @only_adds_to(table, old self)
-    invariant @tables[table].origins.size == row and @tables[table].cells.size == row * width
-    invariant spell_cells(@texts, @tables[table].cells, source.cells)
-
     values = @fill_in(numbered[row * width..(row + 1) * width])
     _ = @add_row(table, values, :line(line))
   }

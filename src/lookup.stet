@@ -42,8 +42,6 @@ fn fill_buckets(columns: [Int], rows: [Row]) -> List<List<Int>> {
 
   var buckets = List.filled(rows.size + 1, List<Int>())
   for at, row in rows {
-    invariant has_each_row(buckets, columns, rows[..at])
-
     var code = 0
     for done, column in columns {
       invariant code == hash(columns[..done], row)

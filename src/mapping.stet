@@ -91,8 +91,6 @@ fn Rule.head_groups(self) -> List<Size> {
 
   var groups = graph.UnionFind.new()
   for later, atom in @head {
-    invariant every at in 0..later { is_grouped(self, groups, at, at) }
-
     for earlier, other in @head[..later] {
       invariant every at in 0..later { is_grouped(self, groups, at, at) }
       invariant is_grouped(self, groups, later, earlier)

@@ -56,7 +56,7 @@ pub spec fn satisfies_rule(tables: Tables, rule: Rule) -> Bool {
 }
 
 // Rows that agree on the key are the same row.
-pub spec fn obey_key(first: [Value], second: [Value], key: [Int]) -> Bool {
+spec fn obey_key(first: [Value], second: [Value], key: [Int]) -> Bool {
   first == second or any column in key { first.get(column) != second.get(column) }
 }
 

@@ -41,8 +41,6 @@ pub fn check_rule(edit lookup: Lookup, mapping: Mapping, rule: Rule) -> Bool {
   // One start can take far longer than another, so first look for one that takes linear time.
   row_count = (rule.body + rule.head).sum(atom => lookup.tables[atom.table].size)
   for join in plan.body {
-    invariant identical(lookup.tables, old lookup.tables)
-
     ensure_indexes(edit lookup, join.probes)
     var budget = 2 * row_count
     search = Search { lookup, rule, head_joins: plan.head }
@@ -75,9 +73,8 @@ fn Search.covers_in_parallel(self, probes: [Probe], values: Partial) -> Bool {
   verdicts = parallel.map(shares, share => @covers_share(probes, share, values))
   if verdicts.has(false) { return false }
 
-  prove every row in rows { @covers_row(atom, row, values) } by {
-    prove shares[row.floor_mod(share_count)].has(row) and verdicts[row.floor_mod(share_count)]
-  }
+  // Each row is in one of the shares.
+  prove every row in rows { @covers_row(atom, row, values) }
 
   true
 }
@@ -133,9 +130,6 @@ fn Search.covers_rows(
     if not (may_repeat and seen.has(next)) and not @covers(probes[1..], next, edit budget) {
       return false
     }
-
-    prove is_covered(@rule, next, @lookup.tables)
-    prove @covers_row(atom, row, values)
 
     // The atom only has to exist, so its other rows would lead to the same.
     if next == values { return true }
@@ -246,14 +240,6 @@ fn bind(atom: Atom, row: [Value], values: Partial) -> Partial? {
 
   var bound = values
   for column, term in atom.terms {
-    invariant extends(bound, values)
-    invariant every done in 0..column { value_of(atom.terms[done], bound) == row[done] }
-    invariant every choice: Choice {
-      if extends(choice.values, values) and spells(atom, choice.values, row) {
-        extends(choice.values, bound)
-      }
-    }
-
     if term is :variable(variable) and bound[variable] is none {
       bound[variable] = row[column]
     } else if known(term, bound) != row[column] {

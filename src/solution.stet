@@ -174,10 +174,6 @@ pub proof fn cells_are_equal_when_values_are(
 ) {
   require solution.is_cell(a, first), solution.is_cell(b, second)
   claim (a == b) == (first == second)
-
-  if solution.unknowns.position(a) is some(i) and solution.unknowns.position(b) is some(j) {
-    distinct_ints_print_differently(i + 1, j + 1)
-  }
 }
 
 fn Solution.cell(self, value: Value) -> Text {

@@ -55,9 +55,7 @@ pub fn Texts.number_cells(edit self, cells: [Text]) -> List<Value?> {
 
   var values = List<Value?>()
   values.reserve(cells.size)
-  for at, cell in cells {
-    invariant @names_cells(values, cells[..at]) and @keeps(old self)
-
+  for cell in cells {
     values.push(if cell.is_empty() { none } else { @number(cell) })
   }
 

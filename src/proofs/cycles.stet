@@ -86,6 +86,5 @@ pub proof fn every_boss_has_a_boss(mapping: Mapping, rule: Rule) {
   claim if find_cycle(mapping) returns found { found is not none }
 
   step = Dependency { rule, source: rule.body[0], from: 1, target: rule.head[0], to: 1 }
-  prove step.target.terms[0] == :variable(1)
   prove is_endless(mapping, [step])
 }

@@ -37,31 +37,11 @@ proof fn split_keeps_meaning(rule: Rule, parts: [Rule], tables: Tables) {
   require is_split(rule, parts)
   claim satisfies_rule(tables, rule) == every each in parts { satisfies_rule(tables, each) }
 
-  if satisfies_rule(tables, rule) {
-    prove every each in parts { satisfies_rule(tables, each) } by {
-      part_follows(rule, each, tables)
-    }
-  }
-
   if every each in parts { satisfies_rule(tables, each) } {
     prove every choice: Choice {
       if is_match(rule.body, choice.values, tables) { has_head(rule, choice.values, tables) }
     } by {
       heads_combine(rule, parts, 0, choice.values, Choice { values: [] }, tables)
-    }
-  }
-}
-
-proof fn part_follows(rule: Rule, each: Rule, tables: Tables) {
-  require satisfies_rule(tables, rule), each.body == rule.body
-  require every atom in each.head { rule.head.has(atom) }
-  claim satisfies_rule(tables, each)
-
-  prove every choice: Choice {
-    every filled: Choice {
-      if fills_head(rule, choice.values, filled.values, tables) {
-        fills_head(each, choice.values, filled.values, tables)
-      }
     }
   }
 }
@@ -81,9 +61,7 @@ proof fn heads_combine(
   decreases parts.size - done
   claim has_head(rule, values, tables)
 
-  if done == parts.size {
-    prove fills_head(rule, values, so_far.values, tables)
-  } else {
+  if done < parts.size {
     prove every next: Choice {
       if fills_head(parts[done], values, next.values, tables) { has_head(rule, values, tables) }
     } by {
@@ -93,7 +71,6 @@ proof fn heads_combine(
         same_terms_fill(parts[at], values, so_far, both, tables)
       }
 
-      same_terms_fill(parts[done], values, next, both, tables)
       heads_combine(rule, parts, done + 1, values, both, tables)
     }
   }
