@@ -23,6 +23,16 @@ test "a recursive rule runs until it has nothing to add" {
   expect outline(mapping, ["of,whole"]) == ([], 0)
 }
 
+test "new rows are joined wherever their atom is in the body" {
+  body = each("inside(x, y), part(y, z)", "part(y, z), inside(x, y)")
+  mapping = """
+    source part(of, whole) target inside(of, whole)
+    rule direct: part(x, y) -> inside(x, y)
+    rule deeper: {body} -> inside(x, z)
+    """
+  expect outline(mapping, ["of,whole\na,b\nb,c\nc,d\nd,e"]) == ([4, 3, 2, 1], 10)
+}
+
 test "no placeholder is invented for a row that's there, or that a complete rule adds" {
   mapping = """
     source s(a, b) target t(a, b)
