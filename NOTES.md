@@ -26,7 +26,8 @@
 - A store's mapping can't be changed. To try another, make a new store.
 - A chase reports all the conflicts of the first round that has any, and doesn't save that round.
   Later rounds may find more once those are mended. A conflict's rows aren't always the fewest possible.
-- Nothing is shown or exported until the chase has finished.
+- Nothing is shown or exported until the chase has finished. If the audit fails, the message names
+  the rule, or the table whose key is broken.
 - Once a key fills in an empty source cell, rules see that value in the source row too.
 - A table without a key can keep a row with placeholders that a later, fuller row makes redundant.
 - Placeholders are numbered from `?1` as they appear in the target tables, so a new load may renumber them.
@@ -36,4 +37,4 @@
 - `status` checks every file before it prints anything. `load` checks only the manifest and its own
   table, so that damaged sources can be mended one at a time.
 - Loading a damaged source again mends it, and `chase --restart` replaces damaged checkpoints. A
-  damaged manifest needs a new store.
+  damaged manifest needs a new store, and a folder that has lost its manifest counts as no store.

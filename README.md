@@ -66,25 +66,36 @@ them, load that file again, and chase again.
 | `export STORE --to FOLDER` | Writes `tables/NAME.csv` and `unknowns.csv` to a new folder. |
 
 The exit code is 1 for conflicts, 2 for a refused command, mapping or CSV, and 3 for a file that
-can't be read or written, or a damaged store. The chase works in memory: two inventories of a million
-rows each took about 5 seconds and 1.2 GB.
+can't be read or written, a damaged store, or tables that fail the audit (see below). The chase works
+in memory: two inventories of a million rows each took about 5 seconds and 1.2 GB.
 
 ## How sure it is
 
-**Proved:**
-- Equating values never puts two known ones together, never changes a value that's known, and joins
-  only the two classes that it's asked to. Giving each text its own number is only tested.
-- `init` only makes a store for a mapping that passed the cycle check, and that check misses no
-  placeholder-creating cycle among the flows between columns. Finding those flows in the rules is
-  only tested, as is that harmless rule sets are accepted.
-- A store is only marked finished after a round has reported that it had nothing to do.
-- Loads and checkpoints sync their data file before they commit.
+**Checked at run time, by a check that's proved.** The tables are audited against every rule and key
+before `chase` marks a store finished, and again each time that `show`, `unknowns` or `export` reads
+them back. It's proved that tables which pass do satisfy them all, as src/meaning.stet defines that,
+and that no others are turned into CSV. So a step that the chase missed gives an error, and not wrong
+tables. That the chase misses none, and that the audit passes all good tables, are only tested. An
+audit runs each rule's join once, so long joins make those commands slower too.
 
-**Checked at run time:** every step, new or read from a checkpoint, has to follow from a rule or a
-key. Every file that's read from a store has to match its checksum.
+**Proved,** and where each proof stops:
 
-**Only tested:** that the finished tables satisfy every rule and key and say no more, that a rerun
-adds nothing, that a resumed chase does exactly what an unbroken one would, and that the rows a
-conflict names are enough to cause it. These are tried on thousands of random mappings, against a
-plain model. The commands that write are tested under simulated kills, power cuts and disk failures,
-and `load`, `chase` and `show` two at a time.
+| Proved | Only tested |
+|-|-|
+| Each text has one number, which no other text has. The chase starts from just the loaded cells, with a placeholder for an empty one. No step equates two known values, or changes one. | Reading cells from a CSV file, and rules and constants from a mapping. Getting the cells back from the store. That no two empty cells share a placeholder. |
+| A table's CSV reads back as its header and the chase's rows, with none lost or added. A known value comes out as its text, with one more `?` if it could pass for a label. Two cells are equal just when their values are. | That no row is repeated, the list of unknowns, and that each table goes to the right file. |
+| A rule is split into parts, which are all satisfied by just the same tables as the whole. The cycle check and the audit work on the parts. | That the parser keeps all the parts, and that they're as small as they can be. |
+| `init` only makes a store for a mapping that passed the cycle check, and that check misses no cycle of columns in the rules that creates placeholders. | That harmless rule sets are accepted, and that the cycle in a refusal is real. That the chase ends if there's no such cycle is a known theorem, which isn't proved here. |
+| A store is only marked finished after a round has reported nothing to do, and an audit has passed. | That a rerun adds nothing, and that a resumed chase does exactly what an unbroken one would. |
+| `status` prints nothing about a store until each source and the checkpoints have matched their sizes and checksums. | That the other commands report damage, and that a damaged manifest is noticed. |
+| Loads and checkpoints sync their data file before they commit. | That a crash loses at most the round in progress. |
+
+**Checked at run time, by checks that are only tested:** every step, new or read from a checkpoint,
+has to follow from a rule or a key, and the manifest has to match its checksum.
+
+**Also only tested:** that the tables say no more than the rules and keys imply, and that the rows a
+conflict names are enough to cause it.
+
+The chase's written tables and the audit's verdicts are compared with a plain model on thousands of
+random mappings, and 200 of those go through the real commands. The commands that write are tested
+under simulated kills, power cuts and disk failures, and `load`, `chase` and `show` two at a time.
