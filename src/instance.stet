@@ -63,6 +63,8 @@ pub fn Instance.new(mapping: Mapping, sources: Map<Text, Source>) -> Instance {
   claim every number, table in mapping.tables {
     if table.side is :source {
       sources.get(table.name) is some(source) and result.holds_source(number, source)
+    } else {
+      result.row_count(number) == 0
     }
   }
 
@@ -98,6 +100,8 @@ pub fn Instance.new(mapping: Mapping, sources: Map<Text, Source>) -> Instance {
     invariant every at, done in mapping.tables[..number] {
       if done.side is :source {
         sources.get(done.name) is some(source) and instance.holds_source(at, source)
+      } else {
+        instance.row_count(at) == 0
       }
     }
 
