@@ -403,3 +403,16 @@ test "tables that lack a firing or a merge aren't given out, and a restart mends
     expect output("show db t") == "a,b\n1,x\n"
   })
 }
+
+test "an input or an export that's kept in the store's folder is left alone" with scenarios {
+  with_tool(() => {
+    load_example()
+    write_file("db/data-2026", "model,kind")
+    _ = output("load db models db/data-2026")
+    expect read_file("db/data-2026") == "model,kind"
+
+    _ = output("chase db")
+    _ = output("export db --to db/data-2027")
+    expect output("chase db") == "finished after 1 round\n"
+  })
+}
