@@ -87,3 +87,29 @@ test "a store is only made in an empty folder, and keeps its mapping" {
   expect create("db", "mapping") fails StoreError.not_empty
   expect open("db", :writing) fails StoreError.not_a_store
 }
+
+test "whatever it's asked to do, a store only touches the names that it has given out" {
+  name = each("", "data", "data-", "data-0", "data-+", "data--", "manifest.")
+    + each("0", "1", "2", "4", "6", "2026", "99999999999999999999")
+    + each("", ".csv")
+  if [1, 2, 3, 4, 5].any(file => name == "data-{file}") { return }
+
+  create("db", "mapping")
+  io.save("db/{name}", "the user's")
+  fill()
+  expect put(rows("b"))
+
+  var store = open("db", :writing)
+  store.add_round([step(1)])
+  store.drop_rounds()
+  expect io.list_names("db") == [name, "data-3", "manifest"].sorted()
+  expect io.read_text("db/{name}") == "the user's"
+}
+
+test "a data file that a crash left behind is removed" {
+  fill()
+  expect put(rows("b"))
+  io.save("db/{each("data-1", "data-4")}", "replaced, or never committed")
+  _ = open("db", :writing)
+  expect io.list_names("db") == ["data-3", "manifest"]
+}
