@@ -33,6 +33,8 @@
 - Placeholders are numbered from `?1` as they appear in the target tables, so a new load may renumber them.
 - A known value that's one or more `?` and then digits is written with one more `?`.
 - In the list of unknowns, rows are numbered as in a spreadsheet, with the header as row 1.
+- A store's files are `manifest`, and `data-1`, `data-2` and so on, up to the next number that it will
+  use. Anything else in its folder is left alone.
 - Commands on one store wait for each other, except that several can read at once.
 - `status` checks every file before it prints anything. `load` checks only the manifest and its own
   table, so that damaged sources can be mended one at a time.

@@ -148,6 +148,12 @@ fn Manifest.new_extent(edit self) -> Extent {
 
 fn Extent.name(self) -> Text { "{data_prefix}{@file}" }
 
+// Returns none unless a data file could have just this name.
+fn file_number(name: Str) -> Int? {
+  file = try name.trim_prefix(data_prefix).to_int()
+  if file >= 1 and name == Extent { file }.name() { file } else { none }
+}
+
 fn Store.read(self, extent: Extent) -> List<u8> {
   claim if succeeds {
     result.size == extent.size and crc.crc32c(0, result) == extent.checksum
@@ -180,12 +186,13 @@ fn Store.commit(edit self, take manifest: Manifest) {
   @manifest = manifest
 }
 
+// A crash can leave the next file behind, but any with a later number is someone else's.
 fn Store.remove_unused(self) {
-  var used = @manifest.sources.map((_, extent) => extent.name())
-  if @manifest.rounds is some(extent) { used.push(extent.name()) }
+  var used = @manifest.sources.map((_, extent) => extent.file)
+  if @manifest.rounds is some(extent) { used.push(extent.file) }
   for name in io.list_names(@folder) {
-    is_data = name.strip_prefix(data_prefix) is some(number) and number.to_u64() is not none
-    if is_data and not used.has(name) { io.remove("{@folder}/{name}") }
+    file = file_number(name) else continue
+    if file <= @manifest.next_file and not used.has(file) { io.remove("{@folder}/{name}") }
   }
 }
 
