@@ -416,3 +416,12 @@ test "an input or an export that's kept in the store's folder is left alone" wit
     expect output("chase db") == "finished after 1 round\n"
   })
 }
+
+test "a store that has lost its manifest is reported as damaged" with scenarios {
+  with_tool(() => {
+    load_example()
+    scenarios.main_host().edit_disk(disk => { _ = disk.files.swap_remove("db/manifest") })
+    expect run_command("status db")
+      == CommandResult { exit_code: 3, stderr: "exchange: the store's file manifest is damaged\n" }
+  })
+}
