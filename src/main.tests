@@ -160,15 +160,27 @@ test "damaged checkpoints are reported, and a restart replaces them" with scenar
   })
 }
 
-test "one changed byte in any file is reported by each command that speaks for the whole store"
+type Damage = changed | cut_short | lost
+
+fn damage(path: Str, kind: Damage) {
+  var contents = read_file_bytes(path) else panic("the store has this file")
+  match kind {
+    :changed => {
+      contents[contents.size - 1] ^= 1
+      write_file(path, contents)
+    }
+    :cut_short => write_file(path, contents[..contents.size - 1])
+    :lost => scenarios.main_host().edit_disk(disk => { _ = disk.files.swap_remove(path) })
+  }
+}
+
+test "any damage to any file is reported by each command that speaks for the whole store"
     with scenarios {
   with_tool(() => {
     load_example()
     _ = output("chase db")
     name = each("manifest", "data-1", "data-2", "data-3", "data-4")
-    var contents = read_file_bytes("db/{name}") else panic("the store has this file")
-    contents[contents.size - 1] ^= 1
-    write_file("db/{name}", contents)
+    damage("db/{name}", each(Damage.all))
 
     stderr = "exchange: the store's file {name} is damaged\n"
     for command in [
@@ -420,7 +432,7 @@ test "an input or an export that's kept in the store's folder is left alone" wit
 test "a store that has lost its manifest is reported as damaged" with scenarios {
   with_tool(() => {
     load_example()
-    scenarios.main_host().edit_disk(disk => { _ = disk.files.swap_remove("db/manifest") })
+    damage("db/manifest", :lost)
     expect run_command("status db")
       == CommandResult { exit_code: 3, stderr: "exchange: the store's file manifest is damaged\n" }
   })
