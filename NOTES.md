@@ -39,4 +39,4 @@
 - `status` checks every file before it prints anything. `load` checks only the manifest and its own
   table, so that damaged sources can be mended one at a time.
 - Loading a damaged source again mends it, and `chase --restart` replaces damaged checkpoints. A
-  damaged manifest needs a new store, and a folder that has lost its manifest counts as no store.
+  damaged or lost manifest needs a new store.

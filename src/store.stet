@@ -55,7 +55,11 @@ pub fn open(folder: Path, access: Access) -> Store {
     fail StoreError.not_a_store
   }
 
-  manifest = read_manifest(folder) else fail StoreError.not_a_store
+  manifest = read_manifest(folder) else {
+    has_data = io.list_names(folder).any(name => file_number(name) is not none)
+    fail if has_data { StoreError.damaged("manifest") } else { StoreError.not_a_store }
+  }
+
   store = Store { folder, manifest, _lock: lock }
   if access is :writing {
     // The last writer may have been killed before its manifest was durable, or before it tidied up.

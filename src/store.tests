@@ -85,7 +85,11 @@ test "a store is only made in an empty folder, and keeps its mapping" {
 
   io.remove("db/manifest")
   expect create("db", "mapping") fails StoreError.not_empty
-  expect open("db", :writing) fails StoreError.not_a_store
+  expect open("db", :writing) fails StoreError.damaged("manifest")
+
+  io.make_folders("other")
+  io.save("other/data.csv", "")
+  expect open("other", :writing) fails StoreError.not_a_store
 }
 
 test "whatever it's asked to do, a store only touches the names that it has given out" {
