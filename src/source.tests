@@ -20,3 +20,7 @@ test "a short row and a repeated column are refused" {
   expect read_csv("f", "a,b\n1,2\n3", ["a"]) fails BadFile { line: 3, .. }
   expect read_csv("f", "a,a\n1,2", ["a"]) fails BadFile { line: 1, .. }
 }
+
+test "a column that isn't declared may be repeated" {
+  expect mistake("a,Notes,b,Notes\n1,x,2,y") == "none"
+}
