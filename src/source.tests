@@ -24,3 +24,16 @@ test "a short row and a repeated column are refused" {
 test "a column that isn't declared may be repeated" {
   expect mistake("a,Notes,b,Notes\n1,x,2,y") == "none"
 }
+
+type Extra = blank | notes | capital
+
+test "columns that aren't declared make no difference" (extras: List<(Extra, u8)>) {
+  var rows: List<List<Text>> = [["b", "a"], ["1", "2"], ["", "3"]]
+  for (extra, place) in extras {
+    at = place % (rows[0].size + 1)
+    for edit row in rows { row.insert(at, ["", "Notes", "A"][Int(extra)]) }
+  }
+
+  expect read_csv("f", rows.map(row => row.join(",")).join("\n"), ["a", "b"])
+    == Source { file: "f", lines: [2, 3], cells: ["2", "1", "3", ""] }
+}
