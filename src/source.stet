@@ -20,14 +20,24 @@ pub fn read_csv(file: Str, text: Str, columns: [Text]) -> Source {
 }
 
 fn read_rows(file: Str, text: Str, columns: [Text]) -> Source {
-  var reader = csv.named_reader(text, ',')
+  // A named reader would refuse any repeated name, even of a column that's ignored.
+  var reader = csv.reader(text, ',')
+  header: List<Text> = if reader.next() { copy reader.row } else { [] }
   positions = columns.map(column => {
-    reader.names.find(column)
+    if header.count(name => name == column) > 1 {
+      fail BadFile { line: reader.line, message: "there's more than one column called {column}" }
+    }
+
+    header.find(column)
       else fail BadFile { line: reader.line, message: "there's no column called {column}" }
   })
 
   var source = Source { file }
   while reader.next() {
+    if reader.row.size != header.size {
+      fail csv.ParseError { line: reader.line, kind: :wrong_cell_count }
+    }
+
     source.lines.push(reader.line)
     for position in positions { source.cells.push(reader.row[position]) }
   }

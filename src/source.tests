@@ -14,6 +14,8 @@ test mistake {
   ""           => "1: there's no column called a"
   "a,c\n1,2"   => "1: there's no column called b"
   "a,b\n1,\"2" => "2: a quote isn't closed"
+  "a,b,b"      => "1: there's more than one column called b"
+  "a,b\n1,2,3" => "2: a row has a different number of cells than the header"
 }
 
 test "a short row and a repeated column are refused" {
