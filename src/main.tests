@@ -437,3 +437,11 @@ test "a store that has lost its manifest is reported as damaged" with scenarios 
       == CommandResult { exit_code: 3, stderr: "exchange: the store's file manifest is damaged\n" }
   })
 }
+
+test "a CSV file that isn't UTF-8 is refused, with its line" with scenarios {
+  with_tool(() => {
+    load_example()
+    write_file("latin.csv", concat(["model,kind\nT14,laptop\nK2,caf", [0xe9], " machine\n"]))
+    expect run_command("load db models latin.csv") == refusal("latin.csv:3: this line isn't UTF-8")
+  })
+}
