@@ -445,3 +445,26 @@ test "a CSV file that isn't UTF-8 is refused, with its line" with scenarios {
     expect run_command("load db models latin.csv") == refusal("latin.csv:3: this line isn't UTF-8")
   })
 }
+
+type HighByte = u8 where it >= 0x80
+
+test "each command refuses a stray byte anywhere in its input, and says where" (
+  place: u16,
+  stray: HighByte,
+) with scenarios {
+  with_tool(() => {
+    _ = output("init db inventory.map")
+    for (command, sample) in [
+      ("check", "inventory.map"),
+      ("init new", "inventory.map"),
+      ("load db north", "north.csv"),
+    ] {
+      var contents = read_file_bytes(sample) else panic("the example has this file")
+      at = place % (contents.size + 1)
+      line = contents[..at].split('\n').count()
+      contents.insert(at, stray)
+      write_file("bad", contents)
+      expect run_command("{command} bad") == refusal("bad:{line}: this line isn't UTF-8")
+    }
+  })
+}
