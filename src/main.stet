@@ -40,7 +40,13 @@ const exit_file_problem: u8 = 3
 claim before store.Store.finish(_) { solution.Solution.of returned _ }
 
 fn read_input(file: cli.File) -> Input {
-  Input { name: file.text(), text: io.read_text(file.path()) }
+  contents = io.read(file.path())
+  if contents.find_invalid_utf8() is some(at) {
+    line = contents[..at].count(byte => byte == '\n') + 1
+    fail Refused { message: "{file.text()}:{line}: this line isn't UTF-8" }
+  }
+
+  Input { name: file.text(), text: contents.into_text() else panic("it has no invalid byte") }
 }
 
 fn run(command: Command) {
