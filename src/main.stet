@@ -50,6 +50,9 @@ fn read_input(file: cli.File) -> Input {
 }
 
 fn run(command: Command) {
+  // A plain print would carry on as if lost output had been written.
+  claim never uses Console except [io.with_stdout]
+
   match command {
     :check(file) => commands.check(read_input(file))
     :init(folder, file) => commands.init(folder.path(), read_input(file))
