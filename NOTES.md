@@ -35,6 +35,7 @@
 - In the list of unknowns, rows are numbered as in a spreadsheet, with the header as row 1.
 - A store's files are `manifest`, and `data-1`, `data-2` and so on, up to the next number that it will
   use. Anything else in its folder is left alone.
+- A command whose output can't be written stops there, with exit 3. What it has saved stays saved.
 - Commands on one store wait for each other, except that several can read at once.
 - `status` checks every file before it prints anything. `load` checks only the manifest and its own
   table, so that damaged sources can be mended one at a time.

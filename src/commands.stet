@@ -48,6 +48,9 @@ fn find_table(mapping: Mapping, side: Side, name: Str) -> Int {
   fail Refused { message: "the mapping has no {side.name} called {name}" }
 }
 
+// Fails if the line can't be written.
+fn print(line: Str) { io.with_stdout(add => add("{line}\n")) }
+
 fn count_rows(count: Int) -> Text { count.with_noun("row", "rows") }
 fn count_rounds(saved: Store) -> Text { saved.round_count().with_noun("round", "rounds") }
 
@@ -72,7 +75,7 @@ fn restore(saved: Store) -> Instance {
 }
 
 pub fn check(file: Input) {
-  for line in plan.describe(accept_mapping(file.name, file.text)) { Console.print(line) }
+  for line in plan.describe(accept_mapping(file.name, file.text)) { print(line) }
 }
 
 pub fn init(folder: Path, file: Input) {
@@ -102,24 +105,24 @@ pub fn load(folder: Path, table: Str, file: Input) {
     ""
   }
 
-  Console.print("{table}: {count_rows(rows.lines.size)}{note}")
+  print("{table}: {count_rows(rows.lines.size)}{note}")
 }
 
 pub fn status(folder: Path) {
   // It says nothing about a store until all of that store's files have been checked.
-  claim before Console.print(_) { Store.verify returned _ }
+  claim before io.with_stdout(_) { Store.verify returned _ }
 
   saved = store.open(folder, :reading)
   saved.verify()
   for table in mapping_of(saved).tables {
     if table.side is :target { continue }
-    Console.print(match saved.source(table.name) {
+    print(match saved.source(table.name) {
       some(rows) => "{table.name}: {count_rows(rows.lines.size)} from {rows.file}"
       none => "{table.name}: not loaded"
     })
   }
 
-  Console.print(progress(saved))
+  print(progress(saved))
 }
 
 fn progress(saved: Store) -> Text {
@@ -141,7 +144,7 @@ pub fn run_chase(folder: Path, max_rounds: Int?, restarts: Bool) {
       :progress(steps) => {
         saved.add_round(steps)
         rounds_run += 1
-        Console.print("round {saved.round_count()}: {summary(steps)}")
+        print("round {saved.round_count()}: {summary(steps)}")
       }
       :finished => {
         instance = chase.into_instance()
@@ -157,7 +160,7 @@ pub fn run_chase(folder: Path, max_rounds: Int?, restarts: Bool) {
     }
   }
 
-  Console.print(progress(saved))
+  print(progress(saved))
 }
 
 fn summary(steps: [Step]) -> Text {
@@ -204,6 +207,6 @@ pub fn export(folder: Path, to: Path) {
     }
   })
 
-  for line in lines { Console.print(line) }
-  Console.print(solution.unknown_count().with_noun("unknown", "unknowns"))
+  for line in lines { print(line) }
+  print(solution.unknown_count().with_noun("unknown", "unknowns"))
 }
