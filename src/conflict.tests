@@ -55,3 +55,28 @@ test "a conflict names the row that let a join match" {
       zone.csv:4: zone("lab", "west")
     """
 }
+
+test "a row that conflicts on one key is still checked on the others" {
+  mapping = "source s(id, tag) target t(id, tag) key(id) key(tag) rule copy: s(i, g) -> t(i, g)"
+  expect report(mapping, ["id,tag\n1,x\n1,y\n2,y"]) == """
+    t with id "1" has two values for tag: "x" and "y"
+      s.csv:2: s("1", "x")
+      s.csv:3: s("1", "y")
+    t with tag "y" has two values for id: "1" and "2"
+      s.csv:3: s("1", "y")
+      s.csv:4: s("2", "y")
+    """
+}
+
+test "a conflict that two rules run into is reported once" {
+  mapping = """
+    source s(id, room) target t(id, room, site) key(id)
+    rule copy: s(i, r) -> t(i, r, _)
+    rule sited: s(i, r) -> t(i, r, "North")
+    """
+  expect report(mapping, ["id,room\n1,lab\n1,hall"]) == """
+    t with id "1" has two values for room: "lab" and "hall"
+      s.csv:2: s("1", "lab")
+      s.csv:3: s("1", "hall")
+    """
+}
