@@ -1,3 +1,4 @@
+import random
 import ./chase { Chase }
 import ./samples { instance_of }
 
@@ -79,4 +80,31 @@ test "a conflict that two rules run into is reported once" {
       s.csv:2: s("1", "lab")
       s.csv:3: s("1", "hall")
     """
+}
+
+// By the spec, and without a chase: the rows differ, though they agree on a key.
+fn disagree(first: [Int], second: [Int], keys: [List<Int>]) -> Bool {
+  first != second and keys.any(key => key.all(column => first[column] == second[column]))
+}
+
+test "just the rows that disagree with another are named, and no conflict is repeated" (seed: Int) {
+  var rng = random.new(seed)
+  choices: List<List<Int>> = [[0], [1], [2], [0, 1], [1, 2]]
+  keys = choices.filter(_ => rng.below(2) == 0)
+  rows = Set.of(List.filled_by(rng.below(7), _ => List.filled_by(3, _ => rng.below(4)))).keys()
+
+  declared = keys.map(key => "key({key.map(column => "c{column}").join(", ")})").join(" ")
+  mapping = """
+    source s(c0, c1, c2) target t(c0, c1, c2, other) {declared}
+    rule vague: s(x, y, z) -> t(x, y, z, _)
+    rule exact: s(x, y, z) -> t(x, y, z, "known")
+    """
+  lines = rows.map(row => row.map(cell => "{cell}").join(","))
+  text = report(mapping, ["c0,c1,c2\n{lines.join("\n")}"])
+  for at, row in rows {
+    expect text.contains("s.csv:{at + 2}:") == rows.any(other => disagree(row, other, keys))
+  }
+
+  conflicts = "{text}\n".split_text("t with ").map(each => Text(each))
+  expect Set.of(conflicts).size == conflicts.size
 }
