@@ -24,8 +24,11 @@
 - Every source has to be loaded before a chase. A file with only a header will do.
 - The same rows under another file name, or on other lines, count as changed, since messages name both.
 - A store's mapping can't be changed. To try another, make a new store.
-- A chase reports all the conflicts of the first round that has any, and doesn't save that round.
-  Later rounds may find more once those are mended. A conflict's rows aren't always the fewest possible.
+- A chase stops after the first round that has a conflict, and doesn't save that round. It reports the
+  conflicts among all the rows made so far, on every key, by table and row. Each value is set against
+  the first known one for its key. Mending those may bring out more.
+- The same two values of a column, from the same source rows, are one conflict. Its rows aren't always
+  the fewest possible, and if several give a rule the same values, only the first is named.
 - Nothing is shown or exported until the chase has finished. If the audit fails, the message names
   the rule, or the table whose key is broken.
 - Once a key fills in an empty source cell, rules see that value in the source row too.

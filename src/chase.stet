@@ -47,7 +47,8 @@ pub fn Chase.run_round(edit self) -> Round {
     }
   }
 
-  if not @live.clashes.is_empty() { return :clashed(@live.clashes) }
+  clashes = @live.clashes()
+  if not clashes.is_empty() { return :clashed(clashes) }
   if @live.instance.steps.size == @reported { return :finished }
 
   steps = copy @live.instance.steps[@reported..]

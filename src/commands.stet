@@ -154,8 +154,9 @@ pub fn run_chase(folder: Path, max_rounds: Int?, restarts: Bool) {
       }
       :clashed(clashes) => {
         instance = chase.live.instance
-        lines = conflict.explain(instance, clashes).flat_map(each => each.describe(instance))
-        fail Conflicts { count: clashes.size, lines }
+        conflicts = conflict.explain(instance, clashes)
+        lines = conflicts.flat_map(each => each.describe(instance))
+        fail Conflicts { count: conflicts.size, lines }
       }
     }
   }

@@ -5,17 +5,27 @@ import ./instance { Instance, Merge, Premises, RowId }
 // No tables could satisfy the mapping even if `sources` were the only rows loaded.
 pub data Conflict { clash: Merge, sources: List<RowId> }
 
+// Several rules or keys can run into the same disagreement, which is still one conflict.
+data Disagreement { table: Int, column: Int, values: List<Value>, sources: List<RowId> }
+
 pub fn explain(instance: Instance, clashes: [Merge]) -> List<Conflict> {
   forest = merge_forest(instance)
-  clashes.map(clash => {
+  var conflicts = List<Conflict>(), seen = Set<Disagreement>()
+  for clash in clashes {
     var needed = instance.premises(:merged(clash))
     (a, b) = instance.values_of(clash)
     for value in [a, b] {
       needed.pairs.push((value, instance.equalities.resolve(value)))
     }
 
-    Conflict { clash, sources: trace_sources(instance, forest, needed) }
-  })
+    sources = trace_sources(instance, forest, needed)
+    values = [a, b].map(value => instance.equalities.resolve(value)).sorted()
+    if seen.put(Disagreement { table: clash.table, column: clash.column, values, sources }) {
+      conflicts.push(Conflict { clash, sources })
+    }
+  }
+
+  conflicts
 }
 
 // Each merge joined two classes, so the merges form a tree on each class. The path between two

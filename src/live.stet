@@ -4,7 +4,8 @@ import ./index { Index, hash_of }
 import ./instance { Firing, Instance, Merge, RowId }
 
 // A row waits, out of the indexes, from when it's added or changed until its keys are checked.
-type State = waiting | live | retired
+// If an earlier row has its key, it's retired as a repeat of that one, or has clashed with it.
+type State = waiting | live | retired | clashed
 
 data LiveTable {
   indexes: List<Index>,
@@ -12,11 +13,11 @@ data LiveTable {
   states: List<State> = [],
   live_count: Int = 0,
   changed: List<Int> = [],
+  has_clash: Bool = false,
 }
 
 pub type Live {
   pub readonly instance: Instance,
-  pub readonly clashes: List<Merge> = [],  // Merges that a key asked for, of two known values.
   tables: List<LiveTable>,
   waiting: Deque<RowId> = Deque(),
 }
@@ -79,6 +80,40 @@ pub fn Live.rows(self, table: Int, columns: [Int], hash: u64) -> [Int] {
   index.rows(hash)
 }
 
+// The merges that keys ask for, of two different known values. A row that has clashed is out of
+// the indexes, so this goes through the rows themselves.
+pub fn Live.clashes(self) -> List<Merge> {
+  var clashes = List<Merge>()
+  for table, each in @tables {
+    if not each.has_clash { continue }
+
+    rows = List.filled_by(each.states.size, row => row).filter(row => each.states[row] != :retired)
+    for key, columns in @instance.mapping.tables[table].keys {
+      groups = rows.group_by(row => columns.map(column => @instance.value(table, row, column)))
+      for _, group in groups { clashes.append(clashes_among(@instance, table, key, group)) }
+    }
+  }
+
+  clashes.sorted_by(clash => (clash.table, clash.second))
+}
+
+// The rows agree on the key. In each column, they're compared with the first whose value is known.
+fn clashes_among(instance: Instance, table: Int, key: Int, rows: [Int]) -> List<Merge> {
+  var clashes = List<Merge>()
+  for column in 0..instance.mapping.tables[table].columns.size {
+    first = rows.first_where(
+      row => instance.equalities.is_known(instance.value(table, row, column))
+    ) else continue
+    for second in rows {
+      merge = Merge { table, key, first, second, column }
+      (a, b) = instance.values_of(merge)
+      if instance.equalities.clash(a, b) { clashes.push(merge) }
+    }
+  }
+
+  clashes
+}
+
 // Takes in new rows, and enforces the keys on them and on every row that changes as a result.
 fn Live.admit(edit self, added: [RowId]) {
   for id in added {
@@ -87,7 +122,7 @@ fn Live.admit(edit self, added: [RowId]) {
   }
 
   while @waiting.pop_front() is some(id) {
-    if @tables[id.table].states[id.row] is :retired { continue }
+    if @tables[id.table].states[id.row] is :retired | :clashed { continue }
     if @find_rival(id) is some((key, rival)) { @unite(id, key, rival) } else { @link(id) }
   }
 }
@@ -110,11 +145,13 @@ fn Live.find_rival(self, id: RowId) -> (Int, Int)? {
 
 fn Live.unite(edit self, id: RowId, key: Int, rival: Int) {
   (first, second) = (min(id.row, rival), max(id.row, rival))
+  var fate = State.retired
   for column in 0..@instance.mapping.tables[id.table].columns.size {
     merge = Merge { table: id.table, key, first, second, column }
     (a, b) = @instance.values_of(merge)
     if @instance.equalities.clash(a, b) {
-      @clashes.push(merge)
+      fate = :clashed
+      @tables[id.table].has_clash = true
     } else if @instance.equalities.resolve(a) != @instance.equalities.resolve(b) {
       // allow(slow-guard): As in `fire`.
       for changed in @instance.apply(:merged(merge)) { @recheck(changed) }
@@ -123,7 +160,7 @@ fn Live.unite(edit self, id: RowId, key: Int, rival: Int) {
 
   // Keeping the earlier row, whichever came to be checked first, lets a resumed chase work out the
   // same live rows from the checkpoints alone.
-  @unlink(RowId { table: id.table, row: second }, :retired)
+  @unlink(RowId { table: id.table, row: second }, fate)
   if first == id.row { @waiting.push_back(id) }
 }
 

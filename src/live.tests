@@ -23,12 +23,12 @@ test "one key's merge sets off another's, and the earliest rows stay" {
 
   expect [1, 2].map(column => live.instance.text_of(live.instance.value(2, 0, column)))
     == ["lab", "2"]
-  expect live.clashes.is_empty() and live.take_changed(1).is_empty()
+  expect live.clashes().is_empty() and live.take_changed(1).is_empty()
 }
 
 test "known values that a key would equate are reported, and stay apart" {
   live = fired(["a,lab,2", "a,hall,2"])
-  expect live.clashes == [Merge { table: 2, key: 0, first: 0, second: 1, column: 1 }]
+  expect live.clashes() == [Merge { table: 2, key: 0, first: 0, second: 1, column: 1 }]
   expect live.instance.value(2, 0, 1) != live.instance.value(2, 1, 1)
 }
 

@@ -149,6 +149,16 @@ test "a conflict names its source rows, and mending one of them ends it" with sc
   })
 }
 
+test "a conflict that breaks two keys is counted once" with scenarios {
+  with_tool(() => {
+    tables = "source s(id, tag, room) target t(id, tag, room) key(id) key(tag)"
+    write_file("two.map", "{tables} rule copy: s(i, g, r) -> t(i, g, r)")
+    write_file("s.csv", "id,tag,room\n1,x,lab\n1,x,hall")
+    for command in ["init db two.map", "load db s s.csv"] { _ = output(command) }
+    expect run_command("chase db").stderr.starts_with("exchange: 1 conflict:\n")
+  })
+}
+
 test "damaged checkpoints are reported, and a restart replaces them" with scenarios {
   with_tool(() => {
     load_example()
