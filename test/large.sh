@@ -58,3 +58,16 @@ test "$(grep -c '^round 1:' resumed)" = 0
 test "$(tail -n 1 resumed)" = 'finished after 500 rounds'
 rows a 1 501 i > expected
 "$PROGRAM" show reach reached | diff expected -
+
+# Two sites with the same number of items, one listed after the other.
+cat > sites.map <<'END'
+source stock(id, tag, site)
+target item(id, tag, site)
+rule copy: stock(i, t, s) -> item(i, t, s)
+rule stocked: stock(_, _, s) -> item(_, _, s)
+END
+rows 'id,tag,site' 0 200000 'i ",tag" i "," (i < 100000 ? "North" : "South")' > stock.csv
+"$PROGRAM" init sites sites.map
+"$PROGRAM" load sites stock stock.csv
+timeout 60 "$PROGRAM" chase sites
+"$PROGRAM" show sites item | diff stock.csv -
