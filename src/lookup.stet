@@ -2,7 +2,10 @@
 import ./equalities { Value }
 import ./meaning { Row, Tables }
 
-data Buckets { table: Int, columns: List<Int>, rows: List<List<Int>> }
+// The rows are listed under their whole hash, so a common value's don't get in another's way.
+data Buckets { table: Int, columns: List<Int>, rows: Map<Int, List<Int>> }
+
+const no_rows: List<Int> = []
 
 pub type Lookup { pub readonly tables: read Tables, indexes: List<Buckets> = [] }
   claim every index in @indexes {
@@ -10,12 +13,12 @@ pub type Lookup { pub readonly tables: read Tables, indexes: List<Buckets> = [] 
       and has_each_row(index.rows, index.columns, @tables[index.table])
   }
 
-spec fn has_each_row(buckets: [List<Int>], columns: [Int], rows: [Row]) -> Bool {
-  buckets.size > 0 and every at, row in rows { buckets[hash(columns, row) % buckets.size].has(at) }
+spec fn has_each_row(buckets: Map<Int, List<Int>>, columns: [Int], rows: [Row]) -> Bool {
+  every at, row in rows {
+    buckets.get(hash(columns, row)) is some(bucket) and bucket.has(at)
+  }
 }
 
-// A single value is its own hash. Values are numbered in the order that they're loaded, so rows
-// that are close together then have buckets that are too.
 const multiplier = 1_103_515_245
 const modulus = (1 << 31) - 1
 
@@ -37,10 +40,10 @@ pub fn Lookup.ensure_index(edit self, table: Int, columns: [Int]) {
   @indexes.push(Buckets { table, columns, rows: fill_buckets(columns, @tables[table]) })
 }
 
-fn fill_buckets(columns: [Int], rows: [Row]) -> List<List<Int>> {
+fn fill_buckets(columns: [Int], rows: [Row]) -> Map<Int, List<Int>> {
   claim has_each_row(result, columns, rows)
 
-  var buckets = List.filled(rows.size + 1, List<Int>())
+  var buckets = Map<Int, List<Int>>()
   for at, row in rows {
     var code = 0
     for done, column in columns {
@@ -49,7 +52,7 @@ fn fill_buckets(columns: [Int], rows: [Row]) -> List<List<Int>> {
       code = stir(code, row[column])
     }
 
-    buckets[code % buckets.size].push(at)
+    buckets.get_or_insert(code, []).push(at)
   }
 
   buckets
@@ -76,5 +79,5 @@ pub fn Lookup.candidates(self, table: Int, columns: [Int], wanted: fn(Int) -> Va
     code = stir(code, wanted(column) else panic("rows are looked up by values that are set"))
   }
 
-  index.rows[code % index.rows.size]
+  index.rows.get(code) else no_rows
 }
