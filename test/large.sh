@@ -71,3 +71,18 @@ rows 'id,tag,site' 0 200000 'i ",tag" i "," (i < 100000 ? "North" : "South")' > 
 "$PROGRAM" load sites stock stock.csv
 timeout 60 "$PROGRAM" chase sites
 "$PROGRAM" show sites item | diff stock.csv -
+
+# One inventory's kinds and sites are looked up in the other, which has each of them many times.
+cat > lookup.map <<'END'
+source north(serial, model, room)
+source south(serial, model, kind, room, site)
+target item(serial, kind, site) key(serial)
+rule r: north(s, m, r), south(_, m, kind, _, _), south(_, _, _, r, site) -> item(s, kind, site)
+END
+rows 'serial,model,room' 0 100000 'i ",m" i % 5 ",r" i % 50' > north.csv
+rows 'serial,model,kind,room,site' 0 100000 'i ",m" i % 5 ",k" i % 5 ",r" i % 50 ",s" i % 2' > south.csv
+"$PROGRAM" init lookup lookup.map
+for table in north south; do "$PROGRAM" load lookup $table $table.csv; done
+timeout 60 "$PROGRAM" chase lookup
+rows 'serial,kind,site' 0 100000 'i ",k" i % 5 ",s" i % 2' > expected
+"$PROGRAM" show lookup item | diff expected -
