@@ -16,7 +16,7 @@ pub fn find_violation(mapping: Mapping, tables: Tables) -> Violation? {
     for at, key in table.keys {
       invariant every done in table.keys[..at] { satisfies_key(tables[number], done) }
 
-      lookup.ensure_index(number, key)
+      lookup.ensure_index(number, key, [])
       if not check_key(lookup, number, key) { return :key(table.name) }
     }
   }
@@ -33,7 +33,7 @@ fn check_key(lookup: Lookup, table: Int, key: [Int]) -> Bool {
 
   rows = lookup.tables[table]
   for row in rows {
-    rivals = lookup.candidates(table, key, column => row.get(column))
+    rivals = lookup.candidates(table, key, [], column => row.get(column))
     for rival in rivals {
       agrees = key.all(column => rows[rival].get(column) == row.get(column))
       if agrees and rows[rival] != row { return false }

@@ -24,24 +24,77 @@ pub fn ensure_indexes(edit live: Live, probes: [Probe]) {
   for probe in probes { live.ensure_index(probe.table, probe.columns) }
 }
 
-// Calls `visit` for the matches of the join whose first atom is one of these rows, which have to be
-// in order. It may skip a match if one with earlier rows gives the head the same values.
+// The rows that a probe has gone on with, by the values that they were looked up by.
+type Memo = Map<List<Value>, List<Int>>
+
+// Calls `visit` for the matches of the join whose first atom is one of these rows. It may skip a
+// match if one with earlier rows gives the head the same values.
 pub fn for_each_match(live: Live, join: Join, rows: [Int], edit found: Match, visit: fn(Match)) {
-  first = join.probes[0]
-  may_repeat = join.probes.size > 1 and first.outputs.size < first.binds.count(binds => binds)
-  var seen = Set<List<Value>>()
+  var memos = join.probes.map(_ => Memo())
+  if join.probes.size > 1 and may_repeat(join.probes[0]) {
+    distinct = distinct_rows(live, join.probes[0], rows, edit found)
+    visit_matches(live, join.probes, distinct, edit found, edit memos, visit)
+  } else {
+    visit_matches(live, join.probes, rows, edit found, edit memos, visit)
+  }
+}
+
+// Tries these rows for the first probe. There's a memo for each atom.
+fn visit_matches(
+  live: Live,
+  probes: [Probe],
+  rows: [Int],
+  edit found: Match,
+  edit memos: [Memo],
+  visit: fn(Match),
+) {
   for row in rows {
-    if may_repeat {
-      if not try_row(live, first, row, edit found) { continue }
-      outputs = first.outputs.map(column => found.value_of(first.terms[column]))
-      if not seen.put(outputs) { continue }
+    if not try_row(live, probes[0], row, edit found) { continue }
+    next = probes.get(1) else {
+      visit(found)
+      continue
     }
 
-    _ = search(live, join.probes, [row], edit found, each => {
-      visit(each)
-      false
-    })
+    all = candidates(live, next, found)
+    if all.size > 1 and may_repeat(next) {
+      useful = useful_rows(live, next, all, edit found, edit memos[next.atom])
+      visit_matches(live, probes[1..], useful, edit found, edit memos, visit)
+    } else {
+      visit_matches(live, probes[1..], all, edit found, edit memos, visit)
+    }
   }
+}
+
+// Whether different rows can give the rest of the join the same values.
+fn may_repeat(probe: Probe) -> Bool { probe.outputs.size < probe.binds.count(binds => binds) }
+
+// The same as `distinct_rows`, for a probe's candidates, which it goes through at most once.
+fn useful_rows(
+  live: Live,
+  probe: Probe,
+  rows: [Int],
+  edit found: Match,
+  edit memo: Memo,
+) -> List<Int> {
+  // The atom only has to exist, and its earliest row shows that.
+  if probe.outputs.is_empty() and try_row(live, probe, rows[0], edit found) { return [rows[0]] }
+
+  wanted = probe.columns.map(column => found.value_of(probe.terms[column]))
+  memo.get_or_insert_by(wanted, () => distinct_rows(live, probe, rows, edit found))
+}
+
+// Of the rows that fit, the earliest for each set of values that the rest of the join would get.
+fn distinct_rows(live: Live, probe: Probe, rows: [Int], edit found: Match) -> List<Int> {
+  var earliest = Map<List<Value>, Int>()
+  for row in rows {
+    if not try_row(live, probe, row, edit found) { continue }
+
+    outputs = probe.outputs.map(column => found.value_of(probe.terms[column]))
+    edit best = earliest.get_or_insert(outputs, row)
+    best = min(best, row)
+  }
+
+  earliest.values()
 }
 
 // Whether the joins, which all ask the same thing, have a match for the values in `found`.
@@ -53,30 +106,17 @@ pub fn has_match(live: Live, joins: [Join], edit found: Match) -> Bool {
       else panic("a head has an atom")
   }
 
-  probes = joins[cheapest].probes
-  search(live, probes, candidates(live, probes[0], found), edit found, _ => true)
+  finds_match(live, joins[cheapest].probes, edit found)
 }
 
-// Tries these rows for the first probe. Stops and returns true at the first match that's wanted.
-fn search(
-  live: Live,
-  probes: [Probe],
-  rows: [Int],
-  edit found: Match,
-  is_wanted: fn(Match) -> Bool,
-) -> Bool {
-  for position, row in rows {
-    if not try_row(live, probes[0], row, edit found) { continue }
-    is_done = if probes.size == 1 {
-      is_wanted(found)
-    } else {
-      search(live, probes[1..], candidates(live, probes[1], found), edit found, is_wanted)
-    }
+fn finds_match(live: Live, probes: [Probe], edit found: Match) -> Bool {
+  probe = probes.first() else return true
+  for row in candidates(live, probe, found) {
+    if not try_row(live, probe, row, edit found) { continue }
+    if finds_match(live, probes[1..], edit found) { return true }
 
-    if is_done { return true }
-
-    // The atom only has to exist, and its earliest row has shown that.
-    if position == 0 and probes[0].outputs.is_empty() { break }
+    // The atom only has to exist, so its other rows would lead to the same.
+    if probe.outputs.is_empty() { break }
   }
 
   false

@@ -10,6 +10,7 @@ pub data Probe {
   columns: List<Int>,  // The columns to look the rows up by.
   is_unique: Bool,  // Whether those pin down the row.
   outputs: List<Int> = [],  // The columns that set a variable that's needed afterward.
+  ignored: List<Int> = [],  // Rows that differ only in these columns would multiply the join.
 }
 
 pub data Join { probes: List<Probe> }
@@ -55,8 +56,12 @@ fn plan_join(
     waiting.retain(atom => atom != next.atom)
     later = waiting.map(atom => copy atoms[atom]) + afterward
     for column, term in next.terms {
-      if next.binds[column] and term is :variable(variable) and mentions(later, variable) {
+      :variable(variable) = term else continue
+      if not next.binds[column] { continue }
+      if mentions(later, variable) {
         next.outputs.push(column)
+      } else if atoms.size > 1 and not next.is_unique and not next.terms[column + 1..].has(term) {
+        next.ignored.push(column)
       }
     }
 

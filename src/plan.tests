@@ -35,3 +35,12 @@ test "a variable that's repeated in an atom is set once, and then has to match" 
   )
   expect probe.binds == [true, false] and probe.columns.is_empty()
 }
+
+test "a column is only ignored if nothing else has its variable" {
+  mapping = parser.parse("""
+    source a(x) source b(x, y, z, v, w) target t(x)
+    rule r: a(p), b(p, _, q, twice, twice) -> t(q)
+    """)
+  probe = plan_rule(mapping, mapping.rules[0]).body[0].probes[1]
+  expect probe.columns == [0] and probe.ignored == [1] and probe.outputs == [2]
+}

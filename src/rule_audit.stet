@@ -21,6 +21,13 @@ spec fn extends(more: [Value?], fewer: [Value?]) -> Bool {
   }
 }
 
+// The same as `spells`, but for the ignored columns.
+spec fn fits(atom: Atom, ignored: [Int], values: [Value?], row: [Value]) -> Bool {
+  row.size == atom.terms.size and every column, term in atom.terms {
+    ignored.has(column) or value_of(term, values) == row[column]
+  }
+}
+
 // The head is there for each match of the body that has these values.
 spec fn is_covered(rule: Rule, values: [Value?], tables: Tables) -> Bool {
   every choice: Choice {
@@ -57,10 +64,11 @@ pub fn check_rule(edit lookup: Lookup, mapping: Mapping, rule: Rule) -> Bool {
 fn ensure_indexes(edit lookup: Lookup, probes: [Probe]) {
   claim identical(lookup.tables, old lookup.tables)
 
-  for probe in probes { lookup.ensure_index(probe.table, probe.columns) }
+  for probe in probes {
+    lookup.ensure_index(probe.table, probe.columns, probe.ignored)
+  }
 }
 
-// More shares would repeat more work, since each only skips the matches that it has seen itself.
 const share_count = 8
 
 fn Search.covers_in_parallel(self, probes: [Probe], values: Partial) -> Bool {
@@ -74,7 +82,7 @@ fn Search.covers_in_parallel(self, probes: [Probe], values: Partial) -> Bool {
   if verdicts.has(false) { return false }
 
   // Each row is in one of the shares.
-  prove every row in rows { @covers_row(atom, row, values) }
+  prove every row in rows { @covers_row(atom, probes[0].ignored, row, values) }
 
   true
 }
@@ -82,7 +90,9 @@ fn Search.covers_in_parallel(self, probes: [Probe], values: Partial) -> Bool {
 fn Search.covers_share(self, probes: [Probe], rows: [Int], values: Partial) -> Bool {
   require probes.size > 0, 0 <= probes[0].atom < @rule.body.size
   claim if result {
-    every row in rows { @covers_row(@rule.body[probes[0].atom], row, values) }
+    every row in rows {
+      @covers_row(@rule.body[probes[0].atom], probes[0].ignored, row, values)
+    }
   }
 
   var unlimited = Int.max_value()
@@ -107,45 +117,37 @@ fn Search.covers_rows(
 ) -> Bool {
   require probes.size > 0, 0 <= probes[0].atom < @rule.body.size
   claim if result {
-    every row in rows { @covers_row(@rule.body[probes[0].atom], row, values) }
+    every row in rows {
+      @covers_row(@rule.body[probes[0].atom], probes[0].ignored, row, values)
+    }
   }
 
   probe = probes[0]
   atom = @rule.body[probe.atom]
-  may_repeat =
-    rows.size > 1 and probes.size > 1 and probe.outputs.size < probe.binds.count(binds => binds)
-  var seen = Set<Partial>()
   for at, row in rows {
-    invariant every each: Partial {
-      if seen.has(each) { is_covered(@rule, each, @lookup.tables) }
-    }
-
-    invariant every done in rows[..at] { @covers_row(atom, done, values) }
+    invariant every done in rows[..at] { @covers_row(atom, probe.ignored, done, values) }
 
     budget -= 1
     if budget < 0 { return false }
 
-    bound = bind(atom, @lookup.tables[atom.table][row], values) else continue
+    bound = bind(atom, probe.ignored, @lookup.tables[atom.table][row], values) else continue
     next = without_unneeded(bound, probe)
-    if not (may_repeat and seen.has(next)) and not @covers(probes[1..], next, edit budget) {
-      return false
-    }
+    if not @covers(probes[1..], next, edit budget) { return false }
 
     // The atom only has to exist, so its other rows would lead to the same.
     if next == values { return true }
-    if may_repeat { seen.put(next) }
   }
 
   true
 }
 
 // The same as `is_covered`, for the matches that use this row for the atom.
-spec fn Search.covers_row(self, atom: Atom, row: Int, values: [Value?]) -> Bool {
+spec fn Search.covers_row(self, atom: Atom, ignored: [Int], row: Int, values: [Value?]) -> Bool {
   rows = @lookup.tables.get(atom.table) else return true
   cells = rows.get(row) else return true
   every choice: Choice {
     if extends(choice.values, values)
-        and spells(atom, choice.values, cells)
+        and fits(atom, ignored, choice.values, cells)
         and is_match(@rule.body, choice.values, @lookup.tables) {
       has_head(@rule, choice.values, @lookup.tables)
     }
@@ -199,7 +201,7 @@ fn Search.fill(self, probes: [Probe], take values: Partial) -> Partial? {
   probe = probes.first() else return values
   atom = @rule.head[probe.atom]
   for row in @candidates(atom, probe, values) {
-    bound = bind(atom, @lookup.tables[atom.table][row], values) else continue
+    bound = bind(atom, [], @lookup.tables[atom.table][row], values) else continue
     filled = @fill(probes[1..], bound)
     if filled is not none or probe.outputs.is_empty() { return filled }
   }
@@ -210,12 +212,22 @@ fn Search.fill(self, probes: [Probe], take values: Partial) -> Partial? {
 fn Search.candidates(self, atom: Atom, probe: Probe, values: Partial) -> [Int] {
   from self
   claim 0 <= atom.table < @lookup.tables.size and every choice: Choice {
-    every at, row in @lookup.tables[atom.table] {
-      if extends(choice.values, values) and spells(atom, choice.values, row) { result.has(at) }
+    rows = @lookup.tables[atom.table]
+    every row in rows {
+      if extends(choice.values, values) and spells(atom, choice.values, row) {
+        any at in result {
+          0 <= at < rows.size and fits(atom, probe.ignored, choice.values, rows[at])
+        }
+      }
     }
   }
 
-  @lookup.candidates(atom.table, probe.columns, column => known(try atom.terms.get(column), values))
+  @lookup.candidates(
+    atom.table,
+    probe.columns,
+    probe.ignored,
+    column => known(try atom.terms.get(column), values),
+  )
 }
 
 fn known(term: Term, values: [Value?]) -> Value? {
@@ -227,11 +239,11 @@ fn known(term: Term, values: [Value?]) -> Value? {
   }
 }
 
-// Adds just the values that make the atom into this row, or returns none if none could.
-fn bind(atom: Atom, row: [Value], values: Partial) -> Partial? {
-  claim if result is some(bound) { extends(bound, values) and spells(atom, bound, row) }
+// Adds just the values that make the atom fit this row, or returns none if none could.
+fn bind(atom: Atom, ignored: [Int], row: [Value], values: Partial) -> Partial? {
+  claim if result is some(bound) { extends(bound, values) and fits(atom, ignored, bound, row) }
   claim every choice: Choice {
-    if extends(choice.values, values) and spells(atom, choice.values, row) {
+    if extends(choice.values, values) and fits(atom, ignored, choice.values, row) {
       result is some(bound) and extends(choice.values, bound)
     }
   }
@@ -240,6 +252,7 @@ fn bind(atom: Atom, row: [Value], values: Partial) -> Partial? {
 
   var bound = values
   for column, term in atom.terms {
+    if ignored.has(column) { continue }
     if term is :variable(variable) and bound[variable] is none {
       bound[variable] = row[column]
     } else if known(term, bound) != row[column] {
