@@ -4,6 +4,7 @@ import error
 import io
 import system
 import ./audit { Violation }
+import ./chase
 import ./commands { Conflicts, Input, Refused }
 import ./solution
 import ./store { StoreError }
@@ -38,6 +39,13 @@ const exit_file_problem: u8 = 3
 
 // No command, however it's reached, marks a store finished unless its tables have passed the audit.
 claim before store.Store.finish(_) { solution.Solution.of returned _ }
+
+// Nor is there another way to save it as finished, or one that skips a round with nothing to do.
+claim before store.save_manifest(_, manifest) {
+  if manifest.is_finished {
+    (last chase.Chase.run_round returned :finished) and solution.Solution.of returned _
+  }
+}
 
 fn read_input(file: cli.File) -> Input {
   contents = io.read(file.path())

@@ -36,6 +36,8 @@ pub type Store { folder: Path, manifest: Manifest, _lock: io.Lock }
 
 // Does nothing if the folder already is a store for this mapping.
 pub fn create(folder: Path, mapping: Str) {
+  claim before save_manifest(_, manifest) { manifest.mapping == mapping }
+
   io.make_folders(folder)
   _lock = io.lock("{folder}/")
   if read_manifest(folder) is some(manifest) {
@@ -95,6 +97,7 @@ pub fn Store.source(self, table: Str) -> Source? {
 // and changes nothing, if it has just those rows already.
 pub fn Store.put_source(edit self, table: Str, source: Source) -> Bool {
   claim before save_manifest(_, _) { Store.append returned _ }
+  claim before save_manifest(_, manifest) { manifest.rounds is none and not manifest.is_finished }
 
   // Loading a table again is how to mend it.
   saved = @source(table) catch StoreError(_) { none }
@@ -175,8 +178,10 @@ fn Store.read(self, extent: Extent) -> List<u8> {
 // Writes durably after the extent's end, over anything that a crash left there.
 fn Store.append(self, extent: Extent, data: [u8]) -> Extent {
   claim if succeeds {
-    after io.File.write_at(_, _, _) returned _ { io.File.sync returned _ }
+    after io.File.write_at(file, _, _) returned _ { io.File.sync(file) returned _ }
   }
+
+  claim if succeeds { io.File.write_at(_, extent.size, data) returned _ }
 
   file = io.open_to_write("{@folder}/{extent.name()}", create: extent.size == 0)
   file.resize(extent.size)
