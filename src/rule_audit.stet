@@ -124,9 +124,7 @@ fn Search.covers_rows(
 
   probe = probes[0]
   atom = @rule.body[probe.atom]
-  for at, row in rows {
-    invariant every done in rows[..at] { @covers_row(atom, probe.ignored, done, values) }
-
+  for row in rows {
     budget -= 1
     if budget < 0 { return false }
 

@@ -68,21 +68,11 @@ proof fn heads_combine(
       both = overlay(so_far, next, parts[done].head)
       prove every at in 0..done { fills_head(parts[at], values, both.values, tables) } by {
         prove are_apart(rule.body, parts[at].head, parts[done].head)
-        same_terms_fill(parts[at], values, so_far, both, tables)
       }
 
       heads_combine(rule, parts, done + 1, values, both, tables)
     }
   }
-}
-
-proof fn same_terms_fill(rule: Rule, values: [Int?], was: Choice, now: Choice, tables: Tables) {
-  require fills_head(rule, values, was.values, tables)
-  require every term: Term {
-    if has_term(rule.head, term) { value_of(term, now.values) == value_of(term, was.values) }
-  }
-
-  claim fills_head(rule, values, now.values, tables)
 }
 
 // Takes the atoms' variables from `top`, and the others from `base`.
