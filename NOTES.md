@@ -6,7 +6,13 @@
   usual test, weak acyclicity). So two tables may refer to each other, as long as they can't go on
   inventing values for each other.
 - **What is an empty source cell?** We take it for an unknown value, with a placeholder of its own,
-  and not for a known empty text. It joins with no other empty cell, and a key can fill it in.
+  and not for a known empty text. It joins with no other empty cell, and a key can fill it in. A cell
+  of spaces is a known text, and in a file of one column a blank line is no row.
+- **Should a redundant row be dropped?** In a table without a key we keep `(SN1, ?1)` beside
+  `(SN1, Ada)`, if an empty cell or an earlier firing made it, and list `?1` as unknown. Dropping it
+  would shorten that list, but the row may stand for a second owner.
+- **Should the planner look at the data?** It orders a join from the rule alone, so some rules of three
+  or more tables take quadratic time until they're rewritten. README.md says how.
 
 ## Rules that must always hold
 1. The finished tables satisfy every rule and every key, and hold nothing that those don't imply.
@@ -32,7 +38,6 @@
 - Nothing is shown or exported until the chase has finished. If the audit fails, the message names
   the rule, or the table whose key is broken.
 - Once a key fills in an empty source cell, rules see that value in the source row too.
-- A table without a key can keep a row with placeholders that a later, fuller row makes redundant.
 - Placeholders are numbered from `?1` as they appear in the target tables, so a new load may renumber them.
 - A known value that's one or more `?` and then digits is written with one more `?`.
 - In the list of unknowns, rows are numbered as in a spreadsheet, with the header as row 1.

@@ -52,6 +52,12 @@ them, load that file again, and chase again.
 - After the arrow are targets. Each `_`, and each variable listed after `exists`, gets a placeholder,
   unless suitable rows are already there.
 
+A rule's time grows with the matches that its join goes through, not counting rows that differ only
+under a `_`. With three or more tables on one side of the arrow, that can be quadratic. To avoid it:
+- Write the tables from the most specific to the least: an item, then its room, then its site.
+- If two tables only serve as a test, as in `item(i, s), staff(p, s), active(p) -> covered(i)`, join
+  them in a rule of their own: `staff(p, s), active(p) -> staffed(s)`.
+
 ## Commands
 
 | Command | What it does |
@@ -86,15 +92,15 @@ audit runs each rule's join once, so long joins make those commands slower too.
 | A table's CSV reads back as its header and the chase's rows, with none lost or added. A known value comes out as its text, with one more `?` if it could pass for a label. Two cells are equal just when their values are. | That no row is repeated, the list of unknowns, and that each table goes to the right file. |
 | A rule is split into parts, which are all satisfied by just the same tables as the whole. The cycle check and the audit work on the parts. | That the parser keeps all the parts, and that they're as small as they can be. |
 | `init` only makes a store for a mapping that passed the cycle check, and that check misses no cycle of columns in the rules that creates placeholders. | That harmless rule sets are accepted, and that the cycle in a refusal is real. That the chase ends if there's no such cycle is a known theorem, which isn't proved here. |
-| A store is only marked finished after a round has reported nothing to do, and an audit has passed. | That a rerun adds nothing, and that a resumed chase does exactly what an unbroken one would. |
+| A store is only marked finished after a round has reported nothing to do, and an audit has passed. A load that saves new rows drops the checkpoints and that mark. | That a rerun adds nothing, and that a resumed chase does exactly what an unbroken one would. |
 | `status` prints nothing about a store until each source and the checkpoints have matched their sizes and checksums. | That the other commands report damage, and that a damaged manifest is noticed. |
-| Loads and checkpoints sync their data file before they commit. | That a crash loses at most the round in progress. |
+| Loads and checkpoints write a data file, and sync that file, before they commit. | That a crash loses at most the round in progress. |
 
 **Checked at run time, by checks that are only tested:** every step, new or read from a checkpoint,
 has to follow from a rule or a key, and the manifest has to match its checksum.
 
-**Also only tested:** that the tables say no more than the rules and keys imply, and that the rows a
-conflict names are enough to cause it.
+**Also only tested:** that the tables say no more than the rules and keys imply, that each conflict is
+reported once, with rows that are enough to cause it, and that a store leaves other files alone.
 
 The chase's written tables and the audit's verdicts are compared with a plain model on thousands of
 random mappings, and 200 of those go through the real commands. The commands that write are tested
