@@ -1,18 +1,7 @@
 # Notes
 
 ## Open questions
-- **Which cycles "create placeholders"?** We follow columns, not tables: a rule set is refused if a
-  value that goes into making a placeholder can itself come from that placeholder's column (the
-  usual test, weak acyclicity). So two tables may refer to each other, as long as they can't go on
-  inventing values for each other.
-- **What is an empty source cell?** We take it for an unknown value, with a placeholder of its own,
-  and not for a known empty text. It joins with no other empty cell, and a key can fill it in. A cell
-  of spaces is a known text, and in a file of one column a blank line is no row.
-- **Should a redundant row be dropped?** In a table without a key we keep `(SN1, ?1)` beside
-  `(SN1, Ada)`, if an empty cell or an earlier firing made it, and list `?1` as unknown. Dropping it
-  would shorten that list, but the row may stand for a second owner.
-- **Should the planner look at the data?** It orders a join from the rule alone, so some rules of three
-  or more tables take quadratic time until they're rewritten. README.md says how.
+None.
 
 ## Rules that must always hold
 1. The finished tables satisfy every rule and every key, and hold nothing that those don't imply.
@@ -25,7 +14,14 @@
 
 ## Other rules
 - Values are compared exactly, as text: spaces, case and leading zeros count.
-- A CSV file is UTF-8 with commas. Blank lines and undeclared columns are ignored.
+- A CSV file is UTF-8 with commas. Undeclared columns are ignored, and a blank line is no row, even in
+  a file of one column.
+- An empty source cell is an unknown of its own. It joins with no other empty cell, and a key can fill
+  it in. A cell of spaces is a known text.
+- Cycles are judged by column, not by table: a rule set is refused if a value that goes into making a
+  placeholder can itself come from that placeholder's column (weak acyclicity).
+- The planner may look at the data, but needn't. No plan changes the tables, labels, unknowns, rounds
+  or conflict reports.
 - A quote inside a mapping's quoted text is doubled, and a quoted text can't be empty.
 - Every source has to be loaded before a chase. A file with only a header will do.
 - The same rows under another file name, or on other lines, count as changed, since messages name both.

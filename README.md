@@ -51,6 +51,9 @@ them, load that file again, and chase again.
 - Before the arrow are sources or targets, joined on their variables, and `_` matches anything.
 - After the arrow are targets. Each `_`, and each variable listed after `exists`, gets a placeholder,
   unless suitable rows are already there.
+- A table without a key keeps `(SN1, ?1)` beside `(SN1, Ada)`, and lists `?1` as unknown. A rule only
+  invents a row if no suitable one is there yet, so the order of the rules can decide whether such a
+  row is made. A key on the serial merges the two.
 
 A rule's time grows with the matches that its join goes through, not counting rows that differ only
 under a `_`. With three or more tables on one side of the arrow, that can be quadratic. To avoid it:

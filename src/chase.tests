@@ -42,6 +42,16 @@ test "no placeholder is invented for a row that's there, or that a complete rule
   expect outline(mapping, ["a,b\n1,known\n2,other\n2,another"]) == ([2], 2)
 }
 
+test "a vaguer row stays beside a fuller one that came later, unless a key merges them" {
+  key = each("", "key(serial)")
+  is_vague_first = each(false, true)
+  var rules: List<Text> = ["rule full: s(i, o) -> t(i, o, _)", "rule vague: s(i, _) -> t(i, _, _)"]
+  if is_vague_first { rules.reverse() }
+  mapping = "source s(serial, owner) target t(serial, owner, room) {key} {rules.join(" ")}"
+  expect outline(mapping, ["serial,owner\nSN1,Ada"]).1
+    == if is_vague_first and key == "" { 2 } else { 1 }
+}
+
 test "a value that a key fills in lets an old row join" {
   mapping = """
     source s(id, room) source late(id, room) source hot(room)
