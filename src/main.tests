@@ -33,6 +33,11 @@ fn refusal(message: Str) -> CommandResult {
   CommandResult { exit_code: 2, stderr: "exchange: {message}\n" }
 }
 
+fn damage_report(file: Str, remedy: Str) -> CommandResult {
+  stderr = "exchange: the store's file {file} is damaged, so {remedy}\n"
+  CommandResult { exit_code: 3, stderr }
+}
+
 test "check says where a mapping's mistake is" with scenarios {
   with_tool(() => {
     write_file("bad.map", "source s(a)\nrule r: s(x) -> t(x)")
@@ -167,6 +172,33 @@ test "damaged checkpoints are reported, and a restart replaces them" with scenar
     expect run_command("chase db")
       == CommandResult { exit_code: 3, stderr: "exchange: the store's file data-4 is damaged\n" }
     expect output("chase db --restart") == first
+  })
+}
+
+test "a damaged source and damaged checkpoints each say how to mend them" with scenarios {
+  with_tool(() => {
+    write_file(
+      "chain.map",
+      """
+        source item(serial, site)
+        target equipment(serial, room) target room(name, building) target building(name, site)
+        rule r: item(i, s) -> exists r, b: building(b, s), room(r, b), equipment(i, r)
+        """,
+    )
+    write_file("item.csv", "serial,site\nSN1,North\nSN2,North\n")
+    expect output("init db chain.map") == ""
+    expect output("load db item item.csv") == "item: 2 rows\n"
+
+    write_file("db/data-1", "x")
+    expect run_command("status db") == damage_report("data-1", "load the source item again")
+    expect output("load db item item.csv") == "item: 2 rows\n"
+    rounds = "round 1: 2 firings, 0 merges\nfinished after 1 round\n"
+    expect output("chase db") == rounds
+
+    write_file("db/data-3", "x")
+    expect run_command("show db building") == damage_report("data-3", "run chase --restart")
+    expect output("chase db --restart") == rounds
+    expect output("show db building") == "name,site\n?3,North\n?4,North\n"
   })
 }
 
