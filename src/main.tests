@@ -169,8 +169,7 @@ test "damaged checkpoints are reported, and a restart replaces them" with scenar
     load_example()
     first = output("chase db")
     write_file("db/data-4", "damaged")
-    expect run_command("chase db")
-      == CommandResult { exit_code: 3, stderr: "exchange: the store's file data-4 is damaged\n" }
+    expect run_command("chase db") == damage_report("data-4", "run chase --restart")
     expect output("chase db --restart") == first
   })
 }
@@ -221,15 +220,65 @@ test "any damage to any file is reported by each command that speaks for the who
   with_tool(() => {
     load_example()
     _ = output("chase db")
-    name = each("manifest", "data-1", "data-2", "data-3", "data-4")
+    (name, remedy) = each(
+      ("manifest", "make a new store"),
+      ("data-1", "load the source north again"),
+      ("data-2", "load the source south again"),
+      ("data-3", "load the source models again"),
+      ("data-4", "run chase --restart"),
+    )
     damage("db/{name}", each(Damage.all))
 
-    stderr = "exchange: the store's file {name} is damaged\n"
     for command in [
       "status db", "chase db", "show db location", "unknowns db", "export db --to o",
     ] {
-      expect run_command(command) == CommandResult { exit_code: 3, stderr }
+      expect run_command(command) == damage_report(name, remedy)
     }
+  })
+}
+
+test "init and load give the remedy for a damaged manifest too" with scenarios {
+  with_tool(() => {
+    load_example()
+    damage("db/manifest", :changed)
+    for command in ["init db inventory.map", "load db north north.csv"] {
+      expect run_command(command) == damage_report("manifest", "make a new store")
+    }
+  })
+}
+
+// Runs the command. If it reports damage, does just what the message says, and tries it again.
+fn run_with_remedies(command: Str, edit remedies: Set<Text>) {
+  ran = run_command(command)
+  if ran.exit_code == 0 { return }
+
+  remedy = ran.stderr.trim().cut_text(" is damaged, so ").1 else "nothing"
+  expect ran.exit_code == 3 and remedies.add(remedy)
+  match remedy.words().list() {
+    ["load", "the", "source", table, "again"] => _ = output("load db {table} {table}.csv")
+    ["run", "chase", "--restart"] => run_with_remedies("chase db --restart", edit remedies)
+    else => panic("the message gives no remedy")
+  }
+
+  run_with_remedies(command, edit remedies)
+}
+
+test "whichever data files are damaged, doing as told and chasing gives the same tables"
+    with scenarios {
+  set_time_limit(120s)
+  with_tool(() => {
+    load_example()
+    _ = output("chase db")
+    kind = each(Damage.all)
+    for file in 1..=4 {
+      if each(false, true) { damage("db/data-{file}", kind) }
+    }
+
+    var remedies = Set<Text>()
+    run_with_remedies(each("status db", "chase db"), edit remedies)
+    _ = output("chase db")
+    expect output("show db equipment") == equipment and output("show db location") == locations
+    expect output("unknowns db") == unknowns
   })
 }
 
@@ -475,8 +524,7 @@ test "a store that has lost its manifest is reported as damaged" with scenarios 
   with_tool(() => {
     load_example()
     damage("db/manifest", :lost)
-    expect run_command("status db")
-      == CommandResult { exit_code: 3, stderr: "exchange: the store's file manifest is damaged\n" }
+    expect run_command("status db") == damage_report("manifest", "make a new store")
   })
 }
 
