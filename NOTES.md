@@ -11,6 +11,8 @@ None.
 5. A rule set that could invent placeholders forever is refused before any row is loaded.
 6. A crash loses at most the round in progress, and the resumed chase gives the same tables.
 7. A damaged store is reported, and never read as if it were whole.
+8. While the manifest is whole, doing what each damage message says, and then chasing, gives the
+   tables that an undamaged store would.
 
 ## Other rules
 - Values are compared exactly, as text: spaces, case and leading zeros count.
@@ -42,6 +44,4 @@ None.
 - A command whose output can't be written stops there, with exit 3. What it has saved stays saved.
 - Commands on one store wait for each other, except that several can read at once.
 - `status` checks every file before it prints anything. `load` checks only the manifest and its own
-  table, so that damaged sources can be mended one at a time.
-- Loading a damaged source again mends it, and `chase --restart` replaces damaged checkpoints. A
-  damaged or lost manifest needs a new store.
+  table, so it succeeds beside a damaged checkpoint, and sources can be mended one at a time.

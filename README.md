@@ -78,6 +78,10 @@ The exit code is 1 for conflicts, 2 for a refused command, mapping or CSV, and 3
 can't be read or written, a damaged store, or tables that fail the audit (see below). The chase works
 in memory: two inventories of a million rows each took about 5 seconds and 1.2 GB.
 
+If a store's file is damaged or missing, the message names it and says what to do: load that source
+again, run `chase --restart` for the checkpoints, or for the manifest, make a new store in an empty
+folder. Several damaged files are reported one at a time. Then chase again.
+
 ## How sure it is
 
 **Checked at run time, by a check that's proved.** The tables are audited against every rule and key
@@ -96,7 +100,7 @@ audit runs each rule's join once, so long joins make those commands slower too.
 | A rule is split into parts, which are all satisfied by just the same tables as the whole. The cycle check and the audit work on the parts. | That the parser keeps all the parts, and that they're as small as they can be. |
 | `init` only makes a store for a mapping that passed the cycle check, and that check misses no cycle of columns in the rules that creates placeholders. | That harmless rule sets are accepted, and that the cycle in a refusal is real. That the chase ends if there's no such cycle is a known theorem, which isn't proved here. |
 | A store is only marked finished after a round has reported nothing to do, and an audit has passed. A load that saves new rows drops the checkpoints and that mark. | That a rerun adds nothing, and that a resumed chase does exactly what an unbroken one would. |
-| `status` prints nothing about a store until each source and the checkpoints have matched their sizes and checksums. | That the other commands report damage, and that a damaged manifest is noticed. |
+| `status` prints nothing about a store until each source and the checkpoints have matched their sizes and checksums. | That the other commands report damage, that a damaged manifest is noticed, and that each remedy works. |
 | Loads and checkpoints write a data file, and sync that file, before they commit. | That a crash loses at most the round in progress. |
 
 **Checked at run time, by checks that are only tested:** every step, new or read from a checkpoint,

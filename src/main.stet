@@ -7,7 +7,7 @@ import ./audit { Violation }
 import ./chase
 import ./commands { Conflicts, Input, Refused }
 import ./solution
-import ./store { StoreError }
+import ./store { Contents, StoreError }
 
 // Maps rows from one schema into another.
 type Command =
@@ -84,7 +84,16 @@ fn report_store_error(problem: StoreError) -> u8 {
     :not_a_store => report(exit_refused, "there's no store there, so run init first")
     :not_empty => report(exit_refused, "that folder has other files in it")
     :other_mapping => report(exit_refused, "that store already has a different mapping")
-    :damaged(file) => report(exit_file_problem, "the store's file {file} is damaged")
+    :damaged(file, contents) =>
+      report(exit_file_problem, "the store's file {file} is damaged, so {remedy(contents)}")
+  }
+}
+
+fn remedy(damaged: Contents) -> Text {
+  match damaged {
+    :source(table) => "load the source {table} again"
+    :checkpoints => "run chase --restart"
+    :manifest => "make a new store"
   }
 }
 

@@ -28,7 +28,10 @@ data Manifest {
 
 Manifest is Bytes { is_saved = true }
 
-pub type StoreError = not_a_store | not_empty | other_mapping | damaged(file: Text)
+// What one of the store's files holds, which decides how it can be mended.
+pub type Contents = manifest | source(table: Text) | checkpoints
+
+pub type StoreError = not_a_store | not_empty | other_mapping | damaged(file: Text, Contents)
 pub type Access = reading | writing
 
 // Other commands wait while one has the store open for writing.
@@ -59,7 +62,7 @@ pub fn open(folder: Path, access: Access) -> Store {
 
   manifest = read_manifest(folder) else {
     has_data = io.list_names(folder).any(name => file_number(name) is not none)
-    fail if has_data { StoreError.damaged("manifest") } else { StoreError.not_a_store }
+    fail if has_data { StoreError.damaged("manifest", :manifest) } else { StoreError.not_a_store }
   }
 
   store = Store { folder, manifest, _lock: lock }
@@ -79,18 +82,18 @@ pub fn Store.is_finished(self) -> Bool { @manifest.is_finished }
 // Fails if any of the data files is damaged.
 pub fn Store.verify(self) {
   claim if succeeds {
-    (every _, extent in @manifest.sources { Store.read(_, extent) returned _ })
-      and if @manifest.rounds is some(extent) { Store.read(_, extent) returned _ }
+    (every _, extent in @manifest.sources { Store.read(_, extent, _) returned _ })
+      and if @manifest.rounds is some(extent) { Store.read(_, extent, _) returned _ }
   }
 
-  for _, extent in @manifest.sources { _ = @read(extent) }
-  if @manifest.rounds is some(extent) { _ = @read(extent) }
+  for table, extent in @manifest.sources { _ = @read(extent, :source(table)) }
+  if @manifest.rounds is some(extent) { _ = @read(extent, :checkpoints) }
 }
 
 // Returns none if the table hasn't been loaded.
 pub fn Store.source(self, table: Str) -> Source? {
   extent = try @manifest.sources.get(table)
-  bytes.try_decode<Source>(@read(extent)) else fail StoreError.damaged(extent.name())
+  bytes.try_decode<Source>(@read(extent, :source(table))) else fail extent.damaged(:source(table))
 }
 
 // Replaces a table's rows, and drops the checkpoints, which came from the old ones. Returns false,
@@ -113,11 +116,11 @@ pub fn Store.put_source(edit self, table: Str, source: Source) -> Bool {
 // Passes `apply` each step of each checkpoint. It returns false for one that makes no sense.
 pub fn Store.replay(self, apply: fn(Step) -> Bool) {
   extent = @manifest.rounds else return
-  saved = @read(extent)
+  saved = @read(extent, :checkpoints)
   var at = 0
   while at < saved.size {
-    step = bytes.try_decode_at<Step>(saved, edit at) else fail StoreError.damaged(extent.name())
-    if not apply(step) { fail StoreError.damaged(extent.name()) }
+    step = bytes.try_decode_at<Step>(saved, edit at) else fail extent.damaged(:checkpoints)
+    if not apply(step) { fail extent.damaged(:checkpoints) }
   }
 }
 
@@ -155,23 +158,25 @@ fn Manifest.new_extent(edit self) -> Extent {
 
 fn Extent.name(self) -> Text { "{data_prefix}{@file}" }
 
+fn Extent.damaged(self, contents: Contents) -> StoreError { :damaged(@name(), contents) }
+
 // Returns none unless a data file could have just this name.
 fn file_number(name: Str) -> Int? {
   file = try name.trim_prefix(data_prefix).to_int()
   if file >= 1 and name == Extent { file }.name() { file } else { none }
 }
 
-fn Store.read(self, extent: Extent) -> List<u8> {
+fn Store.read(self, extent: Extent, contents: Contents) -> List<u8> {
   claim if succeeds {
     result.size == extent.size and crc.crc32c(0, result) == extent.checksum
   }
 
   file = io.open("{@folder}/{extent.name()}") catch io.Error { reason: :missing, .. } {
-    fail StoreError.damaged(extent.name())
+    fail extent.damaged(contents)
   }
 
-  saved = file.read_exact(0, extent.size) else fail StoreError.damaged(extent.name())
-  if crc.crc32c(0, saved) != extent.checksum { fail StoreError.damaged(extent.name()) }
+  saved = file.read_exact(0, extent.size) else fail extent.damaged(contents)
+  if crc.crc32c(0, saved) != extent.checksum { fail extent.damaged(contents) }
   saved
 }
 
@@ -212,7 +217,7 @@ fn save_manifest(folder: Path, manifest: Manifest) {
 
 fn read_manifest(folder: Path) -> Manifest? {
   saved = io.read("{folder}/manifest") catch io.Error { reason: :missing, .. } { return none }
-  decode_manifest(saved) else fail StoreError.damaged("manifest")
+  decode_manifest(saved) else fail StoreError.damaged("manifest", :manifest)
 }
 
 fn decode_manifest(saved: [u8]) -> Manifest? {

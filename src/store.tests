@@ -54,14 +54,18 @@ test "what a crash left after the last checkpoint is ignored, and then replaced"
 
 test "any changed or lost byte is reported" {
   fill()
-  for name in ["manifest", "data-1", "data-2"] {
+  for (name, held) in [
+    ("manifest", Contents.manifest),
+    ("data-1", :source("s")),
+    ("data-2", :checkpoints),
+  ] {
     whole = copy Fs.files["db/{name}"]
     for at in 0..whole.size {
       var changed = whole
       changed[at] ^= 1
       for damaged in [changed, copy whole[..at]] {
         Fs.files["db/{name}"] = damaged
-        expect contents() fails StoreError.damaged(file) and file == name
+        expect contents() fails StoreError.damaged(file, kind) and file == name and kind == held
       }
     }
 
@@ -72,7 +76,7 @@ test "any changed or lost byte is reported" {
 test "a lost source is reported, and loading it again mends it" {
   fill()
   io.remove("db/data-1")
-  expect contents() fails StoreError.damaged("data-1")
+  expect contents() fails StoreError.damaged("data-1", :source("s"))
   expect put(rows("a")) and contents() == (rows("a"), [])
 }
 
@@ -85,7 +89,7 @@ test "a store is only made in an empty folder, and keeps its mapping" {
 
   io.remove("db/manifest")
   expect create("db", "mapping") fails StoreError.not_empty
-  expect open("db", :writing) fails StoreError.damaged("manifest")
+  expect open("db", :writing) fails StoreError.damaged("manifest", :manifest)
 
   io.make_folders("other")
   io.save("other/data.csv", "")
