@@ -56,6 +56,28 @@ test "the audit agrees with the model on solutions, and on those with a row lost
   expect [true, false].all(verdict => verdicts.count(each => each == verdict) >= 1000)
 }
 
+test "the audit agrees with the model on long rules, as their missing heads are added" {
+  set_time_limit(120s)
+  var mended = 0
+  for seed in 0..1000 {
+    var rng = random.new(seed), problem = model.long_problem(seed)
+    problem.keys = problem.keys.map(_ => List<List<Int>>())
+    for _ in 0..15 {
+      problem.facts.push(model.random_fact(edit rng, rng.between(2, 4), "ABCD"))
+    }
+
+    for law in problem.laws {
+      var facts = copy problem.facts
+      for added in 0..5 {
+        if is_satisfied(Problem { ..problem, laws: [law] }, facts) and added > 0 { mended += 1 }
+        facts.append(model.missing_head([law], facts, added) else break)
+      }
+    }
+  }
+
+  expect mended >= 1000
+}
+
 test "a join that would be quadratic from one start, or without stopping early, isn't" {
   body = each("a(x, s), b(_, s)", "b(_, s), a(x, s)", "a(x, s), b(y, s), c(y)")
   text = "source a(x, s) source b(y, s) target c(y) target t(x) rule r: {body} -> t(x)"

@@ -1,5 +1,6 @@
 import ./conflict
 import ./cycles
+import ./mapping { Atom, Rule, mentions }
 import ./model { Fact, Problem, says_no_more }
 import ./samples { instance_of }
 import ./solution { Solution }
@@ -209,4 +210,82 @@ test "busier problems resume exactly, and end satisfied or in conflicts that nam
     expect_sources_conflict(problem, instance, clashes.first_items(3))
     if clashes.is_empty() { expect_satisfied(problem, facts_of(instance)) }
   }
+}
+
+// Each way to match the atoms to live rows, earliest first, as its rows and its values.
+fn plain_matches(
+  live: Live,
+  atoms: [Atom],
+  start: Map<Int, Value>,
+) -> List<(List<Int>, Map<Int, Value>)> {
+  atom = atoms.first() else return [([], copy start)]
+  var found = List<(List<Int>, Map<Int, Value>)>()
+  for row in live.rows(atom.table, [], 0).sorted() {
+    var values = start
+    fits = every column, cell in live.instance.resolved(atom.table, row) {
+      cell == match atom.terms[column] {
+        :constant(constant) => constant
+        :variable(variable) => values.get_or_insert(variable, cell)
+      }
+    }
+
+    if not fits { continue }
+    for (rows, all) in plain_matches(live, atoms[1..], values) { found.push(([row] + rows, all)) }
+  }
+
+  found
+}
+
+// The values that these rows give the head, or none if that head is there.
+fn lacking_head(live: Live, firing: Firing) -> List<Value>? {
+  head = live.instance.mapping.rules[firing.rule].head
+  var values = Map<Int, Value>()
+  for variable, binding in live.instance.bindings(firing) {
+    if binding is some(value) and mentions(head, variable) {
+      values[variable] = live.instance.equalities.resolve(value)
+    }
+  }
+
+  if plain_matches(live, head, values).is_empty() { values.values() } else { none }
+}
+
+// A round with no plans. Each missing head is called for by its earliest match.
+fn plain_round(edit live: Live, order: [Int]) {
+  for table in 0..live.instance.mapping.tables.size { live.ensure_index(table, []) }
+  var firings = Map<(Int, List<Value>), Firing>()
+  for rule in order {
+    for (rows, _) in plain_matches(live, live.instance.mapping.rules[rule].body, Map()) {
+      firing = Firing { rule, rows }
+      if lacking_head(live, firing) is some(values) {
+        _ = firings.get_or_insert((rule, values), firing)
+      }
+    }
+  }
+
+  for _, firing in firings {
+    if lacking_head(live, firing) is not none { live.fire(firing) }
+  }
+}
+
+// The steps decide the tables, their labels, the checkpoints and the rows that a conflict names.
+test "however long rules are planned, each round takes just the steps that a plain one does" {
+  set_time_limit(120s)
+  var long_firings = 0
+  for seed in 0..2500 {
+    problem = model.long_problem(seed)
+    instance = instance_of(problem.mapping_text(), problem.source_files())
+    var chase = Chase.new(instance), plain = Live.new(instance)
+    while plain.instance.steps.size < 30 {
+      round = chase.run_round()
+      plain_round(edit plain, chase.order)
+      expect chase.live.instance.steps == plain.instance.steps
+      if round is not :progress(_) { break }
+    }
+
+    long_firings += plain.instance.steps.count(
+      step => step is :fired(firing) and firing.rows.size > 3
+    )
+  }
+
+  expect long_firings >= 1000
 }

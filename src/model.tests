@@ -18,7 +18,7 @@ fn is_variable(term: Str) -> Bool { term[0] is 'a'..='z' }
 
 fn pick(edit rng: Rng, letters: Str) -> Text { "{Char(letters[rng.below(letters.size)])}" }
 
-fn random_fact(edit rng: Rng, table: Int, letters: Str) -> Fact {
+pub fn random_fact(edit rng: Rng, table: Int, letters: Str) -> Fact {
   Fact { table, cells: List.filled_by(widths[table], _ => pick(edit rng, letters)) }
 }
 
@@ -65,6 +65,41 @@ pub fn busy_problem(seed: Int) -> Problem {
     cells = List.filled_by(2, column => if rng.below(4) == 0 { "A" } else { "?s{number}.{column}" })
     Fact { table: rng.below(2), cells }
   })
+
+  problem
+}
+
+// Most atoms hang on an earlier one by one of `links`. Some close a ring, or have one of `extras`.
+fn linked_atoms(edit rng: Rng, count: Size, tables: [Int], links: Str, extras: Str) -> List<Fact> {
+  List.filled_by(count, at => {
+    var atom = random_fact(edit rng, tables[rng.below(tables.size)], links[..at + 2] + extras)
+    atom.cells[0] = pick(edit rng, links[max(at - 1, 0)..at + 1])
+    if rng.below(3) > 0 { atom.cells[1] = links[at + 1..at + 2] }
+    rng.shuffle(edit atom.cells)
+    atom
+  })
+}
+
+// Chains, trees and rings on both sides of the arrow. Their chase needn't end, and `solve` can't
+// split their heads.
+pub fn long_problem(seed: Int) -> Problem {
+  var rng = random.new(seed), problem = random_problem(seed)
+  for _ in 0..3 {
+    body = linked_atoms(edit rng, rng.between(2, 5), [0, 0, 1, 1] + targets, "uvwxyz", "kA")
+    letters = body.flat_map(atom => atom.cells).join("")
+    head =
+      linked_atoms(edit rng, rng.between(1, 4), targets, pick(edit rng, letters) + "pqrs", letters)
+    problem.laws.push(Law { body, head })
+  }
+
+  for edit law in problem.laws {
+    rng.shuffle(edit law.body)
+    rng.shuffle(edit law.head)
+  }
+
+  for _ in 0..6 {
+    problem.facts.push(random_fact(edit rng, rng.below(2), "ABCD"))
+  }
 
   problem
 }
