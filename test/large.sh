@@ -86,3 +86,18 @@ for table in north south; do "$PROGRAM" load lookup $table $table.csv; done
 timeout 60 "$PROGRAM" chase lookup
 rows 'serial,kind,site' 0 100000 'i ",k" i % 5 ",s" i % 2' > expected
 "$PROGRAM" show lookup item | diff expected -
+
+# A chain of placeholders that's written from its least specific end.
+cat > rooms.map <<'END'
+source item(serial, site)
+target equipment(serial, room)
+target room(name, building)
+target building(name, site)
+rule r: item(i, s) -> exists r, b: building(b, s), room(r, b), equipment(i, r)
+END
+rows 'serial,site' 0 300000 'i ",s" i % 5' > item.csv
+"$PROGRAM" init rooms rooms.map
+"$PROGRAM" load rooms item item.csv
+timeout 60 "$PROGRAM" chase rooms
+rows 'name,site' 0 300000 '"?" 300001 + i ",s" i % 5' > expected
+timeout 60 "$PROGRAM" show rooms building | diff expected -
