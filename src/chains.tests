@@ -1,0 +1,47 @@
+// Draws rules with long chains, in any order and with any keys. There are enough rows that a
+// quadratic step, in the chase or the audit, runs out of time.
+import random { Rng }
+import ./chase { Chase }
+import ./samples { instance_of }
+import ./solution { Solution }
+
+const item_count = 30_000
+
+fn file_of(row: fn(Int) -> Text) -> Text { "a,b\n" + List.filled_by(item_count, row).join("\n") }
+
+// Chases and audits, and returns how many rows the last table has. Chasing again, as a finished
+// store would be, has to find every head.
+fn last_row_count(mapping: Str, files: [Text]) -> Int {
+  var chase = Chase.new(instance_of(mapping, files))
+  while chase.run_round() is :progress(_) {}
+  var again = Chase.new(chase.into_instance())
+  expect again.run_round() is :finished
+
+  instance = again.into_instance()
+  Solution.of(instance).row_count(instance.mapping.tables.size - 1)
+}
+
+fn shuffled(edit rng: Rng, take atoms: List<Text>) -> Text {
+  rng.shuffle(edit atoms)
+  atoms.join(", ")
+}
+
+fn some_of(edit rng: Rng, keys: [Text]) -> Text { keys.filter(_ => rng.below(2) == 0).join(" ") }
+
+test "a chain of placeholders takes linear time" {
+  set_time_limit(120s)
+  var rng = random.new(each(0..12))
+  length = rng.between(2, 4)
+  var tables = "source item(a, b)", head: List<Text> = ["equipment(i, p0)"]
+  for link in 0..length {
+    tables.add(" target link{link}(a, b) {some_of(edit rng, ["key(a)", "key(b)"])}")
+    head.push("link{link}(p{link}, p{link + 1})")
+  }
+
+  unknowns = List.filled_by(length, link => "p{link}").join(", ")
+  mapping = """
+    {tables} target equipment(a, b) {some_of(edit rng, ["key(a)"])}
+    rule r: item(i, p{length}) -> exists {unknowns}: {shuffled(edit rng, head)}
+    """
+  expect last_row_count(mapping, [file_of(id => "{id},site{id % 2}")]) == item_count
+}
