@@ -57,7 +57,6 @@ them, load that file again, and chase again.
 
 A rule's time grows with the matches that its join goes through, not counting rows that differ only
 under a `_`. With three or more tables on one side of the arrow, that can be quadratic. To avoid it:
-- Write the tables from the most specific to the least: an item, then its room, then its site.
 - If two tables only serve as a test, as in `item(i, s), staff(p, s), active(p) -> covered(i)`, join
   them in a rule of their own: `staff(p, s), active(p) -> staffed(s)`.
 

@@ -45,3 +45,18 @@ test "a chain of placeholders takes linear time" {
     """
   expect last_row_count(mapping, [file_of(id => "{id},site{id % 2}")]) == item_count
 }
+
+// From either end alone, the search would go through all the roads of the hub.
+test "so does one that has to be found from both ends" {
+  set_time_limit(120s)
+  var head: List<Text> = ["at(i, p)", "at(j, q)"]
+  head.insert(each(0..3), "road(p, q)")
+  mapping = """
+    source place(a, b) source moved(a, b) target road(a, b) target at(a, b)
+    rule placed: place(i, p) -> at(i, p), road("0", p), road(p, "0")
+    rule r: moved(i, j) -> exists p, q: {head.join(", ")}
+    """
+  places = file_of(id => "{id},{id % 2 * id}")
+  moves = file_of(id => "{id / 2 * 2},{id / 4 * 2}")
+  expect last_row_count(mapping, [places, moves]) == item_count
+}

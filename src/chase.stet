@@ -4,8 +4,9 @@
 // What a round does depends only on the instance, and not on the order of any index or on how many
 // rows count as changed. That's why a resumed chase gives exactly the same tables.
 import ./equalities { Value }
+import ./head { HeadSearch }
 import ./instance { Firing, Instance, Merge, Step }
-import ./join { Match, ensure_indexes, for_each_match, has_match }
+import ./join { Match, ensure_indexes, for_each_match }
 import ./live { Live }
 import ./plan { RulePlan, plan_rule }
 
@@ -71,16 +72,16 @@ fn find_triggers(
   whole = rule.body.find_where(atom => changed[atom.table].size == live.live_count(atom.table))
 
   var earliest = Map<List<Value>, List<Int>>(), shared = List<Value>()
-  var body = Match.new(rule, rule.body.size), head = Match.new(rule, rule.head.size)
+  var body = Match.new(rule), head = HeadSearch.new(rule)
   for start, join in plan.body {
     rows = changed[rule.body[start].table]
     if rows.is_empty() or (whole is some(only) and only != start) { continue }
 
     ensure_indexes(edit live, join.probes[1..])
-    for each in plan.head { ensure_indexes(edit live, each.probes) }
+    ensure_indexes(edit live, plan.head)
     for_each_match(live, join, rows, edit body, found => {
-      for variable in plan.shared { head.values[variable] = found.values[variable] }
-      if has_match(live, plan.head, edit head) { return }
+      for variable in plan.shared { head.set(variable, found.values[variable]) }
+      if head.has_match(live, plan.head) { return }
 
       shared.clear()
       for variable in plan.shared { shared.push(found.values[variable]) }
@@ -97,12 +98,10 @@ fn find_triggers(
 // An earlier firing in this round may have supplied the head.
 fn fire_if_missing(edit live: Live, plan: RulePlan, take firing: Firing) {
   rule = live.instance.mapping.rules[firing.rule]
-  var head = Match.new(rule, rule.head.size)
+  var head = HeadSearch.new(rule)
   for variable, binding in live.instance.bindings(firing) {
-    if binding is some(value) {
-      head.values[variable] = live.instance.equalities.resolve(value)
-    }
+    if binding is some(value) { head.set(variable, live.instance.equalities.resolve(value)) }
   }
 
-  if not has_match(live, plan.head, edit head) { live.fire(firing) }
+  if not head.has_match(live, plan.head) { live.fire(firing) }
 }

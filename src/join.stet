@@ -1,4 +1,4 @@
-// Runs a planned join over the live rows.
+// Runs the planned join of a rule's body over the live rows.
 import ./equalities { Value }
 import ./index { hash_of }
 import ./live { Live }
@@ -9,8 +9,8 @@ import ./plan { Join, Probe }
 // which of them have been set so far.
 pub data Match { values: List<Value>, rows: List<Int> }
 
-pub fn Match.new(rule: Rule, atom_count: Size) -> Match {
-  Match { values: List.filled(rule.variables.size, 0), rows: List.filled(atom_count, 0) }
+pub fn Match.new(rule: Rule) -> Match {
+  Match { values: List.filled(rule.variables.size, 0), rows: List.filled(rule.body.size, 0) }
 }
 
 fn Match.value_of(self, term: Term) -> Value {
@@ -95,31 +95,6 @@ fn distinct_rows(live: Live, probe: Probe, rows: [Int], edit found: Match) -> Li
   }
 
   earliest.values()
-}
-
-// Whether the joins, which all ask the same thing, have a match for the values in `found`.
-pub fn has_match(live: Live, joins: [Join], edit found: Match) -> Bool {
-  cheapest = if joins.size == 1 {
-    0
-  } else {
-    joins.find_min_by(join => candidates(live, join.probes[0], found).size)
-      else panic("a head has an atom")
-  }
-
-  finds_match(live, joins[cheapest].probes, edit found)
-}
-
-fn finds_match(live: Live, probes: [Probe], edit found: Match) -> Bool {
-  probe = probes.first() else return true
-  for row in candidates(live, probe, found) {
-    if not try_row(live, probe, row, edit found) { continue }
-    if finds_match(live, probes[1..], edit found) { return true }
-
-    // The atom only has to exist, so its other rows would lead to the same.
-    if probe.outputs.is_empty() { break }
-  }
-
-  false
 }
 
 fn candidates(live: Live, probe: Probe, found: Match) -> [Int] {

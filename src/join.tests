@@ -27,7 +27,7 @@ test "a join visits the earliest row that fits, whatever order the rows were ind
     live.fire(Firing { rule: 0, rows: [0] })
     for row in order { live.fire(Firing { rule: 1, rows: [row] }) }
 
-    var found = Match.new(rule, 2), visited = List<Int>()
+    var found = Match.new(rule), visited = List<Int>()
     for_each_match(live, join, [0], edit found, each => visited.push(each.rows[1]))
     expect visited.min() == fits.find(true)
   }

@@ -20,19 +20,23 @@ test "a key comes first, and a constant after a variable" {
 }
 
 test "a head is looked for from either end, unless a key pins one down" {
-  expect plan_of("a(p, q) -> exists z: t(z, p), u(z, q)")[1..]
-    == ["look for t by (y), then u by (x, y)", "look for u by (y), then t by (x, y)"]
+  expect plan_of("a(p, q) -> exists z: t(z, p), u(z, q)")[1..] == [
+    "look for these, taking whichever has the fewest rows next:",
+    "t by (x, y) or t by (y)",
+    "u by (x, y) or u by (y)",
+  ]
   expect plan_of("a(p, q) -> exists z: t(z, p), k(q, z)")[1..]
     == ["look for k by (x), then t by (x, y)"]
 }
 
+test "a key at one end of a chain doesn't rule out coming from the other" {
+  expect plan_of("a(p, q) -> exists v, w: k(q, w), t(v, w), u(p, v)")[2..]
+    == ["k by (x)", "t by (x, y) or t by (y)", "u by (x, y) or u by (x)"]
+}
+
 test "a variable that's repeated in an atom is set once, and then has to match" {
-  probe = plan_probe(
-    parser.parse("source a(x, y)"),
-    [Atom { table: 0, terms: [:variable(0), :variable(0)] }],
-    0,
-    Set(),
-  )
+  mapping = parser.parse("source a(x, y) target t(x) rule r: a(v, v) -> t(v)")
+  probe = plan_rule(mapping, mapping.rules[0]).body[0].probes[0]
   expect probe.binds == [true, false] and probe.columns.is_empty()
 }
 

@@ -7,12 +7,12 @@ import ./mapping { Atom, Mapping, Rule, Term }
 import ./meaning {
   Choice, Tables, fills_head, has_head, is_match, satisfies_rule, spells, value_of,
 }
-import ./plan { Join, Probe, plan_rule }
+import ./plan { Probe, plan_rule }
 
 // The values that a search has found so far, for some of a rule's variables.
 type Partial = List<Value?>
 
-data Search { lookup: read Lookup, rule: read Rule, head_joins: [Join] }
+data Search { lookup: read Lookup, rule: read Rule, head_probes: [Probe], head_atoms: [Int] }
 
 // `more` has all the values that `fewer` has.
 spec fn extends(more: [Value?], fewer: [Value?]) -> Bool {
@@ -43,21 +43,22 @@ pub fn check_rule(edit lookup: Lookup, mapping: Mapping, rule: Rule) -> Bool {
 
   plan = plan_rule(mapping, rule)
   unset = List<Value?>.filled(rule.variables.size, none)
-  ensure_indexes(edit lookup, plan.head.flat_map(join => join.probes))
+  head_atoms = List.filled_by(rule.head.size, atom => atom)
+  ensure_indexes(edit lookup, plan.head)
 
   // One start can take far longer than another, so first look for one that takes linear time.
   row_count = (rule.body + rule.head).sum(atom => lookup.tables[atom.table].size)
   for join in plan.body {
     ensure_indexes(edit lookup, join.probes)
     var budget = 2 * row_count
-    search = Search { lookup, rule, head_joins: plan.head }
+    search = Search { lookup, rule, head_probes: plan.head, head_atoms }
     if search.covers(join.probes, unset, edit budget) { return true }
     if budget >= 0 { return false }
   }
 
   // Otherwise start at a target if there is one, as the chase did when that first had rows.
   start = rule.body.find_where(atom => mapping.tables[atom.table].side is :target) else 0
-  search = Search { lookup, rule, head_joins: plan.head }
+  search = Search { lookup, rule, head_probes: plan.head, head_atoms }
   search.covers_in_parallel(plan.body[start].probes, unset)
 }
 
@@ -155,12 +156,11 @@ spec fn Search.covers_row(self, atom: Atom, ignored: [Int], row: Int, values: [V
 fn Search.finds_head(self, values: Partial) -> Bool {
   claim if result { is_covered(@rule, values, @lookup.tables) }
 
-  join = @cheapest_head_join(values)
-  if not @is_ready(join, values) {
+  if not @is_ready(values) {
     panic("a plan sets the shared variables, and joins the whole head")
   }
 
-  filled = @fill(join.probes, values) else return false
+  filled = @fill(@head_atoms, values) else return false
   prove is_match(@rule.head, filled, @lookup.tables)
   prove every choice: Choice {
     if extends(choice.values, values) {
@@ -171,40 +171,52 @@ fn Search.finds_head(self, values: Partial) -> Bool {
   true
 }
 
-fn Search.cheapest_head_join(self, values: Partial) -> read Join {
-  from self
-
-  if @head_joins.size == 1 { return @head_joins[0] }
-  @head_joins.min_by(
-    join => @candidates(@rule.head[join.probes[0].atom], join.probes[0], values).size
-  ) else panic("a head has an atom")
-}
-
 // This is all that the proof needs of a plan.
-fn Search.is_ready(self, join: Join, values: Partial) -> Bool {
+fn Search.is_ready(self, values: Partial) -> Bool {
   every at, atom in @rule.head {
-    join.probes.any(probe => probe.atom == at)
+    @head_atoms.has(at)
       and atom.terms.all(term => known(term, values) is not none or @rule.invents(term))
   }
 }
 
 // Looks for values that make rows of these atoms of the head.
-fn Search.fill(self, probes: [Probe], take values: Partial) -> Partial? {
+fn Search.fill(self, waiting: [Int], take values: Partial) -> Partial? {
   claim if result is some(filled) {
-    extends(filled, old values) and every probe in probes {
-      @rule.head.get(probe.atom) is some(atom) and is_match([atom], filled, @lookup.tables)
+    extends(filled, old values) and every at in waiting {
+      @rule.head.get(at) is some(atom) and is_match([atom], filled, @lookup.tables)
     }
   }
 
-  probe = probes.first() else return values
+  if waiting.is_empty() { return values }
+
+  (probe, rows) = @next_probe(waiting, values)
   atom = @rule.head[probe.atom]
-  for row in @candidates(atom, probe, values) {
+  others = waiting.filter(at => at != probe.atom)
+  for row in rows {
     bound = bind(atom, [], @lookup.tables[atom.table][row], values) else continue
-    filled = @fill(probes[1..], bound)
+    filled = @fill(others, bound)
     if filled is not none or probe.outputs.is_empty() { return filled }
   }
 
   none
+}
+
+// The cheapest way to look up one of these atoms of the head, and its candidates.
+fn Search.next_probe(self, waiting: [Int], values: Partial) -> (read Probe, [Int]) {
+  from self
+
+  var best: (read Probe, [Int])? = none, lowest = Int.max_value()
+  for probe in @head_probes {
+    if not waiting.has(probe.atom) { continue }
+    if probe.columns.any(column => known(probe.terms[column], values) is none) { continue }
+
+    rows = @candidates(@rule.head[probe.atom], probe, values)
+    cost = probe.cost(rows.size)
+    if cost < lowest { (best, lowest) = ((probe, rows), cost) }
+    if cost <= 1 { break }
+  }
+
+  best else panic("a plan has a way to each atom of the head")
 }
 
 fn Search.candidates(self, atom: Atom, probe: Probe, values: Partial) -> [Int] {
