@@ -101,3 +101,20 @@ rows 'serial,site' 0 300000 'i ",s" i % 5' > item.csv
 timeout 60 "$PROGRAM" chase rooms
 rows 'name,site' 0 300000 '"?" 300001 + i ",s" i % 5' > expected
 timeout 60 "$PROGRAM" show rooms building | diff expected -
+
+# Two tables that only serve as a test of each item's site.
+cat > covered.map <<'END'
+source item(serial, site)
+source staff(person, site)
+source active(person)
+target covered(serial)
+rule r: item(i, s), staff(p, s), active(p) -> covered(i)
+END
+rows 'serial,site' 0 1000000 'i ",s" i % 5' > item.csv
+rows 'person,site' 0 500000 '"p" i ",s" i % 5' > staff.csv
+rows person 0 428571 '"p" i + int(i / 6)' > active.csv
+"$PROGRAM" init covered covered.map
+for table in item staff active; do "$PROGRAM" load covered $table $table.csv; done
+timeout 60 "$PROGRAM" chase covered
+rows serial 0 1000000 i > expected
+timeout 60 "$PROGRAM" show covered covered | diff expected -
