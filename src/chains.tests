@@ -60,3 +60,46 @@ test "so does one that has to be found from both ends" {
   moves = file_of(id => "{id / 2 * 2},{id / 4 * 2}")
   expect last_row_count(mapping, [places, moves]) == item_count
 }
+
+// The links of a chain fan out from a few values to many, and then in again, so the last table may
+// have each of its rows many times. Half of the few values pass the test.
+fn test_file(link: Int, length: Int) -> Text {
+  file_of(id => {
+    if link < length {
+      return if link % 2 == 0 { "{id % 4},{id}" } else { "{id},{id % 4}" }
+    }
+
+    passing = item_count - 1 - id / 2 * 2
+    "{if link % 2 == 0 { passing % 4 } else { passing }},yes"
+  })
+}
+
+test "chains of tables that only serve as a test take linear time" {
+  set_time_limit(120s)
+  var rng = random.new(each(0..16))
+  var tables = "source item(a, b)", body: List<Text> = ["item(i, site)"]
+  var files: List<Text> = [file_of(id => "{id},{id % 4}")]
+  for chain in ["x", "y"][..rng.between(1, 2)] {
+    length = rng.between(1, 4)
+    for link in 0..=length {
+      name = "{chain}{link}"
+      tables.add(" source {name}(a, b)")
+      files.push(test_file(link, length))
+
+      // A target has its rows a round later, so the join starts there.
+      is_copied = rng.below(3) == 0
+      if is_copied {
+        key = some_of(edit rng, [if link % 2 == 0 and link < length { "key(b)" } else { "key(a)" }])
+        tables.add(" target copied_{name}(a, b) {key}")
+        tables.add(" rule {name}: {name}(a, b) -> copied_{name}(a, b)")
+      }
+
+      first = if link == 0 { "site" } else { name }
+      second = if link < length { "{chain}{link + 1}" } else { `"yes"` }
+      body.push("{if is_copied { "copied_" } else { "" }}{name}({first}, {second})")
+    }
+  }
+
+  mapping = "{tables} target covered(a) rule r: {shuffled(edit rng, body)} -> covered(i)"
+  expect last_row_count(mapping, files) == item_count / 2
+}
