@@ -77,6 +77,7 @@ fn find_triggers(
     rows = changed[rule.body[start].table]
     if rows.is_empty() or (whole is some(only) and only != start) { continue }
 
+    ensure_indexes(edit live, join.probes[0].tests)
     ensure_indexes(edit live, join.probes[1..])
     ensure_indexes(edit live, plan.head)
     for_each_match(live, join, rows, edit body, found => {

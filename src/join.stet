@@ -21,26 +21,82 @@ fn Match.value_of(self, term: Term) -> Value {
 }
 
 pub fn ensure_indexes(edit live: Live, probes: [Probe]) {
-  for probe in probes { live.ensure_index(probe.table, probe.columns) }
+  for probe in probes {
+    live.ensure_index(probe.table, probe.columns)
+    ensure_indexes(edit live, probe.tests)
+  }
 }
 
-// The rows that a probe has gone on with, by the values that they were looked up by.
+// For each set of values that some variables have had, the earliest rows that gave it.
+type Earliest = Map<List<Value>, List<Int>>
+
+fn Match.keep_if_earliest(self, variables: [Int], edit earliest: Earliest) {
+  edit best =
+    earliest.get_or_insert_by(variables.map(variable => @values[variable]), () => copy @rows)
+  if @rows < best { best = @rows }
+}
+
+fn Match.restore(edit self, variables: [Int], values: [Value], rows: [Int]) {
+  for at, variable in variables { @values[variable] = values[at] }
+  for atom, row in rows { @rows[atom] = row }
+}
+
+// The rows that a probe has gone on with, by the values that they had to have.
 type Memo = Map<List<Value>, List<Int>>
 
 // Calls `visit` for the matches of the join whose first atom is one of these rows. It may skip a
 // match if one with earlier rows gives the head the same values.
 pub fn for_each_match(live: Live, join: Join, rows: [Int], edit found: Match, visit: fn(Match)) {
-  var memos = join.probes.map(_ => Memo())
-  if join.probes.size > 1 and may_repeat(join.probes[0]) {
-    distinct = distinct_rows(live, join.probes[0], rows, edit found)
-    visit_matches(live, join.probes, distinct, edit found, edit memos, visit)
-  } else {
-    visit_matches(live, join.probes, rows, edit found, edit memos, visit)
+  var memos = found.rows.map(_ => Memo())
+  first = join.stages.first()
+    else return visit_rows(live, join.probes, rows, edit found, edit memos, visit)
+
+  var reached = Earliest()
+  for row in rows {
+    if try_row(live, join.probes[0], row, edit found, edit memos) {
+      found.keep_if_earliest(first, edit reached)
+    }
+  }
+
+  for at, variables in join.stages {
+    rest = join.probes[at + 1..]
+    for values, earliest in replace(edit reached, Earliest()) {
+      found.restore(variables, values, earliest)
+      if join.stages.get(at + 1) is some(next) {
+        visit_matches(
+          live,
+          rest[..1],
+          edit found,
+          edit memos,
+          each => each.keep_if_earliest(next, edit reached),
+        )
+      } else {
+        visit_matches(live, rest, edit found, edit memos, visit)
+      }
+    }
   }
 }
 
-// Tries these rows for the first probe. There's a memo for each atom.
+// Goes on from `found` with these probes. There's a memo for each atom.
 fn visit_matches(
+  live: Live,
+  probes: [Probe],
+  edit found: Match,
+  edit memos: [Memo],
+  visit: fn(Match),
+) {
+  probe = probes.first() else return visit(found)
+  all = candidates(live, probe, found)
+  if all.size > 1 and may_skip_rows(probe) {
+    useful = useful_rows(live, probe, all, edit found, edit memos)
+    visit_rows(live, probes, useful, edit found, edit memos, visit)
+  } else {
+    visit_rows(live, probes, all, edit found, edit memos, visit)
+  }
+}
+
+// Tries these rows for the first probe.
+fn visit_rows(
   live: Live,
   probes: [Probe],
   rows: [Int],
@@ -49,24 +105,18 @@ fn visit_matches(
   visit: fn(Match),
 ) {
   for row in rows {
-    if not try_row(live, probes[0], row, edit found) { continue }
-    next = probes.get(1) else {
-      visit(found)
-      continue
-    }
-
-    all = candidates(live, next, found)
-    if all.size > 1 and may_repeat(next) {
-      useful = useful_rows(live, next, all, edit found, edit memos[next.atom])
-      visit_matches(live, probes[1..], useful, edit found, edit memos, visit)
-    } else {
-      visit_matches(live, probes[1..], all, edit found, edit memos, visit)
+    if try_row(live, probes[0], row, edit found, edit memos) {
+      visit_matches(live, probes[1..], edit found, edit memos, visit)
     }
   }
 }
 
-// Whether different rows can give the rest of the join the same values.
-fn may_repeat(probe: Probe) -> Bool { probe.outputs.size < probe.binds.count(binds => binds) }
+// Whether rows can fail a test, or give the rest of the join the same values as others do.
+fn may_skip_rows(probe: Probe) -> Bool {
+  not probe.tests.is_empty()
+    or probe.outputs.is_empty()
+    or probe.outputs.size < probe.binds.count(binds => binds)
+}
 
 // The same as `distinct_rows`, for a probe's candidates, which it goes through at most once.
 fn useful_rows(
@@ -74,27 +124,41 @@ fn useful_rows(
   probe: Probe,
   rows: [Int],
   edit found: Match,
-  edit memo: Memo,
+  edit memos: [Memo],
 ) -> List<Int> {
-  // The atom only has to exist, and its earliest row shows that.
-  if probe.outputs.is_empty() and try_row(live, probe, rows[0], edit found) { return [rows[0]] }
-
-  wanted = probe.columns.map(column => found.value_of(probe.terms[column]))
-  memo.get_or_insert_by(wanted, () => distinct_rows(live, probe, rows, edit found))
-}
-
-// Of the rows that fit, the earliest for each set of values that the rest of the join would get.
-fn distinct_rows(live: Live, probe: Probe, rows: [Int], edit found: Match) -> List<Int> {
-  var earliest = Map<List<Value>, Int>()
-  for row in rows {
-    if not try_row(live, probe, row, edit found) { continue }
-
-    outputs = probe.outputs.map(column => found.value_of(probe.terms[column]))
-    edit best = earliest.get_or_insert(outputs, row)
-    best = min(best, row)
+  // The atom only has to exist, and its earliest row shows that. With tests, a later row could
+  // still make an earlier match, if one of them is written first.
+  if probe.outputs.is_empty()
+      and probe.tests.is_empty()
+      and bind_row(live, probe, rows[0], edit found) {
+    return [rows[0]]
   }
 
-  earliest.values()
+  wanted = probe.fixed.map(column => found.value_of(probe.terms[column]))
+  if memos[probe.atom].get(wanted) is some(known) { return known }
+
+  useful = distinct_rows(live, probe, rows, edit found, edit memos)
+  memos[probe.atom][wanted] = useful
+  useful
+}
+
+// For each set of values that the rest of the join would get, the row that makes the earliest
+// match.
+fn distinct_rows(
+  live: Live,
+  probe: Probe,
+  rows: [Int],
+  edit found: Match,
+  edit memos: [Memo],
+) -> List<Int> {
+  var earliest = Earliest()
+  for row in rows {
+    if try_row(live, probe, row, edit found, edit memos) {
+      found.keep_if_earliest(probe.outputs, edit earliest)
+    }
+  }
+
+  earliest.map((_, best) => best[probe.atom])
 }
 
 fn candidates(live: Live, probe: Probe, found: Match) -> [Int] {
@@ -104,7 +168,24 @@ fn candidates(live: Live, probe: Probe, found: Match) -> [Int] {
   live.rows(probe.table, probe.columns, hash)
 }
 
-fn try_row(live: Live, probe: Probe, row: Int, edit found: Match) -> Bool {
+// If the row fits and passes the tests, puts it in `found`, with the earliest rows that show that.
+fn try_row(live: Live, probe: Probe, row: Int, edit found: Match, edit memos: [Memo]) -> Bool {
+  bind_row(live, probe, row, edit found)
+    and probe.tests.all(test => passes(live, test, edit found, edit memos))
+}
+
+fn passes(live: Live, test: Probe, edit found: Match, edit memos: [Memo]) -> Bool {
+  all = candidates(live, test, found)
+  best = if all.size > 1 {
+    useful_rows(live, test, all, edit found, edit memos).first()
+  } else {
+    all.first()
+  }
+
+  best is some(row) and try_row(live, test, row, edit found, edit memos)
+}
+
+fn bind_row(live: Live, probe: Probe, row: Int, edit found: Match) -> Bool {
   for column, term in probe.terms {
     value = live.instance.value(probe.table, row, column)
     if probe.binds[column] and term is :variable(variable) {

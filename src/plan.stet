@@ -1,4 +1,5 @@
 // Plans a rule's joins: an order for its body's atoms, and the indexes to look up each atom by.
+import graph
 import ./mapping { Atom, Mapping, Rule, Term, mentions }
 
 // One step of a join, which finds the rows for one atom.
@@ -7,10 +8,15 @@ pub data Probe {
   table: Int,
   terms: List<Term>,
   binds: List<Bool>,  // For each column, whether it sets its variable. If not, it has to match.
-  columns: List<Int>,  // The columns to look the rows up by.
+  fixed: List<Int>,  // The columns whose values are known beforehand.
+  columns: List<Int>,  // Those of them to look the rows up by.
   is_unique: Bool,  // Whether those pin down the row.
-  outputs: List<Int> = [],  // The columns that set a variable that's needed afterward.
+  outputs: List<Int> = [],  // The variables that it sets, and that are needed afterward.
   ignored: List<Int> = [],  // Rows that differ only in these columns would multiply the join.
+
+  // A row only counts if each of these finds a row too. They take values from this atom alone, and
+  // give none to the rest of the rule.
+  tests: List<Probe> = [],
 }
 
 // How many ways a search can go on from a probe that has this many candidates.
@@ -18,7 +24,16 @@ pub fn Probe.cost(self, row_count: Int) -> Int {
   if @outputs.is_empty() { min(row_count, 1) } else { row_count }
 }
 
-pub data Join { probes: List<Probe> }
+pub data Join {
+  probes: List<Probe>,
+
+  // The atoms before this one only lead to its rows. A join that starts here has them as tests.
+  anchor: Int,
+
+  // For each of the first few probes, the variables that are needed after it. The join goes on once
+  // for each set of their values, of which there are no more than that probe's table has rows.
+  stages: List<List<Int>>,
+}
 
 pub data RulePlan {
   body: List<Join>,   // A join that starts at each atom, for when its table has new rows.
@@ -55,20 +70,92 @@ fn Planner.variables(self, atoms: [Int]) -> Set<Int> {
   variables
 }
 
-// After `start`, takes whichever atom is best pinned down by those before it, or on a tie, the one
-// that's written first.
 fn Planner.plan_join(self, start: Int) -> Join {
+  (ordered, lead_count) = @order_probes(start)
+  var probes = List<Probe>(), stages = List<List<Int>>()
+  for at, probe in ordered {
+    // A probe that's alone multiplies nothing, so rows that its tests tell apart can stay apart.
+    later = if ordered.size == 1 {
+      @positions().filter(atom => atom != start)
+    } else {
+      ordered[at + 1..].map(each => each.atom)
+    }
+
+    (own, needed) = (@variables([probe.atom]), @variables(later).union(@shared))
+    if at < lead_count or (at == lead_count and not later.is_empty() and not needed.has_all(own)) {
+      stages.push(own.intersection(needed).keys())
+    }
+
+    probes.push(@with_outputs(probe, needed))
+  }
+
+  Join { probes, anchor: ordered[lead_count].atom, stages }
+}
+
+// From `start`, goes to an atom that has all the values that are still needed, for as long as there
+// is one, and then takes the rest. Also returns how many steps were of the first kind.
+fn Planner.order_probes(self, start: Int) -> (List<Probe>, Int) {
   var probes = List<Probe>(), bound = Set<Int>(), next = @plan_probe(start, bound)
-  var waiting = @positions()
+  var waiting = @positions(), lead_count = 0
   loop {
     bound.add_all(@variables([next.atom]))
-    waiting.retain(atom => atom != next.atom)
-    probes.push(@with_outputs(next, @variables(waiting).union(@shared)))
+    probes.push(@with_tests(next, bound, edit waiting))
 
-    choices = waiting.map(atom => @plan_probe(atom, bound))
-    next = choices.min_by(probe => (not probe.is_unique, -probe.joined_column_count()))
-      else return Join { probes }
+    carried = @variables(waiting).union(@shared).intersection(bound)
+    if probes.size == lead_count + 1 and @best_probe(waiting, carried, bound) is some(best) {
+      next = best
+      lead_count += 1
+    } else {
+      next = @best_probe(waiting, Set(), bound) else return (probes, lead_count)
+    }
   }
+}
+
+// Removes the probe's atom from `waiting`, and those that only serve as its tests. `bound` has the
+// variables that are set once it has a row.
+fn Planner.with_tests(self, take probe: Probe, bound: Set<Int>, edit waiting: List<Int>) -> Probe {
+  waiting.retain(atom => atom != probe.atom)
+  for group in @linked_groups(waiting, bound) {
+    variables = @variables(group)
+    given = variables.intersection(bound)
+    if variables.difference(bound).has_any(@shared) { continue }
+    if not @variables([probe.atom]).has_all(given) { continue }
+
+    // A ring has no such atom, or leaves some over, and so is joined like any other atoms.
+    first = @best_probe(group, given, bound) else continue
+    var rest = copy group
+    test = @with_tests(first, @variables([first.atom]).union(bound), edit rest)
+    if not rest.is_empty() { continue }
+
+    waiting.retain(atom => not group.has(atom))
+    probe.tests.push(test)
+  }
+
+  probe.tests.sort_by(test => test.rank())
+  probe
+}
+
+// Splits the atoms into groups that share no variables but those in `bound`.
+fn Planner.linked_groups(self, atoms: [Int], bound: Set<Int>) -> List<List<Int>> {
+  var groups = graph.UnionFind.new()
+  for at, atom in atoms {
+    free = @variables([atom]).difference(bound)
+    for other in atoms[..at] {
+      if @variables([other]).has_any(free) { _ = groups.union(other, atom) }
+    }
+  }
+
+  labels = groups.labels(@atoms.size)
+  atoms.group_by(atom => labels[atom]).values()
+}
+
+// Of the atoms that have all the wanted variables, takes whichever is best pinned down, or on a
+// tie, the one that's written first.
+fn Planner.best_probe(self, atoms: [Int], wanted: Set<Int>, bound: Set<Int>) -> Probe? {
+  atoms
+    .filter(atom => @variables([atom]).has_all(wanted))
+    .map(atom => @plan_probe(atom, bound))
+    .min_by(probe => probe.rank())
 }
 
 // An atom that's pinned down needs just one probe. Any other can be looked up after all the rest,
@@ -103,7 +190,7 @@ fn Planner.with_outputs(self, take probe: Probe, needed: Set<Int>) -> Probe {
     :variable(variable) = term else continue
     if not probe.binds[column] { continue }
     if needed.has(variable) {
-      probe.outputs.push(column)
+      probe.outputs.push(variable)
     } else if @atoms.size > 1 and not probe.is_unique and not probe.terms[column + 1..].has(term) {
       probe.ignored.push(column)
     }
@@ -124,12 +211,12 @@ fn Planner.plan_probe(self, atom: Int, bound: Set<Int>) -> Probe {
   // A key already has an index, and no other could do better.
   key = @mapping.tables[table].keys.first_where(key => key.all(column => fixed.has(column)))
   is_unique = key is not none or fixed.size == terms.size
-  Probe { atom, table, terms, binds, columns: key else fixed, is_unique }
+  Probe { atom, table, terms, binds, fixed, columns: key else fixed, is_unique }
 }
 
-// Constants are left out, since they tend to be in many rows.
-fn Probe.joined_column_count(self) -> Int {
-  @columns.count(column => @terms[column] is :variable(_))
+// Lower is better. Constants don't count, since they tend to be in many rows.
+fn Probe.rank(self) -> (Bool, Int) {
+  (not @is_unique, -@columns.count(column => @terms[column] is :variable(_)))
 }
 
 // Describes the joins for each rule, a line at a time.
@@ -138,11 +225,7 @@ pub fn describe(mapping: Mapping) -> List<Text> {
   for rule in mapping.rules {
     plan = plan_rule(mapping, rule)
     lines.push("rule {rule.name}")
-    for join in plan.body {
-      first = "each new row of {mapping.tables[join.probes[0].table].name}"
-      rest = join.probes[1..].map(probe => ", then {probe.describe(mapping)}")
-      lines.push("  for {first}{rest.join("")}")
-    }
+    for join in plan.body { lines.push("  {join.describe(mapping, rule)}") }
 
     ways = plan.head
       .group_by(probe => probe.atom)
@@ -156,6 +239,24 @@ pub fn describe(mapping: Mapping) -> List<Text> {
   }
 
   lines
+}
+
+fn Join.describe(self, mapping: Mapping, rule: Rule) -> Text {
+  var text = "for each new row of {mapping.tables[@probes[0].table].name}"
+  for at, probe in @probes {
+    if at > 0 { text.add(", then {probe.describe(mapping)}") }
+    text.add(probe.describe_tests(mapping))
+
+    kept = @stages.get(at) else continue
+    names = kept.map(variable => rule.variables[variable]).join(" and ")
+    text.add(if kept.is_empty() { ", once" } else { ", once for each {names}" })
+  }
+
+  text
+}
+
+fn Probe.describe_tests(self, mapping: Mapping) -> Text {
+  @tests.map(test => " [test {test.describe(mapping)}{test.describe_tests(mapping)}]").join("")
 }
 
 fn Probe.describe(self, mapping: Mapping) -> Text {

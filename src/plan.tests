@@ -15,8 +15,23 @@ test "a join follows shared variables, wherever it starts" {
 }
 
 test "a key comes first, and a constant after a variable" {
-  expect plan_of(`a(p, q), b("c", _), t(p, _), k(q, "c") -> u(_, _)`)[0]
+  expect plan_of(`a(p, q), b("c", v), t(p, w), k(q, r) -> exists z: u(v, z), u(w, z), u(r, z)`)[0]
     == "for each new row of a, then k by (x), then t by (x), then b by (x)"
+  expect plan_of(`a(p, q), b("c", _), t(p, _), k(q, "c") -> u(_, _)`)[0]
+    == "for each new row of a [test k by (x)] [test t by (x)] [test b by (x)]"
+}
+
+test "a chain that gives the head nothing is a test, or leads to each value once" {
+  expect plan_of("a(i, s), b(p, s), t(p, _) -> u(i, i)")[..3] == [
+    "for each new row of a [test b by (y) [test t by (x)]]",
+    "for each new row of b [test t by (x)], once for each s, then a by (y)",
+    "for each new row of t, once for each p, then b by (x), once for each s, then a by (y)",
+  ]
+}
+
+test "a ring isn't a test, though one can hang on it" {
+  expect plan_of("a(p, q), b(q, r), t(r, p), k(r, _) -> u(p, p)")[0]
+    == "for each new row of a, then b by (x) [test k by (x)], then t by (x, y)"
 }
 
 test "a head is looked for from either end, unless a key pins one down" {

@@ -5,14 +5,26 @@ import ./equalities { Value }
 import ./lookup { Lookup }
 import ./mapping { Atom, Mapping, Rule, Term }
 import ./meaning {
-  Choice, Tables, fills_head, has_head, is_match, satisfies_rule, spells, value_of,
+  Choice, Row, Tables, fills_head, has_head, is_match, satisfies_rule, spells, value_of,
 }
-import ./plan { Probe, plan_rule }
+import ./plan { Probe, RulePlan, plan_rule }
+import ./sieve { are_enough, passing_rows }
 
 // The values that a search has found so far, for some of a rule's variables.
 type Partial = List<Value?>
 
-data Search { lookup: read Lookup, rule: read Rule, head_probes: [Probe], head_atoms: [Int] }
+type Search {
+  lookup: read Lookup,
+  rule: read Rule,
+  head_probes: [Probe],
+  head_atoms: [Int],
+  tested: [Int],         // The atoms of the body that have tests.
+  passing: read Lookup,  // A table for each of those, of the rows that pass.
+}
+  claim @passing.tables.size == @tested.size and every table, at in @tested {
+    @rule.body.get(at) is some(atom)
+      and are_enough(@passing.tables[table], atom, @rule.body, @lookup.tables)
+  }
 
 // `more` has all the values that `fewer` has.
 spec fn extends(more: [Value?], fewer: [Value?]) -> Bool {
@@ -42,24 +54,39 @@ pub fn check_rule(edit lookup: Lookup, mapping: Mapping, rule: Rule) -> Bool {
   claim if result { satisfies_rule(lookup.tables, rule) }
 
   plan = plan_rule(mapping, rule)
-  unset = List<Value?>.filled(rule.variables.size, none)
-  head_atoms = List.filled_by(rule.head.size, atom => atom)
   ensure_indexes(edit lookup, plan.head)
 
   // One start can take far longer than another, so first look for one that takes linear time.
   row_count = (rule.body + rule.head).sum(atom => lookup.tables[atom.table].size)
-  for join in plan.body {
-    ensure_indexes(edit lookup, join.probes)
-    var budget = 2 * row_count
-    search = Search { lookup, rule, head_probes: plan.head, head_atoms }
-    if search.covers(join.probes, unset, edit budget) { return true }
-    if budget >= 0 { return false }
+  for start in Set.of(plan.body.map(join => join.anchor)) {
+    if check_from(edit lookup, rule, plan, start, 2 * row_count) is some(verdict) { return verdict }
   }
 
   // Otherwise start at a target if there is one, as the chase did when that first had rows.
   start = rule.body.find_where(atom => mapping.tables[atom.table].side is :target) else 0
-  search = Search { lookup, rule, head_probes: plan.head, head_atoms }
-  search.covers_in_parallel(plan.body[start].probes, unset)
+  check_from(edit lookup, rule, plan, plan.body[start].anchor, none) == true
+}
+
+// Runs the join that starts at this atom. Returns none if that would try more than `limit` rows.
+fn check_from(edit lookup: Lookup, rule: Rule, plan: RulePlan, start: Int, limit: Int?) -> Bool? {
+  claim identical(lookup.tables, old lookup.tables)
+  claim if result == true { satisfies_rule(lookup.tables, rule) }
+
+  probes = plan.body[start].probes
+  ensure_indexes(edit lookup, probes.filter(probe => probe.tests.is_empty()))
+
+  tested_probes = probes.filter(probe => not probe.tests.is_empty())
+  tables = tested_probes.map(probe => passing_rows(probe, rule.body, lookup.tables))
+  var passing = Lookup.new(tables)
+  for table, probe in tested_probes { passing.ensure_index(table, probe.columns, probe.ignored) }
+
+  tested = tested_probes.map(probe => probe.atom)
+  head_atoms = List.filled_by(rule.head.size, atom => atom)
+  search = Search { lookup, rule, head_probes: plan.head, head_atoms, tested, passing }
+  unset = List<Value?>.filled(rule.variables.size, none)
+  var budget = limit else return search.covers_in_parallel(probes, unset)
+  if search.covers(probes, unset, edit budget) { return true }
+  if budget >= 0 { false } else { none }
 }
 
 fn ensure_indexes(edit lookup: Lookup, probes: [Probe]) {
@@ -76,28 +103,28 @@ fn Search.covers_in_parallel(self, probes: [Probe], values: Partial) -> Bool {
   claim if result { is_covered(@rule, values, @lookup.tables) }
 
   atom = @rule.body[probes[0].atom]
-  rows = @candidates(atom, probes[0], values)
+  (table, rows) = @body_candidates(probes[0], values)
   shares =
     List.filled_by(share_count, share => rows.filter(row => row.floor_mod(share_count) == share))
-  verdicts = parallel.map(shares, share => @covers_share(probes, share, values))
+  verdicts = parallel.map(shares, share => @covers_share(probes, table, share, values))
   if verdicts.has(false) { return false }
 
   // Each row is in one of the shares.
-  prove every row in rows { @covers_row(atom, probes[0].ignored, row, values) }
+  prove every row in rows { @covers_row(atom, probes[0].ignored, table, row, values) }
 
   true
 }
 
-fn Search.covers_share(self, probes: [Probe], rows: [Int], values: Partial) -> Bool {
+fn Search.covers_share(self, probes: [Probe], table: [Row], rows: [Int], values: Partial) -> Bool {
   require probes.size > 0, 0 <= probes[0].atom < @rule.body.size
   claim if result {
     every row in rows {
-      @covers_row(@rule.body[probes[0].atom], probes[0].ignored, row, values)
+      @covers_row(@rule.body[probes[0].atom], probes[0].ignored, table, row, values)
     }
   }
 
   var unlimited = Int.max_value()
-  @covers_rows(probes, rows, values, edit unlimited)
+  @covers_rows(probes, table, rows, values, edit unlimited)
 }
 
 // Each row that's tried comes out of the budget, and it gives up if that goes below 0.
@@ -105,13 +132,15 @@ fn Search.covers(self, probes: [Probe], values: Partial, edit budget: Int) -> Bo
   claim if result { is_covered(@rule, values, @lookup.tables) }
 
   probe = probes.first() else return @finds_head(values)
-  @covers_rows(probes, @candidates(@rule.body[probe.atom], probe, values), values, edit budget)
+  (table, rows) = @body_candidates(probe, values)
+  @covers_rows(probes, table, rows, values, edit budget)
 }
 
-// Tries these rows for the first probe.
+// Tries these rows of the table for the first probe.
 fn Search.covers_rows(
   self,
   probes: [Probe],
+  table: [Row],
   rows: [Int],
   values: Partial,
   edit budget: Int,
@@ -119,7 +148,7 @@ fn Search.covers_rows(
   require probes.size > 0, 0 <= probes[0].atom < @rule.body.size
   claim if result {
     every row in rows {
-      @covers_row(@rule.body[probes[0].atom], probes[0].ignored, row, values)
+      @covers_row(@rule.body[probes[0].atom], probes[0].ignored, table, row, values)
     }
   }
 
@@ -129,7 +158,7 @@ fn Search.covers_rows(
     budget -= 1
     if budget < 0 { return false }
 
-    bound = bind(atom, probe.ignored, @lookup.tables[atom.table][row], values) else continue
+    bound = bind(atom, probe.ignored, table[row], values) else continue
     next = without_unneeded(bound, probe)
     if not @covers(probes[1..], next, edit budget) { return false }
 
@@ -141,9 +170,15 @@ fn Search.covers_rows(
 }
 
 // The same as `is_covered`, for the matches that use this row for the atom.
-spec fn Search.covers_row(self, atom: Atom, ignored: [Int], row: Int, values: [Value?]) -> Bool {
-  rows = @lookup.tables.get(atom.table) else return true
-  cells = rows.get(row) else return true
+spec fn Search.covers_row(
+  self,
+  atom: Atom,
+  ignored: [Int],
+  table: [Row],
+  row: Int,
+  values: [Value?],
+) -> Bool {
+  cells = table.get(row) else return true
   every choice: Choice {
     if extends(choice.values, values)
         and fits(atom, ignored, choice.values, cells)
@@ -210,7 +245,7 @@ fn Search.next_probe(self, waiting: [Int], values: Partial) -> (read Probe, [Int
     if not waiting.has(probe.atom) { continue }
     if probe.columns.any(column => known(probe.terms[column], values) is none) { continue }
 
-    rows = @candidates(@rule.head[probe.atom], probe, values)
+    rows = candidates(@lookup, probe.table, @rule.head[probe.atom], probe, values)
     cost = probe.cost(rows.size)
     if cost < lowest { (best, lowest) = ((probe, rows), cost) }
     if cost <= 1 { break }
@@ -219,10 +254,29 @@ fn Search.next_probe(self, waiting: [Int], values: Partial) -> (read Probe, [Int
   best else panic("a plan has a way to each atom of the head")
 }
 
-fn Search.candidates(self, atom: Atom, probe: Probe, values: Partial) -> [Int] {
+// The table that an atom of the body gets its rows from, and which of those to try.
+fn Search.body_candidates(self, probe: Probe, values: Partial) -> ([Row], [Int]) {
   from self
-  claim 0 <= atom.table < @lookup.tables.size and every choice: Choice {
-    rows = @lookup.tables[atom.table]
+  claim @rule.body.get(probe.atom) is some(atom) and every choice: Choice {
+    (table, rows) = result
+    if extends(choice.values, values) and is_match(@rule.body, choice.values, @lookup.tables) {
+      any at in rows {
+        0 <= at < table.size and fits(atom, probe.ignored, choice.values, table[at])
+      }
+    }
+  }
+
+  atom = @rule.body[probe.atom]
+  match @tested.find(probe.atom) {
+    some(table) => (@passing.tables[table], candidates(@passing, table, atom, probe, values))
+    none => (@lookup.tables[atom.table], candidates(@lookup, atom.table, atom, probe, values))
+  }
+}
+
+fn candidates(lookup: Lookup, table: Int, atom: Atom, probe: Probe, values: Partial) -> [Int] {
+  from lookup
+  claim 0 <= table < lookup.tables.size and every choice: Choice {
+    rows = lookup.tables[table]
     every row in rows {
       if extends(choice.values, values) and spells(atom, choice.values, row) {
         any at in result {
@@ -232,8 +286,8 @@ fn Search.candidates(self, atom: Atom, probe: Probe, values: Partial) -> [Int] {
     }
   }
 
-  @lookup.candidates(
-    atom.table,
+  lookup.candidates(
+    table,
     probe.columns,
     probe.ignored,
     column => known(try atom.terms.get(column), values),
@@ -278,7 +332,7 @@ fn without_unneeded(take values: Partial, probe: Probe) -> Partial {
   claim extends(old values, result)
 
   for column, term in probe.terms {
-    if probe.binds[column] and not probe.outputs.has(column) and term is :variable(variable) {
+    if probe.binds[column] and term is :variable(variable) and not probe.outputs.has(variable) {
       values[variable] = none
     }
   }
