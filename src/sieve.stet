@@ -4,12 +4,14 @@ import ./mapping { Atom, Term }
 import ./meaning { Choice, Row, Tables, is_match, spells, value_of }
 import ./plan { Probe }
 
+spec fn has_row(rows: [Row], atom: Atom, choice: Choice) -> Bool {
+  any row in rows { spells(atom, choice.values, row) }
+}
+
 // Each match of the body has one of these rows for the atom.
 pub spec fn are_enough(rows: [Row], atom: Atom, body: [Atom], tables: Tables) -> Bool {
   every choice: Choice {
-    if is_match(body, choice.values, tables) {
-      any row in rows { spells(atom, choice.values, row) }
-    }
+    if is_match(body, choice.values, tables) { has_row(rows, atom, choice) }
   }
 }
 
@@ -21,14 +23,35 @@ pub fn passing_rows(probe: Probe, body: [Atom], tables: Tables) -> List<Row> {
   for test in probe.tests {
     invariant are_enough(rows, atom, body, tables)
 
-    other = body[test.atom]
-    common = atom.terms.filter(term => other.terms.has(term))
-    var passing = Set<Row>()
-    for row in passing_rows(test, body, tables) { passing.put(cells_for(common, other, row)) }
-    rows.retain(row => passing.has(cells_for(common, atom, row)))
+    keep_joined(edit rows, atom, passing_rows(test, body, tables), body[test.atom])
   }
 
   rows
+}
+
+// Keeps the atom's rows that agree with one of the other atom's, on the terms that both have.
+fn keep_joined(edit rows: List<Row>, atom: Atom, other_rows: [Row], other: Atom) {
+  claim every choice: Choice {
+    if has_row(old rows, atom, choice) and has_row(other_rows, other, choice) {
+      has_row(rows, atom, choice)
+    }
+  }
+
+  common = atom.terms.filter(term => other.terms.has(term))
+  var wanted = Set<Row>()
+  for at, row in other_rows {
+    invariant every choice: Choice {
+      if has_row(other_rows[..at], other, choice) { wanted.has(values_for(common, choice)) }
+    }
+
+    wanted.put(cells_for(common, other, row))
+  }
+
+  rows.retain(row => wanted.has(cells_for(common, atom, row)))
+}
+
+spec fn values_for(terms: [Term], choice: Choice) -> [Value] {
+  terms.map(term => value_of(term, choice.values) else 0)
 }
 
 // Whether the row has the atom's constants, and one value for each of its variables.
@@ -39,6 +62,10 @@ fn has_shape(atom: Atom, row: [Value]) -> Bool {
 }
 
 fn cells_for(terms: [Term], atom: Atom, row: [Value]) -> Row {
+  claim every choice: Choice {
+    if spells(atom, choice.values, row) { result == values_for(terms, choice) }
+  }
+
   terms.map(term => cell_for(term, atom, row))
 }
 
