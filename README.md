@@ -55,16 +55,33 @@ them, load that file again, and chase again.
   invents a row if no suitable one is there yet, so the order of the rules can decide whether such a
   row is made. A key on the serial merges the two.
 
-A rule's time grows with the matches that its join goes through, not counting rows that differ only
-under a `_`. With three or more tables on one side of the arrow, that can be quadratic. To avoid it:
-- If two tables only serve as a test, as in `item(i, s), staff(p, s), active(p) -> covered(i)`, join
-  them in a rule of their own: `staff(p, s), active(p) -> staffed(s)`.
+## Speed
+
+These rules take time in proportion to the rows, however long their chains are, in any order, and with
+or without keys:
+- One table gives all the values that are used after the arrow, and the rest only serve as a test, with
+  no ring among the tables: `item(i, s), staff(p, s), active(p) -> covered(i)`. A chase of a million
+  items took about 3 seconds.
+- A chain of placeholders hangs on a value that few rows share, such as a serial:
+  `item(i, s) -> exists r, b: building(b, s), room(r, b), equipment(i, r)`. A million took about 7.
+
+Otherwise a rule's time grows with the matches that its join goes through, not counting rows that
+differ only under a `_`. These can be as slow as quadratic:
+
+| Slow | What to do |
+|-|-|
+| Tables joined in a ring: `item(i, s), staff(p, s), owns(p, i)` | Write first the two that have the fewest matches together, here `item` and `owns`, or join those in a rule of their own. |
+| Values taken from both ends of a chain that has many rows in the middle: `item(i, s), staff(p, s), skill(p, k) -> served(i, k)` | Join the far end in a rule of its own: `staff(p, s), skill(p, k) -> offers(s, k)`. |
+| A chain of placeholders between two values that many rows share, such as each of 300 kinds at each of 300 sites. This is a ring across the arrow. | Put the serial in the chain too, or give both ends a key if the design allows it. |
+| A rule whose tables keep growing for many rounds, as a recursive rule's do. Each round goes through all the rows that its new ones join. | Give that rule only the small tables, as in `staff(p, s), active(p) -> staffed(s)`, and join the items to `staffed`. |
+
+A changed mapping needs a new store, and any new target is exported with the rest.
 
 ## Commands
 
 | Command | What it does |
 |-|-|
-| `check MAPPING` | Checks a mapping, and prints each rule's joins. Tables that are equally good to join next are taken in the order written. |
+| `check MAPPING` | Checks a mapping, and prints each rule's joins. Tables that only serve as a test are in brackets, and those that are equally good to join next are taken in the order written. |
 | `init STORE MAPPING` | Makes a store, unless the rules could invent placeholders forever. |
 | `load STORE TABLE FILE` | Replaces a source's rows. If they've changed, the chase starts over. |
 | `chase STORE` | Goes on from the last checkpoint. `--rounds N` pauses after N rounds, and `--restart` drops the checkpoints. |
@@ -109,5 +126,7 @@ has to follow from a rule or a key, and the manifest has to match its checksum.
 reported once, with rows that are enough to cause it, and that a store leaves other files alone.
 
 The chase's written tables and the audit's verdicts are compared with a plain model on thousands of
-random mappings, and 200 of those go through the real commands. The commands that write are tested
-under simulated kills, power cuts and disk failures, and `load`, `chase` and `show` two at a time.
+random mappings, and 200 of those go through the real commands. For longer rules, each round's steps
+are compared with those of a chase that has no plans. Speed is only tested, on large inputs with time
+limits. The commands that write are tested under simulated kills, power cuts and disk failures, and
+`load`, `chase` and `show` two at a time.

@@ -1,5 +1,6 @@
 // The audit of one rule: it goes through the body's matches, and finds a head for each. The plan
-// says which atom to take next, what to look it up by, and which variables are no longer needed.
+// says which atom to take next, what to look it up by, which others only serve as its tests, and
+// which variables are no longer needed.
 import parallel
 import ./equalities { Value }
 import ./lookup { Lookup }
