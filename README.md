@@ -61,9 +61,9 @@ These rules take time in proportion to the rows, however long their chains are, 
 or without keys:
 - One table gives all the values that are used after the arrow, and the rest only serve as a test, with
   no ring among the tables: `item(i, s), staff(p, s), active(p) -> covered(i)`. A chase of a million
-  items took about 3 seconds.
+  items took 3 to 4 seconds.
 - A chain of placeholders hangs on a value that few rows share, such as a serial:
-  `item(i, s) -> exists r, b: building(b, s), room(r, b), equipment(i, r)`. A million took about 7.
+  `item(i, s) -> exists r, b: building(b, s), room(r, b), equipment(i, r)`. A million took 6 to 10.
 
 Otherwise a rule's time grows with the matches that its join goes through, not counting rows that
 differ only under a `_`. These can be as slow as quadratic:
