@@ -13,6 +13,11 @@ None.
 7. A damaged store is reported, and never read as if it were whole.
 8. While the manifest is whole, doing what each damage message says, and then chasing, gives the
    tables that an undamaged store would.
+9. Whatever the order of loads, corrections and crashes, the finished tables are just those that the
+   current source files would give if edited by hand as the current corrections say. Rules 1 to 8
+   hold of those corrected rows.
+10. No loaded cell is corrected, and no row dropped, without its line in the trail.
+11. A store without corrections, even one made before there were any, answers as it did then, and as fast.
 
 ## Other rules
 - Values are compared exactly, as text: spaces, case and leading zeros count.
@@ -26,7 +31,18 @@ None.
   or conflict reports.
 - A quote inside a mapping's quoted text is doubled, and a quoted text can't be empty.
 - Every source has to be loaded before a chase. A file with only a header will do.
-- The same rows under another file name, or on other lines, count as changed, since messages name both.
+- The same rows or corrections under another file name, or on other lines, count as changed, since
+  messages name both. So does a new reason. Clearing the corrections of a store that has none is no change.
+- A pattern can't have a variable, so a text that has lost its quotes is refused and doesn't match every row.
+- A correction's action and column are spelled exactly, the column without a mapping's quotes. A reason
+  of spaces isn't empty.
+- A correction is unused if its source isn't loaded, or if it's a `set` that only fits dropped rows.
+- A `set` that gives a cell the value that it has, or that another `set` gives it, still counts: it's in
+  the trail and after `corrected by`. So does a second `drop` of a row.
+- Of several cells that sets disagree on, only the first is named, by source and row. `correct`, `load`,
+  `status` and `corrections` work all the same.
+- A corrected row keeps its line, so a cell that a `set` emptied is listed as an empty cell at that line.
+  A row whose only cell is emptied is still a row.
 - A store's mapping can't be changed. To try another, make a new store.
 - A chase stops after the first round that has a conflict, and doesn't save that round. It reports the
   conflicts among all the rows made so far, on every key, by table and row. Each value is set against
@@ -37,11 +53,14 @@ None.
   the rule, or the table whose key is broken.
 - Once a key fills in an empty source cell, rules see that value in the source row too.
 - Placeholders are numbered from `?1` as they appear in the target tables, so a new load may renumber them.
-- A known value that's one or more `?` and then digits is written with one more `?`.
+- A known value that's one or more `?` and then digits is written with one more `?` in a table, and as
+  it is in the worksheet and the trail, which have no labels.
 - In the list of unknowns, rows are numbered as in a spreadsheet, with the header as row 1.
 - A store's files are `manifest`, and `data-1`, `data-2` and so on, up to the next number that it will
   use. Anything else in its folder is left alone.
 - A command whose output can't be written stops there, with exit 3. What it has saved stays saved.
 - Commands on one store wait for each other, except that several can read at once.
-- `status` checks every file before it prints anything. `load` checks only the manifest and its own
-  table, so it succeeds beside a damaged checkpoint, and sources can be mended one at a time.
+- `status` checks every file before it prints anything. `load` and `correct` check only the manifest and
+  what they replace, so they succeed beside a damaged checkpoint, and files can be mended one at a time.
+  `corrections` checks all but the checkpoints.
+- `conflicts` refuses whatever `chase` would refuse before its first round, such as a source that isn't loaded.
