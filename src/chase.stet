@@ -57,6 +57,17 @@ pub fn Chase.run_round(edit self) -> Round {
   :progress(steps)
 }
 
+// Returns the clashes that stop the chase, or none if it finishes.
+pub fn Chase.run_to_end(edit self) -> List<Merge> {
+  loop {
+    match @run_round() {
+      :progress(_) => {}
+      :finished => return []
+      :clashed(clashes) => return clashes
+    }
+  }
+}
+
 // For each head that's missing, finds the earliest rows that call for it. A match of rows that
 // haven't changed was dealt with in an earlier round, so each join starts from the changed ones.
 fn find_triggers(

@@ -164,6 +164,14 @@ pub fn run_chase(folder: Path, max_rounds: Int?, restarts: Bool) {
   print(progress(saved))
 }
 
+// Chases in memory, from the last checkpoint, with the store already let go.
+pub fn conflicts(folder: Path) {
+  var chase = Chase.new(restore(store.open(folder, :reading)))
+  clashes = chase.run_to_end()
+  instance = chase.live.instance
+  io.with_stdout(add => add(conflict.worksheet_csv(instance, conflict.explain(instance, clashes))))
+}
+
 fn summary(steps: [Step]) -> Text {
   firings = steps.count(step => step is :fired(_))
   merges = steps.size - firings

@@ -1,4 +1,5 @@
 // Traces a clash of two known values back to the source rows that cause it.
+import csv
 import ./equalities { Value }
 import ./instance { Instance, Merge, Premises, RowId }
 
@@ -121,27 +122,63 @@ fn highest_traced(edit traced: Map<Value, Value>, value: Value) -> Value {
 
 // A line that says what clashed, and an indented one for each source row.
 pub fn Conflict.describe(self, instance: Instance) -> List<Text> {
+  var lines: List<Text> = [@problem(instance)]
+  for id in @sources {
+    cells = instance.written(id.table, id.row).map(value => quote(instance, value))
+    lines.push("  {place_of(instance, id)}: {atom_text(instance, id.table, cells)}")
+  }
+
+  lines
+}
+
+// A line for each source row of each conflict, with empty cells in which to correct it.
+pub fn worksheet_csv(instance: Instance, conflicts: [Conflict]) -> Text {
+  var out = csv.Writer.for_programs(',', line_ending: :lf)
+  out.write_row(["conflict", "problem", "place", "row", "action", "column", "value", "reason"])
+  for at, conflict in conflicts {
+    problem = conflict.problem(instance)
+    for id in conflict.sources {
+      pattern = atom_text(instance, id.table, cells_of(instance, id).map(cell => quote_text(cell)))
+      out.write_row(["{at + 1}", problem, place_of(instance, id), pattern, "", "", "", ""])
+    }
+  }
+
+  out.take_text()
+}
+
+fn Conflict.problem(self, instance: Instance) -> Text {
   Merge { table: number, key, first, second, column } = @clash
   table = instance.mapping.tables[number]
   key_text = table.keys[key]
     .map(each => "{table.columns[each]} {quote(instance, instance.value(number, first, each))}")
     .join(" and ")
   values = [first, second].map(row => quote(instance, instance.value(number, row, column)))
-  problem = "has two values for {table.columns[column]}: {values.join(" and ")}"
+  "{table.name} with {key_text} has two values for {table.columns[column]}: {values.join(" and ")}"
+}
 
-  var lines: List<Text> = ["{table.name} with {key_text} {problem}"]
-  for id in @sources {
-    :line(line) = instance.origin(id) else panic("a source row comes from a file")
-    cells = instance.written(id.table, id.row).map(value => quote(instance, value))
-    name = instance.mapping.tables[id.table].name
-    lines.push("  {instance.file_of(id.table)}:{line}: {name}({cells.join(", ")})")
-  }
+fn line_of(instance: Instance, id: RowId) -> Int {
+  :line(line) = instance.origin(id) else panic("a source row comes from a file")
+  line
+}
 
-  lines
+fn place_of(instance: Instance, id: RowId) -> Text {
+  "{instance.file_of(id.table)}:{line_of(instance, id)}"
+}
+
+// A source row's cells, with an empty one still empty even if a key has filled it in.
+fn cells_of(instance: Instance, id: RowId) -> List<Text> {
+  instance.written(id.table, id.row).map(value => {
+    if instance.equalities.is_known(value) { Text(instance.text_of(value)) } else { "" }
+  })
+}
+
+fn atom_text(instance: Instance, table: Int, terms: [Text]) -> Text {
+  "{instance.mapping.tables[table].name}({terms.join(", ")})"
 }
 
 // Writes a value as a rule would.
 fn quote(instance: Instance, value: Value) -> Text {
-  if not instance.equalities.is_known(value) { return "_" }
-  "\"{instance.text_of(value).replace("\"", "\"\"")}\""
+  if instance.equalities.is_known(value) { quote_text(instance.text_of(value)) } else { "_" }
 }
+
+fn quote_text(text: Str) -> Text { "\"{text.replace("\"", "\"\"")}\"" }

@@ -15,6 +15,7 @@ type Command =
   | init(store: cli.File, mapping: cli.File)  // make a store for a mapping
   | load(store: cli.File, table: Text, file: cli.File)  // set a source table's rows from a CSV file
   | chase(store: cli.File, ChaseOptions)  // run the rules, from the last checkpoint
+  | conflicts(store: cli.File)  // print the conflicts as a worksheet for corrections
   | status(store: cli.File)  // say what's loaded, and how far the chase is
   | show(store: cli.File, table: Text)  // print a finished target table
   | unknowns(store: cli.File)  // list the remaining unknowns
@@ -66,6 +67,7 @@ fn run(command: Command) {
     :init(folder, file) => commands.init(folder.path(), read_input(file))
     :load(folder, table, file) => commands.load(folder.path(), table, read_input(file))
     :chase(folder, options) => commands.run_chase(folder.path(), options.rounds, options.restart)
+    :conflicts(folder) => commands.conflicts(folder.path())
     :status(folder) => commands.status(folder.path())
     :show(folder, table) => commands.show(folder.path(), table)
     :unknowns(folder) => commands.unknowns(folder.path())

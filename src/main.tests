@@ -125,7 +125,8 @@ test "a chase can be paused, and running it again adds nothing" with scenarios {
 test "a chase needs every source" with scenarios {
   with_tool(() => {
     _ = output("init db inventory.map")
-    expect run_command("chase db") == refusal("the source north hasn't been loaded")
+    expect run_command(each("chase db", "conflicts db"))
+      == refusal("the source north hasn't been loaded")
   })
 }
 
@@ -230,7 +231,8 @@ test "any damage to any file is reported by each command that speaks for the who
     damage("db/{name}", each(Damage.all))
 
     for command in [
-      "status db", "chase db", "show db location", "unknowns db", "export db --to o",
+      "status db", "chase db", "conflicts db", "show db location", "unknowns db",
+      "export db --to o",
     ] {
       expect run_command(command) == damage_report(name, remedy)
     }
@@ -556,5 +558,104 @@ test "each command refuses a stray byte anywhere in its input, and says where" (
       write_file("bad", contents)
       expect run_command("{command} bad") == refusal("bad:{line}: this line isn't UTF-8")
     }
+  })
+}
+
+const items_map = """
+  source north(serial, kind, room)
+  target equipment(serial, kind, room) key(serial)
+  rule copy: north(s, k, r) -> equipment(s, k, r)
+  """
+
+const worksheet_header = "conflict,problem,place,row,action,column,value,reason\n"
+
+fn load_january() {
+  write_file("items.map", items_map)
+  write_file("jan.csv", "serial,kind,room\nSN1,tablet,Lab 2\nSN1,laptop,\nSN2,Printr,Lobby\n")
+  expect output("init db items.map") == ""
+  expect output("load db north jan.csv") == "north: 3 rows\n"
+}
+
+test "the worksheet has a pattern for each row of a conflict" with scenarios {
+  with_tool(() => {
+    load_january()
+    problem = `"equipment with serial ""SN1"" has two values for kind: ""tablet"" and ""laptop"""`
+    expect output("conflicts db")
+      == worksheet_header
+        + "1,{problem},jan.csv:2,"
+        + `"north(""SN1"", ""tablet"", ""Lab 2"")",,,,`
+        + "\n"
+        + "1,{problem},jan.csv:3,"
+        + `"north(""SN1"", ""laptop"", """")",,,,`
+        + "\n"
+  })
+}
+
+test "without conflicts the worksheet is only a header, and nothing is saved" with scenarios {
+  with_tool(() => {
+    load_example()
+    _ = output(each("status db", "chase db --rounds 1", "chase db"))
+    before = ["manifest", "data-4"].map(name => read_file_bytes("db/{name}"))
+    expect output("conflicts db") == worksheet_header
+    expect ["manifest", "data-4"].map(name => read_file_bytes("db/{name}")) == before
+  })
+}
+
+fn csv_output(command: Str) -> List<List<Text>> {
+  csv.rows(output(command), ',') catch e { panic("{command} writes CSV: {e}") }
+}
+
+// Expects the worksheet to have the conflicts and rows that a chase then reports, in their order.
+fn expect_worksheet_like_report() {
+  lines = csv_output("conflicts db")[1..]
+  var wanted = List<Text>(), count = 0
+  for line in lines {
+    if line[0] != "{count}" {
+      count += 1
+      wanted.push("  {line[1]}")
+    }
+
+    expect line[0] == "{count}"
+    wanted.push("    {line[2]}")
+  }
+
+  chased = run_command("chase db")
+  expect chased.exit_code == if count == 0 { 0 } else { 1 }
+  reported = chased.stderr.lines().filter(line => line.starts_with("  "))
+  expect reported.size == wanted.size
+  for at, line in reported {
+    expect line == wanted[at] or line.starts_with("{wanted[at]}: ")
+  }
+}
+
+test "the worksheet has what a chase reports, in whichever round that is" with scenarios {
+  set_time_limit(120s)
+  problem = model.random_problem(each(0..100))
+  if not problem.is_weakly_acyclic() { return }
+  with_tool(() => {
+    write_file("random.map", problem.mapping_text())
+    _ = output("init db random.map")
+    for table, text in problem.source_files() {
+      write_file("t{table}.csv", text)
+      _ = output("load db t{table} t{table}.csv")
+    }
+
+    for _ in 0..2 { expect_worksheet_like_report() }  // The second time, there are checkpoints.
+  })
+}
+
+test "a conflict that's several rounds away is found, and those rounds aren't saved"
+    with scenarios {
+  with_tool(() => {
+    write_file(
+      "far.map",
+      "source s(a, b) target t(a, b) target u(a, b) key(a)\n"
+        + "rule near: s(x, y) -> t(x, y) rule far: t(x, y) -> u(x, y)",
+    )
+    write_file("s.csv", "a,b\n1,x\n2,x\n2,y\n1,z")
+    for command in ["init db far.map", "load db s s.csv"] { _ = output(command) }
+    expect csv_output("conflicts db").size == 5
+    expect output("status db").ends_with("\nnot finished after 0 rounds\n")
+    for _ in 0..2 { expect_worksheet_like_report() }
   })
 }
