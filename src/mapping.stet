@@ -21,6 +21,9 @@ pub type Term = variable(Int) | constant(Int)
 // A pattern for one row of a table, with a term for each column.
 pub data Atom { table: Int, terms: List<Term> }
 
+// Picks out rows of a source. Each column has to have just its text, or anything if that's none.
+pub data Pattern { table: Int, texts: List<Text?> }
+
 // Whenever rows match the body, rows that match the head have to exist. A variable that's only in
 // the head stands for a value that may be unknown.
 pub data Rule {

@@ -1,11 +1,12 @@
-// Reads the text of a mapping. README.md describes the language.
+// Reads the text of a mapping, or of a pattern. README.md describes the language.
 import scan { Scanner }
-import ./mapping { Atom, Mapping, Rule, Side, Table, Term, mentions }
+import ./mapping { Atom, Mapping, Pattern, Rule, Side, Table, Term, mentions }
 
 const name_bytes = ascii_set_where(c => c is 'a'..='z' | 'A'..='Z' | '0'..='9' | '_')
+const comments = scan.Comments { line: "#" }
 
 pub fn parse(text: Str) -> Mapping {
-  var input = scan.new(text.trim_prefix("\u{feff}"), scan.Comments { line: "#" })
+  var input = scan.new(text.trim_prefix("\u{feff}"), comments)
   var mapping = Mapping {}
   while input.skip_to_token() is not none {
     if input.eat_keyword("source", name_bytes) {
@@ -21,6 +22,33 @@ pub fn parse(text: Str) -> Mapping {
   }
 
   mapping
+}
+
+// Reads a pattern for the rows of one of the mapping's sources.
+pub fn parse_pattern(text: Str, mapping: Mapping) -> Pattern {
+  var input = scan.new(text, comments)
+  name = parse_name(edit input)
+  table = mapping.tables.find_where(table => table.name == name and table.side is :source)
+    else fail input.error("the mapping has no source called {name}")
+
+  var texts = List<Text?>()
+  input.expect_token("(")
+  loop {
+    if input.skip_to_token() == '"' {
+      texts.push(parse_quoted_or_empty(edit input))
+    } else if input.eat_keyword("_", name_bytes) {
+      texts.push(none)
+    } else {
+      fail input.error("expected a quoted text or _")
+    }
+
+    if not input.eat_token(",") { break }
+  }
+
+  input.expect_token(")")
+  input.expect_end()
+  check_width(input, 0, mapping.tables[table], texts.size)
+  Pattern { table, texts }
 }
 
 fn parse_table(edit input: Scanner, mapping: Mapping, side: Side) -> Table {
@@ -136,15 +164,16 @@ fn parse_atoms(
     }
 
     input.expect_token(")")
-    width = mapping.tables[table].columns.size
-    if terms.size != width {
-      columns = width.with_noun("column", "columns")
-      fail input.error_at(start, "{name} has {columns}, not {terms.size}")
-    }
-
+    check_width(input, start, mapping.tables[table], terms.size)
     atoms.push(Atom { table, terms })
     if not input.eat_token(",") { return atoms }
   }
+}
+
+fn check_width(input: Scanner, start: Size, table: Table, term_count: Int) {
+  if term_count == table.columns.size { return }
+  columns = table.columns.size.with_noun("column", "columns")
+  fail input.error_at(start, "{table.name} has {columns}, not {term_count}")
 }
 
 fn parse_term(
@@ -186,8 +215,15 @@ fn parse_name(edit input: Scanner) -> Text {
   name
 }
 
-// Reads a text in double quotes. As in CSV, a quote inside it is doubled.
 fn parse_quoted(edit input: Scanner) -> Text {
+  start = input.offset()
+  text = parse_quoted_or_empty(edit input)
+  if text.is_empty() { fail input.error_at(start, "a quoted text can't be empty") }
+  text
+}
+
+// Reads a text in double quotes. As in CSV, a quote inside it is doubled.
+fn parse_quoted_or_empty(edit input: Scanner) -> Text {
   start = input.offset()
   input.expect_token("\"")
   var text = ""
@@ -198,7 +234,6 @@ fn parse_quoted(edit input: Scanner) -> Text {
     text.push('"')
   }
 
-  if text.is_empty() { fail input.error_at(start, "a quoted text can't be empty") }
   text
 }
 

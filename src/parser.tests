@@ -62,3 +62,34 @@ test "a head is split where no placeholder ties it together" {
     """)
   expect mapping.rules.map(rule => rule.head.map(atom => atom.table)) == [[1, 3, 4], [2]]
 }
+
+fn pattern_of(text: Str) -> Pattern { parse_pattern(text, parse("target t(a) source s(a, b)")) }
+
+test "a pattern has a text or nothing for each column" {
+  expect pattern_of(` s ( _ , "" ) `) == Pattern { table: 1, texts: [none, ""] }
+  expect pattern_of(`s("_", " # 5"" bay")`) == Pattern { table: 1, texts: ["_", ` # 5" bay`] }
+}
+
+test "any text can be quoted in a pattern" (text: Text) {
+  expect pattern_of("s(\"{text.replace("\"", "\"\"")}\", _)").texts == [text, none]
+}
+
+fn pattern_mistake(text: Str) -> Text {
+  _ = pattern_of(text) catch e { return e.message }
+  "none"
+}
+
+test pattern_mistake {
+  "s(_, _)"          => "none"
+  ""                 => "expected a name"
+  "u(_)"             => "the mapping has no source called u"
+  "t(_)"             => "the mapping has no source called t"
+  "s(_)"             => "s has 2 columns, not 1"
+  "s(_, _, _)"       => "s has 2 columns, not 3"
+  "s(SN1, _)"        => "expected a quoted text or _"
+  "s(_x, _)"         => "expected a quoted text or _"
+  "s()"              => "expected a quoted text or _"
+  `s("a, _)`         => "a quote isn't closed"
+  "s(_, _"           => "expected `)`"
+  "s(_, _), s(_, _)" => "expected the end"
+}
