@@ -24,7 +24,7 @@ pub fn read_csv(file: Str, text: Str, mapping: Mapping) -> Corrections {
   rows = source.read_csv(file, text, columns)
   var all = List<Correction>()
   for row, line in rows.lines {
-    cells = rows.cells[row * columns.size..(row + 1) * columns.size]
+    cells = rows.row(row, columns.size)
     if cells[1..].any(cell => cell != "") { all.push(read_line(line, cells, mapping)) }
   }
 

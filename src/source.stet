@@ -10,6 +10,9 @@ pub data Source {
 
 pub Source is Bytes { is_saved = true }
 
+// `width` is the number of the table's columns.
+pub fn Source.row(self, row: Int, width: Int) -> [Text] { @cells[row * width..(row + 1) * width] }
+
 pub data BadFile { line: Int, message: Text }
 
 // Takes these columns from the file, by the names in its first row, and ignores any others.
