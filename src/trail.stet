@@ -1,0 +1,79 @@
+// The trail says which corrections match which loaded rows. Only the trail corrects a row.
+import ./correction { Correction, Corrections }
+import ./mapping { Mapping }
+import ./matcher
+import ./source { Source }
+
+// A source as it was loaded, with the numbers of the corrections that match each row.
+data Marked { source: Source, matches: List<List<Int>> }
+
+pub type Trail {
+  mapping: Mapping,
+  pub readonly corrections: Corrections,
+  marked: Map<Int, Marked> = Map(),  // By table. A source that no correction names isn't kept.
+}
+
+// Two sets give one cell different values.
+pub data Contradiction { message: Text }
+
+pub fn Trail.new(mapping: Mapping, take corrections: Corrections) -> Trail {
+  Trail { mapping, corrections }
+}
+
+fn Trail.names(self, table: Int) -> Bool {
+  @corrections.all.any(each => each.pattern.table == table)
+}
+
+fn Trail.width(self, table: Int) -> Int { @mapping.tables[table].columns.size }
+
+fn Trail.place(self, number: Int) -> Text { "{@corrections.file}:{@corrections.all[number].line}" }
+
+// Adds a source's rows to the trail.
+pub fn Trail.add(edit self, table: Int, take source: Source) {
+  if not @names(table) { return }
+  matches = matcher.match_rows(@corrections.all, table, @width(table), source)
+  @marked[table] = Marked { source, matches }
+}
+
+// Adds a source's rows to the trail, and returns them as corrected, each with its line as loaded.
+pub fn Trail.correct(edit self, table: Int, take source: Source) -> Source {
+  if not @names(table) { return source }
+  @add(table, source)
+
+  marked = @marked[table]
+  var corrected = Source { file: marked.source.file }
+  for row, numbers in marked.matches {
+    if numbers.any(number => @corrections.all[number].action is :drop) { continue }
+
+    line = marked.source.lines[row]
+    cells = set_cells(marked.source.row(row, @width(table)), @corrections.all, numbers) catch e {
+      sets = "{@place(e.first)} and {@place(e.second)}"
+      column = @mapping.tables[table].columns[e.column]
+      fail Contradiction {
+        message: "{corrected.file}:{line}: {sets} set {column} to different values",
+      }
+    }
+
+    corrected.lines.push(line)
+    corrected.cells.append(cells)
+  }
+
+  corrected
+}
+
+data SetsDiffer { first: Int, second: Int, column: Int }
+
+fn set_cells(loaded: [Text], all: [Correction], numbers: [Int]) -> List<Text> {
+  var cells = copy loaded, setters = List<Int?>.filled(loaded.size, none)
+  for number in numbers {
+    :set(column, value) = all[number].action else continue
+    if setters[column] is some(first) {
+      if cells[column] != value { fail SetsDiffer { first, second: number, column } }
+    } else {
+      cells[column] = value
+      setters[column] = number
+    }
+  }
+
+  cells
+}

@@ -1,0 +1,44 @@
+import ./parser
+
+const rows = Source { file: "s.csv", lines: [2, 3, 5], cells: ["1", "x", "2", "x", "3", ""] }
+
+// `lines` has a row, an action, a column and a value for each correction. They start on line 2.
+fn trail_of(lines: [(Str, Str)]) -> Trail {
+  mapping = parser.parse("source s(a, b) source other(a, b)")
+  text = lines.map(((row, rest)) => "\"{row.replace("\"", "\"\"")}\",{rest},why\n").join("")
+  Trail.new(mapping, correction.read_csv("f", "row,action,column,value,reason\n{text}", mapping))
+}
+
+fn corrected(lines: [(Str, Str)]) -> Source {
+  var trail = trail_of(lines)
+  trail.correct(0, rows)
+}
+
+test "a set changes each row that matches, and a drop leaves the others on their lines" {
+  expect corrected([(`s(_, "x")`, "set,b,"), (`s(_, "")`, "set,b,y"), (`s("2", _)`, "drop,,")])
+    == Source { file: "s.csv", lines: [2, 5], cells: ["1", "", "3", "y"] }
+}
+
+test "patterns match rows as loaded, and only those of their own source" {
+  expect corrected([
+    (`s("1", _)`, "set,a,9"),
+    (`s("9", _)`, "drop,,"),
+    (`s("1", _)`, "set,b,y"),
+    (`other(_, _)`, "drop,,"),
+  ]).cells == ["9", "y", "2", "x", "3", ""]
+  expect corrected([(`other(_, _)`, "drop,,")]) == rows
+}
+
+test "two sets may agree on a cell, but can't differ, even if one changes nothing" {
+  expect corrected([(`s(_, "x")`, "set,b,y"), (`s("2", _)`, "set,b,y")]).cells
+    == ["1", "y", "2", "y", "3", ""]
+  expect corrected([
+    (`s(_, "x")`, "set,b,{each("x", "z", "")}"),
+    (`s("2", _)`, "set,b,y"),
+  ]) fails Contradiction { message: "s.csv:3: f:2 and f:3 set b to different values" }
+}
+
+test "sets can't differ on a row that's dropped" {
+  expect corrected([(`s(_, "x")`, "set,b,z"), (`s("2", _)`, "set,b,y"), (`s("2", _)`, "drop,,")])
+    == Source { file: "s.csv", lines: [2, 5], cells: ["1", "z", "3", ""] }
+}
