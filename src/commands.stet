@@ -5,6 +5,7 @@ import scan
 import system
 import ./chase { Chase }
 import ./conflict
+import ./correction
 import ./cycles
 import ./instance { Instance, Step }
 import ./mapping { Mapping, Side }
@@ -13,6 +14,7 @@ import ./plan
 import ./solution { Solution }
 import ./source { BadFile, Source }
 import ./store { Store }
+import ./trail { Trail }
 
 // The user asked for something that can't be done, and nothing has changed.
 pub data Refused { message: Text, details: List<Text> = [] }
@@ -52,16 +54,18 @@ fn find_table(mapping: Mapping, side: Side, name: Str) -> Int {
 fn print(line: Str) { io.with_stdout(add => add("{line}\n")) }
 
 fn count_rows(count: Int) -> Text { count.with_noun("row", "rows") }
+fn count_corrections(count: Int) -> Text { count.with_noun("correction", "corrections") }
 fn count_rounds(saved: Store) -> Text { saved.round_count().with_noun("round", "rounds") }
 
 // Rebuilds the tables as they were at the last checkpoint.
 fn restore(saved: Store) -> Instance {
   mapping = mapping_of(saved)
-  var sources = Map<Text, Source>()
-  for table in mapping.tables {
+  var sources = Map<Text, Source>(), trail = Trail.new(mapping, saved.corrections())
+  for number, table in mapping.tables {
     if table.side is :target { continue }
-    sources[table.name] = saved.source(table.name)
+    loaded = saved.source(table.name)
       else fail Refused { message: "the source {table.name} hasn't been loaded" }
+    sources[table.name] = trail.correct(number, loaded)
   }
 
   var instance = Instance.new(mapping, sources)
@@ -97,15 +101,23 @@ pub fn load(folder: Path, table: Str, file: Input) {
 
   had_rounds = saved.round_count() > 0
   is_changed = saved.put_source(table, rows)
-  note = if not is_changed {
-    ", as before"
-  } else if had_rounds {
-    ", so the chase will start again"
-  } else {
-    ""
+  print("{table}: {count_rows(rows.lines.size)}{ending(is_changed, had_rounds)}")
+}
+
+pub fn correct(folder: Path, file: Input) {
+  var saved = store.open(folder, :writing)
+  corrections = correction.read_csv(file.name, file.text, mapping_of(saved)) catch BadFile(e) {
+    fail Refused { message: "{file.name}:{e.line}: {e.message}" }
   }
 
-  print("{table}: {count_rows(rows.lines.size)}{note}")
+  had_rounds = saved.round_count() > 0
+  is_changed = saved.put_corrections(corrections)
+  print("{count_corrections(corrections.all.size)}{ending(is_changed, had_rounds)}")
+}
+
+fn ending(is_changed: Bool, had_rounds: Bool) -> Str {
+  if not is_changed { return ", as before" }
+  if had_rounds { ", so the chase will start again" } else { "" }
 }
 
 pub fn status(folder: Path) {

@@ -8,6 +8,7 @@ import ./chase
 import ./commands { Conflicts, Input, Refused }
 import ./solution
 import ./store { Contents, StoreError }
+import ./trail { Contradiction }
 
 // Maps rows from one schema into another.
 type Command =
@@ -16,6 +17,7 @@ type Command =
   | load(store: cli.File, table: Text, file: cli.File)  // set a source table's rows from a CSV file
   | chase(store: cli.File, ChaseOptions)  // run the rules, from the last checkpoint
   | conflicts(store: cli.File)  // print the conflicts as a worksheet for corrections
+  | correct(store: cli.File, file: cli.File)  // set all of the corrections from a CSV file
   | status(store: cli.File)  // say what's loaded, and how far the chase is
   | show(store: cli.File, table: Text)  // print a finished target table
   | unknowns(store: cli.File)  // list the remaining unknowns
@@ -68,6 +70,7 @@ fn run(command: Command) {
     :load(folder, table, file) => commands.load(folder.path(), table, read_input(file))
     :chase(folder, options) => commands.run_chase(folder.path(), options.rounds, options.restart)
     :conflicts(folder) => commands.conflicts(folder.path())
+    :correct(folder, file) => commands.correct(folder.path(), read_input(file))
     :status(folder) => commands.status(folder.path())
     :show(folder, table) => commands.show(folder.path(), table)
     :unknowns(folder) => commands.unknowns(folder.path())
@@ -94,6 +97,7 @@ fn report_store_error(problem: StoreError) -> u8 {
 fn remedy(damaged: Contents) -> Text {
   match damaged {
     :source(table) => "load the source {table} again"
+    :corrections => "run correct again"
     :checkpoints => "run chase --restart"
     :manifest => "make a new store"
   }
@@ -118,6 +122,7 @@ fn main() -> u8 {
         conflicts.lines,
       )
       Refused(refused) => report(exit_refused, refused.message, refused.details)
+      Contradiction(sets) => report(exit_refused, sets.message)
       StoreError(problem) => report_store_error(problem)
       Violation(violation) => report_violation(violation)
       io.Error(e) => report(exit_file_problem, e.unquoted())

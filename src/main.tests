@@ -659,3 +659,127 @@ test "a conflict that's several rounds away is found, and those rounds aren't sa
     for _ in 0..2 { expect_worksheet_like_report() }
   })
 }
+
+const fixes_header = "row,action,column,value,reason\n"
+
+const fixes = [
+  "conflict,row,action,column,value,reason",
+  `1,"north(""SN1"", ""tablet"", ""Lab 2"")",set,kind,laptop,"Seen on the desk, by Ada"`,
+  `1,"north(""SN1"", ""laptop"", """")",,,,`,
+  `,"north(_, ""Printr"", _)",set,kind,printer,Misspelled`,
+  `,"north(_, _, ""Attic"")",drop,,,Scrapped`,
+  `,"north(_, _, ""n/a"")",set,room,,Not a room`,
+  `,"north(_, ""printer"", _)",set,room,Print room,Moved`,
+  `,"north(_, """", _)",set,kind,monitor,Only monitors have no kind`,
+].join("\n")
+
+const february = """
+  serial,kind,room
+  SN2,Printr,Lobby
+  SN3,Printr,Attic
+  SN1,laptop,
+  SN1,tablet,Lab 2
+  SN4,Printr,n/a
+  SN5,,Lab 2
+  """
+
+const corrected_equipment = """
+  serial,kind,room
+  SN2,printer,Lobby
+  SN1,laptop,Lab 2
+  SN4,printer,?1
+  SN5,monitor,Lab 2
+
+  """
+
+// Leaves the corrections in data-2, the rows in data-3 and the checkpoints in data-4.
+fn chase_corrected_february() {
+  load_january()
+  write_file("fixes.csv", fixes)
+  write_file("feb.csv", february)
+  expect output("correct db fixes.csv") == "6 corrections\n"
+  expect output("load db north feb.csv") == "north: 6 rows\n"
+  expect output("chase db") == "round 1: 5 firings, 1 merge\nfinished after 1 round\n"
+}
+
+test "corrections settle a conflict, and outlast a reload" with scenarios {
+  with_tool(() => {
+    chase_corrected_february()
+    expect output("show db equipment") == corrected_equipment
+    expect output("unknowns db").ends_with("\n?1,equipment,4,room,empty cell at feb.csv:6\n")
+  })
+}
+
+test "the same corrections or a bad file change nothing, and others start the chase over"
+    with scenarios {
+  with_tool(() => {
+    chase_corrected_february()
+    expect output("correct db fixes.csv") == "6 corrections, as before\n"
+    write_file("bad.csv", "{fixes}\n,\"north(_, _, _)\",drop,,,")
+    expect run_command("correct db bad.csv") == refusal("bad.csv:9: a correction needs a reason")
+    expect output("show db equipment") == corrected_equipment
+
+    (name, text) = each(
+      ("renamed.csv", fixes),
+      ("fixes.csv", "\n{fixes}"),
+      ("fixes.csv", fixes.replace("Moved", "Gone")),
+    )
+    write_file(name, text)
+    expect output("correct db {name}") == "6 corrections, so the chase will start again\n"
+    expect run_command("show db equipment") == refusal("the chase hasn't finished")
+  })
+}
+
+test "a file without corrections clears them, and changes no store that has none" with scenarios {
+  with_tool(() => {
+    chase_corrected_february()
+    write_file("none.csv", fixes_header)
+    expect output("correct db none.csv") == "0 corrections, so the chase will start again\n"
+    expect read_file_bytes("db/data-2") is none and run_command("chase db").exit_code == 1
+
+    write_file("feb.csv", "serial,kind,room\nSN1,Printr,Attic\n")
+    for command in ["load db north feb.csv", "chase db"] { _ = output(command) }
+    expect output("correct db none.csv") == "0 corrections, as before\n"
+    expect output("show db equipment") == "serial,kind,room\nSN1,Printr,Attic\n"
+  })
+}
+
+test "two sets that differ on a cell stop the chase, until either file changes" with scenarios {
+  with_tool(() => {
+    load_january()
+    write_file("fixes.csv", "{fixes}\n" + `,"north(""SN2"", _, _)",set,kind,copier,It copies`)
+    expect output("correct db fixes.csv") == "7 corrections\n"
+    for command in ["chase db", "conflicts db"] {
+      expect run_command(command)
+        == refusal("jan.csv:4: fixes.csv:4 and fixes.csv:9 set kind to different values")
+    }
+
+    write_file("jan.csv", "serial,kind,room\nSN2,printer,Lobby")
+    for command in ["load db north jan.csv", "chase db"] { _ = output(command) }
+    expect output("show db equipment") == "serial,kind,room\nSN2,copier,Print room\n"
+  })
+}
+
+test "damaged corrections are reported, and correcting again mends or clears them" with scenarios {
+  with_tool(() => {
+    chase_corrected_february()
+    damage("db/data-2", each(Damage.all))
+    for command in [
+      "status db", "chase db", "conflicts db", "show db equipment", "unknowns db",
+      "export db --to o",
+    ] {
+      expect run_command(command) == damage_report("data-2", "run correct again")
+    }
+
+    expect output("load db north feb.csv") == "north: 6 rows, as before\n"
+    if each(false, true) {
+      expect output("correct db fixes.csv") == "6 corrections, so the chase will start again\n"
+      _ = output("chase db")
+      expect output("show db equipment") == corrected_equipment
+    } else {
+      write_file("none.csv", fixes_header)
+      expect output("correct db none.csv") == "0 corrections, so the chase will start again\n"
+      expect run_command("chase db").exit_code == 1
+    }
+  })
+}

@@ -1,4 +1,4 @@
-// Keeps a mapping, its source tables and the chase's checkpoints in a folder.
+// Keeps a mapping, its source tables, their corrections and the chase's checkpoints in a folder.
 //
 // Data files are only added to. The manifest says which of them count, and how much of each, with a
 // checksum. A change writes and syncs its data, and then takes effect all at once when the manifest
@@ -8,6 +8,7 @@ import bytes { Bytes }
 import crc
 import file_trees
 import io
+import ./correction { Corrections }
 import ./instance { Step }
 import ./source { Source }
 
@@ -24,12 +25,13 @@ data Manifest {
   round_count: Int = 0,
   is_finished: Bool = false,
   next_file: Int = 1,
+  corrections: Extent? = none,
 }
 
 Manifest is Bytes { is_saved = true }
 
 // What one of the store's files holds, which decides how it can be mended.
-pub type Contents = manifest | source(table: Text) | checkpoints
+pub type Contents = manifest | source(table: Text) | corrections | checkpoints
 
 pub type StoreError = not_a_store | not_empty | other_mapping | damaged(file: Text, Contents)
 pub type Access = reading | writing
@@ -83,10 +85,12 @@ pub fn Store.is_finished(self) -> Bool { @manifest.is_finished }
 pub fn Store.verify(self) {
   claim if succeeds {
     (every _, extent in @manifest.sources { Store.read(_, extent, _) returned _ })
+      and (if @manifest.corrections is some(extent) { Store.read(_, extent, _) returned _ })
       and if @manifest.rounds is some(extent) { Store.read(_, extent, _) returned _ }
   }
 
   for table, extent in @manifest.sources { _ = @read(extent, :source(table)) }
+  if @manifest.corrections is some(extent) { _ = @read(extent, :corrections) }
   if @manifest.rounds is some(extent) { _ = @read(extent, :checkpoints) }
 }
 
@@ -108,6 +112,34 @@ pub fn Store.put_source(edit self, table: Str, source: Source) -> Bool {
 
   var manifest = @manifest.without_rounds()
   manifest.sources[table] = @append(manifest.new_extent(), bytes.encode(source))
+  @commit(manifest)
+  @remove_unused()
+  true
+}
+
+pub fn Store.corrections(self) -> Corrections {
+  extent = @manifest.corrections else return Corrections {}
+  bytes.try_decode<Corrections>(@read(extent, :corrections)) else fail extent.damaged(:corrections)
+}
+
+// Does for the corrections what put_source does for a table's rows.
+pub fn Store.put_corrections(edit self, corrections: Corrections) -> Bool {
+  claim before save_manifest(_, manifest) {
+    manifest.corrections is none or Store.append returned _
+  }
+
+  claim before save_manifest(_, manifest) { manifest.rounds is none and not manifest.is_finished }
+
+  saved = @corrections() catch StoreError(_) { none }
+  if saved == corrections { return false }
+
+  var manifest = @manifest.without_rounds()
+  manifest.corrections = if corrections.all.is_empty() {
+    none
+  } else {
+    @append(manifest.new_extent(), bytes.encode(corrections))
+  }
+
   @commit(manifest)
   @remove_unused()
   true
@@ -203,6 +235,7 @@ fn Store.commit(edit self, take manifest: Manifest) {
 // A crash can leave the next file behind, but any with a later number is someone else's.
 fn Store.remove_unused(self) {
   var used = @manifest.sources.map((_, extent) => extent.file)
+  if @manifest.corrections is some(extent) { used.push(extent.file) }
   if @manifest.rounds is some(extent) { used.push(extent.file) }
   for name in io.list_names(@folder) {
     file = file_number(name) else continue
