@@ -57,8 +57,8 @@ fn count_rows(count: Int) -> Text { count.with_noun("row", "rows") }
 fn count_corrections(count: Int) -> Text { count.with_noun("correction", "corrections") }
 fn count_rounds(saved: Store) -> Text { saved.round_count().with_noun("round", "rounds") }
 
-// Rebuilds the tables as they were at the last checkpoint.
-fn restore(saved: Store) -> Instance {
+// Rebuilds the tables as they were at the last checkpoint, and the trail that corrected their rows.
+fn restore(saved: Store) -> (Instance, Trail) {
   mapping = mapping_of(saved)
   var sources = Map<Text, Source>(), trail = Trail.new(mapping, saved.corrections())
   for number, table in mapping.tables {
@@ -75,7 +75,7 @@ fn restore(saved: Store) -> Instance {
     true
   })
 
-  instance
+  (instance, trail)
 }
 
 pub fn check(file: Input) {
@@ -106,18 +106,34 @@ pub fn load(folder: Path, table: Str, file: Input) {
 
 pub fn correct(folder: Path, file: Input) {
   var saved = store.open(folder, :writing)
-  corrections = correction.read_csv(file.name, file.text, mapping_of(saved)) catch BadFile(e) {
+  fixes = correction.read_csv(file.name, file.text, mapping_of(saved)) catch BadFile(e) {
     fail Refused { message: "{file.name}:{e.line}: {e.message}" }
   }
 
   had_rounds = saved.round_count() > 0
-  is_changed = saved.put_corrections(corrections)
-  print("{count_corrections(corrections.all.size)}{ending(is_changed, had_rounds)}")
+  is_changed = saved.put_corrections(fixes)
+  print("{count_corrections(fixes.all.size)}{ending(is_changed, had_rounds)}")
 }
 
 fn ending(is_changed: Bool, had_rounds: Bool) -> Str {
   if not is_changed { return ", as before" }
   if had_rounds { ", so the chase will start again" } else { "" }
+}
+
+// Unlike `restore`, this works before every source is loaded, and while two sets differ.
+fn trail_of(saved: Store) -> Trail {
+  mapping = mapping_of(saved)
+  var trail = Trail.new(mapping, saved.corrections())
+  for number, table in mapping.tables {
+    if saved.source(table.name) is some(rows) { trail.add(number, rows) }
+  }
+
+  trail
+}
+
+pub fn corrections(folder: Path) {
+  trail = trail_of(store.open(folder, :reading))
+  io.with_stdout(add => add(trail.to_csv()))
 }
 
 pub fn status(folder: Path) {
@@ -132,6 +148,12 @@ pub fn status(folder: Path) {
       some(rows) => "{table.name}: {count_rows(rows.lines.size)} from {rows.file}"
       none => "{table.name}: not loaded"
     })
+  }
+
+  if saved.has_corrections() {
+    trail = trail_of(saved)
+    count = count_corrections(trail.corrections.all.size)
+    print("{count} from {trail.corrections.file}, {trail.unused_count().with_commas()} unused")
   }
 
   print(progress(saved))
@@ -150,7 +172,8 @@ pub fn run_chase(folder: Path, max_rounds: Int?, restarts: Bool) {
   var saved = store.open(folder, :writing)
   if restarts { saved.drop_rounds() }
 
-  var chase = Chase.new(restore(saved)), rounds_run = 0
+  (restored, _) = restore(saved)
+  var chase = Chase.new(restored), rounds_run = 0
   while rounds_run != max_rounds {
     match chase.run_round() {
       :progress(steps) => {
@@ -178,7 +201,8 @@ pub fn run_chase(folder: Path, max_rounds: Int?, restarts: Bool) {
 
 // Chases in memory, from the last checkpoint, with the store already let go.
 pub fn conflicts(folder: Path) {
-  var chase = Chase.new(restore(store.open(folder, :reading)))
+  (restored, _) = restore(store.open(folder, :reading))
+  var chase = Chase.new(restored)
   clashes = chase.run_to_end()
   instance = chase.live.instance
   io.with_stdout(add => add(conflict.worksheet_csv(instance, conflict.explain(instance, clashes))))
@@ -191,26 +215,26 @@ fn summary(steps: [Step]) -> Text {
 }
 
 // This lets go of the store before anything is printed, so a slow reader holds nobody up.
-fn finished_instance(folder: Path) -> Instance {
+fn restore_finished(folder: Path) -> (Instance, Trail) {
   saved = store.open(folder, :reading)
   if not saved.is_finished() { fail Refused { message: "the chase hasn't finished" } }
   restore(saved)
 }
 
 pub fn show(folder: Path, name: Str) {
-  instance = finished_instance(folder)
+  (instance, _) = restore_finished(folder)
   table = find_table(instance.mapping, :target, name)
   io.with_stdout(add => add(Solution.of(instance).table_csv(table)))
 }
 
 pub fn unknowns(folder: Path) {
-  instance = finished_instance(folder)
+  (instance, _) = restore_finished(folder)
   io.with_stdout(add => add(Solution.of(instance).unknowns_csv()))
 }
 
 // The folder appears whole or not at all, and never replaces anything.
 pub fn export(folder: Path, to: Path) {
-  instance = finished_instance(folder)
+  (instance, trail) = restore_finished(folder)
   if io.exists(to) {
     fail Refused { message: "the folder to export to already exists" }
   }
@@ -220,6 +244,10 @@ pub fn export(folder: Path, to: Path) {
   options = system.TreeOptions { max_total_bytes: Size.largest(), mode: 0o666 }
   file_trees.save_tree_with(to, options, (edit tree) => {
     tree.add_file("unknowns.csv", add => add(solution.unknowns_csv()))
+    if not trail.corrections.all.is_empty() {
+      tree.add_file("corrections.csv", add => add(trail.to_csv()))
+    }
+
     tree.add_folder("tables")
     for number, table in instance.mapping.tables {
       if table.side is :source { continue }

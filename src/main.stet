@@ -18,6 +18,7 @@ type Command =
   | chase(store: cli.File, ChaseOptions)  // run the rules, from the last checkpoint
   | conflicts(store: cli.File)  // print the conflicts as a worksheet for corrections
   | correct(store: cli.File, file: cli.File)  // set all of the corrections from a CSV file
+  | corrections(store: cli.File)  // print which rows each correction matches
   | status(store: cli.File)  // say what's loaded, and how far the chase is
   | show(store: cli.File, table: Text)  // print a finished target table
   | unknowns(store: cli.File)  // list the remaining unknowns
@@ -71,6 +72,7 @@ fn run(command: Command) {
     :chase(folder, options) => commands.run_chase(folder.path(), options.rounds, options.restart)
     :conflicts(folder) => commands.conflicts(folder.path())
     :correct(folder, file) => commands.correct(folder.path(), read_input(file))
+    :corrections(folder) => commands.corrections(folder.path())
     :status(folder) => commands.status(folder.path())
     :show(folder, table) => commands.show(folder.path(), table)
     :unknowns(folder) => commands.unknowns(folder.path())

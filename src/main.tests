@@ -754,6 +754,9 @@ test "two sets that differ on a cell stop the chase, until either file changes" 
         == refusal("jan.csv:4: fixes.csv:4 and fixes.csv:9 set kind to different values")
     }
 
+    expect csv_output("corrections db").count(line => line[1] == "jan.csv:4") == 2
+    expect output("status db").contains("\n7 corrections from fixes.csv, 4 unused\n")
+
     write_file("jan.csv", "serial,kind,room\nSN2,printer,Lobby")
     for command in ["load db north jan.csv", "chase db"] { _ = output(command) }
     expect output("show db equipment") == "serial,kind,room\nSN2,copier,Print room\n"
@@ -765,7 +768,7 @@ test "damaged corrections are reported, and correcting again mends or clears the
     chase_corrected_february()
     damage("db/data-2", each(Damage.all))
     for command in [
-      "status db", "chase db", "conflicts db", "show db equipment", "unknowns db",
+      "status db", "chase db", "conflicts db", "corrections db", "show db equipment", "unknowns db",
       "export db --to o",
     ] {
       expect run_command(command) == damage_report("data-2", "run correct again")
@@ -781,5 +784,55 @@ test "damaged corrections are reported, and correcting again mends or clears the
       expect output("correct db none.csv") == "0 corrections, so the chase will start again\n"
       expect run_command("chase db").exit_code == 1
     }
+  })
+}
+
+const trail_header = "correction,place,action,column,old,new,reason\n"
+
+const february_trail = trail_header + """
+  fixes.csv:2,feb.csv:5,set,kind,tablet,laptop,"Seen on the desk, by Ada"
+  fixes.csv:4,feb.csv:2,set,kind,Printr,printer,Misspelled
+  fixes.csv:4,feb.csv:6,set,kind,Printr,printer,Misspelled
+  fixes.csv:5,feb.csv:3,drop,,,,Scrapped
+  fixes.csv:6,feb.csv:6,set,room,n/a,,Not a room
+  fixes.csv:7,unused,set,room,,Print room,Moved
+  fixes.csv:8,feb.csv:7,set,kind,,monitor,Only monitors have no kind
+
+  """
+
+test "the trail is printed, counted and exported" with scenarios {
+  with_tool(() => {
+    chase_corrected_february()
+    expect output("corrections db") == february_trail
+    expect output("status db")
+      == "north: 6 rows from feb.csv\n6 corrections from fixes.csv, 1 unused\nfinished after 1 round\n"
+    expect output("export db --to out") == "equipment: 4 rows\n1 unknown\n"
+    expect read_file("out/corrections.csv") == february_trail
+
+    damage("db/data-4", :lost)
+    expect output("corrections db") == february_trail
+    damage("db/data-3", :changed)
+    expect run_command("corrections db") == damage_report("data-3", "load the source north again")
+  })
+}
+
+test "a correction is unused until its source is loaded" with scenarios {
+  with_tool(() => {
+    _ = output("init db inventory.map")
+    write_file("one.csv", fixes_header + `"models(_, _)",drop,,,Obsolete`)
+    expect output("correct db one.csv") == "1 correction\n"
+    expect output("corrections db") == "{trail_header}one.csv:2,unused,drop,,,,Obsolete\n"
+    expect output("status db").contains("not loaded\n1 correction from one.csv, 1 unused\nnot fin")
+
+    expect output("load db models models.csv") == "models: 2 rows\n"
+    expect output("status db").contains("models.csv\n1 correction from one.csv, 0 unused\nnot fin")
+  })
+}
+
+test "a store without corrections has an empty trail, and doesn't export it" with scenarios {
+  with_tool(() => {
+    load_example()
+    for command in ["chase db", "export db --to out"] { _ = output(command) }
+    expect output("corrections db") == trail_header and read_file("out/corrections.csv") is none
   })
 }

@@ -80,6 +80,7 @@ pub fn open(folder: Path, access: Access) -> Store {
 pub fn Store.mapping(self) -> Str { @manifest.mapping }
 pub fn Store.round_count(self) -> Int { @manifest.round_count }
 pub fn Store.is_finished(self) -> Bool { @manifest.is_finished }
+pub fn Store.has_corrections(self) -> Bool { @manifest.corrections is not none }
 
 // Fails if any of the data files is damaged.
 pub fn Store.verify(self) {

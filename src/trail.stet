@@ -1,4 +1,5 @@
 // The trail says which corrections match which loaded rows. Only the trail corrects a row.
+import csv
 import ./correction { Correction, Corrections }
 import ./mapping { Mapping }
 import ./matcher
@@ -76,4 +77,48 @@ fn set_cells(loaded: [Text], all: [Correction], numbers: [Int]) -> List<Text> {
   }
 
   cells
+}
+
+// For each correction, the loaded rows that it matches, in order.
+fn Trail.rows_by_correction(self) -> List<List<Int>> {
+  var rows = List.filled(@corrections.all.size, List<Int>())
+  for _, marked in @marked {
+    for row, numbers in marked.matches {
+      for number in numbers { rows[number].push(row) }
+    }
+  }
+
+  rows
+}
+
+pub fn Trail.unused_count(self) -> Int { @rows_by_correction().count(rows => rows.is_empty()) }
+
+// A line for each correction and each row that it matches, or just one if it matches none.
+pub fn Trail.to_csv(self) -> Text {
+  var out = csv.Writer.for_programs(',', line_ending: :lf)
+  out.write_row(["correction", "place", "action", "column", "old", "new", "reason"])
+  for number, rows in @rows_by_correction() {
+    if rows.is_empty() { out.write_row(@line(number, "unused", none)) }
+
+    table = @corrections.all[number].pattern.table
+    for row in rows {
+      source = @marked[table].source
+      place = "{source.file}:{source.lines[row]}"
+      out.write_row(@line(number, place, source.row(row, @width(table))))
+    }
+  }
+
+  out.take_text()
+}
+
+fn Trail.line(self, number: Int, place: Str, loaded: [Text]?) -> List<Text> {
+  each = @corrections.all[number]
+  match each.action {
+    :drop => [@place(number), place, "drop", "", "", "", each.reason]
+    :set(column, value) => {
+      name = @mapping.tables[each.pattern.table].columns[column]
+      was = if loaded is some(cells) { cells[column] } else { "" }
+      [@place(number), place, "set", name, was, value, each.reason]
+    }
+  }
 }

@@ -42,3 +42,29 @@ test "sets can't differ on a row that's dropped" {
   expect corrected([(`s(_, "x")`, "set,b,z"), (`s("2", _)`, "set,b,y"), (`s("2", _)`, "drop,,")])
     == Source { file: "s.csv", lines: [2, 5], cells: ["1", "z", "3", ""] }
 }
+
+test "the trail has each correction's rows in turn, and a set on dropped rows alone is unused" {
+  var trail = trail_of([
+    (`other(_, _)`, "drop,,"),
+    (`s(_, _)`, "set,b,x"),
+    (`s("2", _)`, "set,a,9"),
+    (`s("2", _)`, "drop,,"),
+    (`s("2", "x")`, "drop,,"),
+    (`s("3", _)`, "set,b,?1"),
+  ])
+
+  expect trail.unused_count() == 6
+  trail.add(0, rows)
+  expect trail.unused_count() == 2
+  expect trail.to_csv() == """
+    correction,place,action,column,old,new,reason
+    f:2,unused,drop,,,,why
+    f:3,s.csv:2,set,b,x,x,why
+    f:3,s.csv:5,set,b,,x,why
+    f:4,unused,set,a,,9,why
+    f:5,s.csv:3,drop,,,,why
+    f:6,s.csv:3,drop,,,,why
+    f:7,s.csv:5,set,b,,?1,why
+
+    """
+}
