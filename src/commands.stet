@@ -172,7 +172,7 @@ pub fn run_chase(folder: Path, max_rounds: Int?, restarts: Bool) {
   var saved = store.open(folder, :writing)
   if restarts { saved.drop_rounds() }
 
-  (restored, _) = restore(saved)
+  (restored, trail) = restore(saved)
   var chase = Chase.new(restored), rounds_run = 0
   while rounds_run != max_rounds {
     match chase.run_round() {
@@ -190,7 +190,7 @@ pub fn run_chase(folder: Path, max_rounds: Int?, restarts: Bool) {
       :clashed(clashes) => {
         instance = chase.live.instance
         conflicts = conflict.explain(instance, clashes)
-        lines = conflicts.flat_map(each => each.describe(instance))
+        lines = conflicts.flat_map(each => each.describe(instance, trail))
         fail Conflicts { count: conflicts.size, lines }
       }
     }
@@ -201,11 +201,12 @@ pub fn run_chase(folder: Path, max_rounds: Int?, restarts: Bool) {
 
 // Chases in memory, from the last checkpoint, with the store already let go.
 pub fn conflicts(folder: Path) {
-  (restored, _) = restore(store.open(folder, :reading))
+  (restored, trail) = restore(store.open(folder, :reading))
   var chase = Chase.new(restored)
   clashes = chase.run_to_end()
   instance = chase.live.instance
-  io.with_stdout(add => add(conflict.worksheet_csv(instance, conflict.explain(instance, clashes))))
+  found = conflict.explain(instance, clashes)
+  io.with_stdout(add => add(conflict.worksheet_csv(instance, trail, found)))
 }
 
 fn summary(steps: [Step]) -> Text {

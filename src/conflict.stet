@@ -2,6 +2,7 @@
 import csv
 import ./equalities { Value }
 import ./instance { Instance, Merge, Premises, RowId }
+import ./trail { Trail }
 
 // No tables could satisfy the mapping even if `sources` were the only rows loaded.
 pub data Conflict { clash: Merge, sources: List<RowId> }
@@ -120,25 +121,28 @@ fn highest_traced(edit traced: Map<Value, Value>, value: Value) -> Value {
   top
 }
 
-// A line that says what clashed, and an indented one for each source row.
-pub fn Conflict.describe(self, instance: Instance) -> List<Text> {
+// A line that says what clashed, and an indented one for each source row, as corrected.
+pub fn Conflict.describe(self, instance: Instance, trail: Trail) -> List<Text> {
   var lines: List<Text> = [@problem(instance)]
   for id in @sources {
     cells = instance.written(id.table, id.row).map(value => quote(instance, value))
-    lines.push("  {place_of(instance, id)}: {atom_text(instance, id.table, cells)}")
+    places = trail.corrected_by(id.table, line_of(instance, id))
+    note = if places.is_empty() { "" } else { " corrected by {places.join(", ")}" }
+    lines.push("  {place_of(instance, id)}: {atom_text(instance, id.table, cells)}{note}")
   }
 
   lines
 }
 
 // A line for each source row of each conflict, with empty cells in which to correct it.
-pub fn worksheet_csv(instance: Instance, conflicts: [Conflict]) -> Text {
+pub fn worksheet_csv(instance: Instance, trail: Trail, conflicts: [Conflict]) -> Text {
   var out = csv.Writer.for_programs(',', line_ending: :lf)
   out.write_row(["conflict", "problem", "place", "row", "action", "column", "value", "reason"])
   for at, conflict in conflicts {
     problem = conflict.problem(instance)
     for id in conflict.sources {
-      pattern = atom_text(instance, id.table, cells_of(instance, id).map(cell => quote_text(cell)))
+      terms = loaded_cells(instance, trail, id).map(cell => quote_text(cell))
+      pattern = atom_text(instance, id.table, terms)
       out.write_row(["{at + 1}", problem, place_of(instance, id), pattern, "", "", "", ""])
     }
   }
@@ -165,8 +169,9 @@ fn place_of(instance: Instance, id: RowId) -> Text {
   "{instance.file_of(id.table)}:{line_of(instance, id)}"
 }
 
-// A source row's cells, with an empty one still empty even if a key has filled it in.
-fn cells_of(instance: Instance, id: RowId) -> List<Text> {
+// A source row's cells, before any correction changed them or any key filled them in.
+fn loaded_cells(instance: Instance, trail: Trail, id: RowId) -> List<Text> {
+  if trail.loaded_cells(id.table, line_of(instance, id)) is some(cells) { return cells }
   instance.written(id.table, id.row).map(value => {
     if instance.equalities.is_known(value) { Text(instance.text_of(value)) } else { "" }
   })

@@ -1,5 +1,6 @@
 import random
 import ./chase { Chase }
+import ./correction { Corrections }
 import ./samples { instance_of }
 
 fn report(mapping: Str, files: [Text]) -> Text {
@@ -10,7 +11,10 @@ fn report(mapping: Str, files: [Text]) -> Text {
       :progress(_) => {}
       :clashed(clashes) => {
         instance = chase.live.instance
-        return explain(instance, clashes).flat_map(each => each.describe(instance)).join("\n")
+        trail = Trail.new(instance.mapping, Corrections {})
+        return explain(instance, clashes)
+          .flat_map(each => each.describe(instance, trail))
+          .join("\n")
       }
     }
   }

@@ -836,3 +836,69 @@ test "a store without corrections has an empty trail, and doesn't export it" wit
     expect output("corrections db") == trail_header and read_file("out/corrections.csv") is none
   })
 }
+
+test "a report shows a row as corrected, and the worksheet matches it as loaded" with scenarios {
+  with_tool(() => {
+    load_example()
+    write_file("north.csv", "serial,kind,room\nSN2,printer,Lobby\n\nSN 1,,Lab 2\nSN3,monitor,Lab 2")
+    write_file(
+      "fixes.csv",
+      fixes_header
+        + [
+          `"north(""SN 1"", _, _)",set,serial,SN1,Mistyped`,
+          `"north(""SN2"", _, _)",drop,,,Scrapped`,
+          `"north(_, """", _)",set,kind,tablet,Guessed`,
+          `"models(""U27"", _)",set,kind,monitor,Checked`,
+        ].join("\n"),
+    )
+    for command in ["load db north north.csv", "correct db fixes.csv"] { _ = output(command) }
+
+    stderr = """
+      exchange: 1 conflict:
+        equipment with serial "SN1" has two values for kind: "tablet" and "laptop"
+          north.csv:4: north("SN1", "tablet", "Lab 2") corrected by fixes.csv:2, fixes.csv:4
+          south.csv:2: south("SN1", "T14", "Ada")
+          models.csv:2: models("T14", "laptop")
+
+      """
+    expect run_command("chase db") == CommandResult { exit_code: 1, stderr }
+    expect csv_output("conflicts db")[1..].map(line => "{line[2]} {line[3]}") == [
+      `north.csv:4 north("SN 1", "", "Lab 2")`,
+      `south.csv:2 south("SN1", "T14", "Ada")`,
+      `models.csv:2 models("T14", "laptop")`,
+    ]
+  })
+}
+
+fn write_csv(name: Str, lines: [List<Text>]) {
+  var out = csv.Writer.for_programs(',')
+  for line in lines { out.write_row(line) }
+  write_file(name, out.take_text())
+}
+
+// Fills in the worksheet for two rows that disagree, so as to drop the one that has this text.
+fn expect_worksheet_settles(text: Str) {
+  with_tool(() => {
+    write_file("items.map", items_map)
+    write_csv("n.csv", [["serial", "kind", "room"], ["1", "a", text], ["1", "b", "{text}."]])
+    for command in ["init db items.map", "load db north n.csv"] { _ = output(command) }
+
+    var sheet = csv_output("conflicts db")
+    at = sheet.find_where(line => line[2] == "n.csv:2") else panic("the first row is named")
+    (sheet[at][4], sheet[at][7]) = ("drop", "Stale")
+    write_csv("sheet.csv", sheet)
+    expect output("correct db sheet.csv") == "1 correction\n"
+    expect csv_output("corrections db")[1..].map(line => line[1]) == ["n.csv:2"]
+    expect output("conflicts db") == worksheet_header
+  })
+}
+
+test "a filled-in worksheet matches its row, whatever text is in it" (text: Text) with scenarios {
+  expect_worksheet_settles(text)
+}
+
+test "that includes texts that look like a pattern's or a CSV file's own marks" with scenarios {
+  expect_worksheet_settles(
+    each("", "_", "\"", "\"\"", " # a", "a, b)", "?1", "\r", "a\r\nb", "\u{feff}", "\\", "\u{0}")
+  )
+}

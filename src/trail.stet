@@ -79,6 +79,20 @@ fn set_cells(loaded: [Text], all: [Correction], numbers: [Int]) -> List<Text> {
   cells
 }
 
+// The cells that were loaded from this line, or none if no correction names the table.
+pub fn Trail.loaded_cells(self, table: Int, line: Int) -> [Text]? {
+  marked = try @marked.get(table)
+  marked.source.row(marked.row_at(line), @width(table))
+}
+
+// The FILE:LINE of each correction that matches the row on this line.
+pub fn Trail.corrected_by(self, table: Int, line: Int) -> List<Text> {
+  marked = @marked.get(table) else return []
+  marked.matches[marked.row_at(line)].map(number => @place(number))
+}
+
+fn Marked.row_at(self, line: Int) -> Int { @source.lines.partition_point(each => each < line) }
+
 // For each correction, the loaded rows that it matches, in order.
 fn Trail.rows_by_correction(self) -> List<List<Int>> {
   var rows = List.filled(@corrections.all.size, List<Int>())
