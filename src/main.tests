@@ -1,4 +1,5 @@
 // These tests run the real main on a simulated machine.
+import codec
 import csv
 import server/scenarios {
   CommandResult, check_all_or_nothing, check_concurrent, read_file, read_file_bytes, run_command,
@@ -375,7 +376,9 @@ test "whatever fails, an export is whole or missing" with scenarios {
 
 table Concurrent | arguments: Str {
   load           | "load db north new.csv"
+  correct        | "correct db fixes.csv"
   restart        | "chase db --restart"
+  conflicts      | "conflicts db"
   show           | "show db equipment"
 }
 
@@ -388,6 +391,7 @@ test "two commands at once act as if one ran after the other" (
     load_example()
     _ = output("chase db")
     write_file("new.csv", "serial,kind,room\nSN9,desk,Attic")
+    write_file("fixes.csv", fixes_header + `"north(_, _, _)",set,room,Yard,Moved`)
     check_concurrent(first.arguments, second.arguments, reads: ["status db", "show db equipment"])
   })
 }
@@ -901,4 +905,51 @@ test "that includes texts that look like a pattern's or a CSV file's own marks" 
   expect_worksheet_settles(
     each("", "_", "\"", "\"\"", " # a", "a, b)", "?1", "\r", "a\r\nb", "\u{feff}", "\\", "\u{0}")
   )
+}
+
+test "whatever fails, the tables and the trail go with the old corrections or the new"
+    with scenarios {
+  set_time_limit(120s)
+  with_tool(() => {
+    chase_corrected_february()
+    write_file("new.csv", fixes_header + each("", `"north(_, ""tablet"", _)",drop,,,Lost`))
+    reads: List<Text> = ["status db", "corrections db", "show db equipment"]
+    check_all_or_nothing("correct db new.csv", reads: reads)
+  })
+}
+
+test "whatever fails, a load keeps the corrections" with scenarios {
+  set_time_limit(120s)
+  with_tool(() => {
+    chase_corrected_february()
+    check_all_or_nothing("load db north jan.csv", reads: ["corrections db", "show db equipment"])
+  })
+}
+
+// The release before corrections wrote these, from s.csv with the rows `1,x` and `2,`.
+const old_store = [
+  (
+    "manifest",
+    "65786368616e67652073746f726520310a15f356bd86d7020333817bed808ca92fea01035838736f757263652073"
+      + "28612c20622920746172676574207428612c2062292072756c6520723a207328782c207929202d3e20742878"
+      + "2c2079298387abfcfaa9fd1b9a56bfb11602016241738387abfcfaa9fd1b8579b02d181801",
+  ),
+  ("data-1", "83f812d8c7a9fd644131417841324042020345732e637376"),
+  ("data-2", "c1d39f82af99fdbc410000c1d39f82af99fdbc410100"),
+]
+
+test "a store from before corrections answers as it did, and can be corrected" with scenarios {
+  with_tool(() => {
+    for (name, hex) in old_store {
+      write_file("db/{name}", codec.from_hex(hex) else panic("hex"))
+    }
+
+    expect output("status db") == "s: 2 rows from s.csv\nfinished after 1 round\n"
+    expect output("show db t") == "a,b\n1,x\n2,?1\n"
+
+    write_file("fixes.csv", fixes_header + `"s(_, """")",set,b,y,Found`)
+    expect output("correct db fixes.csv") == "1 correction, so the chase will start again\n"
+    _ = output("chase db")
+    expect output("show db t") == "a,b\n1,x\n2,y\n"
+  })
 }
