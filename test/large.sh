@@ -118,3 +118,25 @@ for table in item staff active; do "$PROGRAM" load covered $table $table.csv; do
 timeout 60 "$PROGRAM" chase covered
 rows serial 0 1000000 i > expected
 timeout 60 "$PROGRAM" show covered covered | diff expected -
+
+# 100,000 conflicts among a million rows are settled on the worksheet. Each pattern names a serial,
+# which comes after two columns that many rows share.
+cat > items.map <<'END'
+source north(kind, room, serial)
+target equipment(serial, kind, room) key(serial)
+rule copy: north(k, r, s) -> equipment(s, k, r)
+END
+rows 'kind,room,serial' 0 1000000 '(i < 900000 ? "laptop" : "tablet") ",r" i % 3 ",SN" i % 900000' > north.csv
+"$PROGRAM" init items items.map
+"$PROGRAM" load items north north.csv
+timeout 60 "$PROGRAM" conflicts items > worksheet.csv
+test "$(wc -l < worksheet.csv)" = 200001
+sed '/north(""tablet""/s/,,,,$/,set,kind,laptop,Seen/' worksheet.csv > fixes.csv
+test "$(timeout 60 "$PROGRAM" correct items fixes.csv)" = '100,000 corrections'
+timeout 60 "$PROGRAM" chase items
+timeout 60 "$PROGRAM" status items | grep -qx '100,000 corrections from fixes.csv, 0 unused'
+timeout 60 "$PROGRAM" export items --to settled
+rows 'serial,kind,room' 0 900000 '"SN" i ",laptop,r" i % 3' | cmp - settled/tables/equipment.csv
+rows 'correction,place,action,column,old,new,reason' 0 100000 \
+  '"fixes.csv:" 2 * i + 3 ",north.csv:" 900002 + i ",set,kind,tablet,laptop,Seen"' |
+  cmp - settled/corrections.csv
