@@ -60,10 +60,11 @@ fn rarest_column(pattern: Pattern, counts: [Map<Text, Int>]) -> Int? {
 fn Candidates.matching(self, all: [Correction], cells: [Text]) -> List<Int> {
   var numbers = copy @without_text
   for column, cell in cells {
-    if @by_text[column].get(cell) is some(listed) { numbers.extend(listed) }
+    listed = @by_text[column].get(cell) else continue
+    for number in listed {
+      if has_texts(cells, all[number].pattern) { numbers.push(number) }
+    }
   }
-
-  numbers.retain(number => has_texts(cells, all[number].pattern))
 
   // No set matches a dropped row.
   if numbers.any(number => all[number].action is :drop) {
