@@ -1,6 +1,10 @@
 // The trail says which corrections match which loaded rows. Only the trail corrects a row.
 import csv
 import ./correction { Correction, Corrections }
+import ./editing {
+  has_edited_rows, is_dropped, is_edited, is_edited_row, kept_rows, lists_matches, matches_row,
+  row_of, sets_differ,
+}
 import ./mapping { Mapping }
 import ./matcher
 import ./source { Source }
@@ -12,6 +16,16 @@ pub type Trail {
   mapping: Mapping,
   pub readonly corrections: Corrections,
   marked: Map<Int, Marked> = Map(),  // By table. A source that no correction names isn't kept.
+}
+  claim every table, marked in @marked {
+    0 <= table < @mapping.tables.size
+      and marked.is_for(@corrections.all, table, @mapping.tables[table].columns.size)
+  }
+
+spec fn Marked.is_for(self, all: [Correction], table: Int, width: Int) -> Bool {
+  @matches.size == @source.lines.size and every row, numbers in @matches {
+    lists_matches(numbers, all, table, row_of(@source, row, width))
+  }
 }
 
 // Two sets give one cell different values.
@@ -25,12 +39,26 @@ fn Trail.names(self, table: Int) -> Bool {
   @corrections.all.any(each => each.pattern.table == table)
 }
 
-fn Trail.width(self, table: Int) -> Int { @mapping.tables[table].columns.size }
+fn Trail.width(self, table: Int) -> Size { @mapping.tables[table].columns.size }
 
 fn Trail.place(self, number: Int) -> Text { "{@corrections.file}:{@corrections.all[number].line}" }
 
+// This is `earlier` with these rows for the table, unless no correction names it.
+spec fn Trail.follows(self, earlier: Trail, table: Int, loaded: Source) -> Bool {
+  @mapping == earlier.mapping
+    and @corrections == earlier.corrections
+    and (every other: Int {
+      other == table or @marked.get(other) == earlier.marked.get(other)
+    })
+    and if any each in @corrections.all { each.pattern.table == table } {
+      @marked.get(table) is some(marked) and marked.source == loaded
+    }
+}
+
 // Adds a source's rows to the trail.
 pub fn Trail.add(edit self, table: Int, take source: Source) {
+  claim @follows(old self, table, old source)
+
   if not @names(table) { return }
   matches = matcher.match_rows(@corrections.all, table, @width(table), source)
   @marked[table] = Marked { source, matches }
@@ -38,38 +66,121 @@ pub fn Trail.add(edit self, table: Int, take source: Source) {
 
 // Adds a source's rows to the trail, and returns them as corrected, each with its line as loaded.
 pub fn Trail.correct(edit self, table: Int, take source: Source) -> Source {
-  if not @names(table) { return source }
+  claim @follows(old self, table, old source)
+  claim if succeeds and 0 <= table < @mapping.tables.size {
+    is_edited(result, @corrections.all, table, @width(table), old source)
+  }
+
+  claim if fails {
+    any row in 0..(old source).lines.size {
+      sets_differ(@corrections.all, table, row_of(old source, row, @width(table)))
+    }
+  }
+
+  if not @names(table) {
+    proof if 0 <= table < @mapping.tables.size {
+      editing.all_are_kept(@corrections.all, table, @width(table), source, source.lines.size)
+    }
+
+    return source
+  }
+
   @add(table, source)
 
-  marked = @marked[table]
-  var corrected = Source { file: marked.source.file }
-  for row, numbers in marked.matches {
-    if numbers.any(number => @corrections.all[number].action is :drop) { continue }
+  edit_rows(@corrections.all, table, @width(table), @marked[table]) catch SetsDiffer(e) {
+    place = "{@marked[table].source.file}:{e.line}"
+    sets = "{@place(e.first)} and {@place(e.second)}"
+    column = @mapping.tables[table].columns[e.column]
+    fail Contradiction { message: "{place}: {sets} set {column} to different values" }
+  }
+}
 
-    line = marked.source.lines[row]
-    cells = set_cells(marked.source.row(row, @width(table)), @corrections.all, numbers) catch e {
-      sets = "{@place(e.first)} and {@place(e.second)}"
-      column = @mapping.tables[table].columns[e.column]
-      fail Contradiction {
-        message: "{corrected.file}:{line}: {sets} set {column} to different values",
+data SetsDiffer { line: Int, column: Int, first: Int, second: Int }
+
+fn edit_rows(all: [Correction], table: Int, width: Size, marked: Marked) -> Source {
+  proved require marked.is_for(all, table, width)
+  claim if succeeds {
+    is_edited(result, all, table, width, marked.source)
+  } else {
+    any row in 0..marked.source.lines.size {
+      sets_differ(all, table, row_of(marked.source, row, width))
+    }
+  }
+
+  loaded = marked.source
+  var edited = Source { file: loaded.file }
+  for row, numbers in marked.matches {
+    invariant edited.cells.size == edited.lines.size * width
+    invariant has_edited_rows(
+      edited,
+      kept_rows(all, table, width, loaded, row),
+      all,
+      table,
+      width,
+      loaded,
+    )
+
+    prove lists_matches(numbers, all, table, row_of(loaded, row, width))
+    if numbers.any(number => all[number].action is :drop) { continue }
+
+    line = loaded.lines[row]
+    add_row(edit edited, line, set_cells(all, table, numbers, line, loaded.row(row, width)))
+  }
+
+  edited
+}
+
+fn add_row(edit source: Source, line: Int, take cells: List<Text>) {
+  proved require source.cells.size == source.lines.size * cells.size
+  claim source.file == old source.file
+    and source.lines == old source.lines + [line]
+    and source.cells.size == source.lines.size * (old cells).size
+  claim row_of(source, (old source.lines).size, (old cells).size) == old cells
+  claim every row in 0..(old source.lines).size {
+    row_of(source, row, (old cells).size) == row_of(old source, row, (old cells).size)
+  }
+
+  source.lines.push(line)
+  source.cells.append(cells)
+}
+
+fn set_cells(
+  all: [Correction],
+  table: Int,
+  numbers: [Int],
+  line: Int,
+  loaded: [Text],
+) -> List<Text> {
+  proved require lists_matches(numbers, all, table, loaded) and not is_dropped(all, table, loaded)
+  claim if succeeds {
+    is_edited_row(result, all, table, loaded)
+  } else {
+    sets_differ(all, table, loaded)
+  }
+
+  var cells = copy loaded, setters = List<Int?>.filled(loaded.size, none)
+  for at, number in numbers {
+    invariant cells.size == loaded.size and setters.size == loaded.size
+    invariant every done in numbers[..at] {
+      if all[done].action is :set(column, value) {
+        0 <= column < cells.size and cells[column] == value and setters[column] is not none
       }
     }
 
-    corrected.lines.push(line)
-    corrected.cells.append(cells)
-  }
+    invariant every column, setter in setters {
+      if setter is some(first) {
+        numbers.has(first)
+          and all[first].action is :set(place, value)
+          and place == column
+          and value == cells[column]
+      } else {
+        cells[column] == loaded[column]
+      }
+    }
 
-  corrected
-}
-
-data SetsDiffer { first: Int, second: Int, column: Int }
-
-fn set_cells(loaded: [Text], all: [Correction], numbers: [Int]) -> List<Text> {
-  var cells = copy loaded, setters = List<Int?>.filled(loaded.size, none)
-  for number in numbers {
     :set(column, value) = all[number].action else continue
     if setters[column] is some(first) {
-      if cells[column] != value { fail SetsDiffer { first, second: number, column } }
+      if cells[column] != value { fail SetsDiffer { line, column, first, second: number } }
     } else {
       cells[column] = value
       setters[column] = number
@@ -95,14 +206,53 @@ fn Marked.row_at(self, line: Int) -> Int { @source.lines.partition_point(each =>
 
 // For each correction, the loaded rows that it matches, in order.
 fn Trail.rows_by_correction(self) -> List<List<Int>> {
-  var rows = List.filled(@corrections.all.size, List<Int>())
-  for _, marked in @marked {
-    for row, numbers in marked.matches {
-      for number in numbers { rows[number].push(row) }
+  claim result.size == @corrections.all.size and every table, marked in @marked {
+    every row in 0..marked.source.lines.size {
+      every number, rows in result {
+        if matches_row(@corrections.all, number, table, row_of(marked.source, row, @width(table))) {
+          rows.has(row)
+        }
+      }
     }
   }
 
+  var rows = List.filled(@corrections.all.size, List<Int>())
+  for _, marked in @marked {
+    invariant rows.size == @corrections.all.size
+    invariant every table, done in @marked { _rest.has(table) or has_matches(rows, done.matches) }
+
+    add_matches(edit rows, marked.matches)
+  }
+
   rows
+}
+
+spec fn has_matches(rows: [List<Int>], matches: [List<Int>]) -> Bool {
+  every row, numbers in matches {
+    every number in numbers { 0 <= number < rows.size and rows[number].has(row) }
+  }
+}
+
+spec fn keeps(rows: [List<Int>], earlier: [List<Int>]) -> Bool {
+  rows.size == earlier.size and every number, listed in earlier {
+    every row in listed { rows[number].has(row) }
+  }
+}
+
+fn add_matches(edit rows: List<List<Int>>, matches: [List<Int>]) {
+  claim has_matches(rows, matches) and keeps(rows, old rows)
+
+  for row, numbers in matches {
+    invariant has_matches(rows, matches[..row]) and keeps(rows, old rows)
+
+    spec before = rows
+    for at, number in numbers {
+      invariant keeps(rows, before)
+      invariant every done in numbers[..at] { 0 <= done < rows.size and rows[done].has(row) }
+
+      rows[number].push(row)
+    }
+  }
 }
 
 pub fn Trail.unused_count(self) -> Int { @rows_by_correction().count(rows => rows.is_empty()) }
