@@ -109,8 +109,6 @@ fn Candidates.matching(self, all: [Correction], table: Int, cells: [Text]) -> Li
 
   var numbers = copy @without_text
   for column, cell in cells {
-    invariant every number in numbers { 0 <= number < all.size and fits(all[number], table, cells) }
-    invariant every number in @without_text { numbers.has(number) }
     invariant every done in 0..column {
       if done < @by_text.size and @by_text[done].get(cells[done]) is some(listed) {
         every number in listed {

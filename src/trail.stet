@@ -86,7 +86,6 @@ pub fn Trail.correct(edit self, table: Int, take source: Source) -> Source {
   }
 
   @add(table, source)
-
   edit_rows(@corrections.all, table, @width(table), @marked[table]) catch SetsDiffer(e) {
     place = "{@marked[table].source.file}:{e.line}"
     sets = "{@place(e.first)} and {@place(e.second)}"
@@ -111,6 +110,8 @@ fn edit_rows(all: [Correction], table: Int, width: Size, marked: Marked) -> Sour
   var edited = Source { file: loaded.file }
   for row, numbers in marked.matches {
     invariant edited.cells.size == edited.lines.size * width
+
+    // So far, it's what editing the earlier rows by hand gives.
     invariant has_edited_rows(
       edited,
       kept_rows(all, table, width, loaded, row),
@@ -120,7 +121,6 @@ fn edit_rows(all: [Correction], table: Int, width: Size, marked: Marked) -> Sour
       loaded,
     )
 
-    prove lists_matches(numbers, all, table, row_of(loaded, row, width))
     if numbers.any(number => all[number].action is :drop) { continue }
 
     line = loaded.lines[row]
@@ -160,7 +160,6 @@ fn set_cells(
 
   var cells = copy loaded, setters = List<Int?>.filled(loaded.size, none)
   for at, number in numbers {
-    invariant cells.size == loaded.size and setters.size == loaded.size
     invariant every done in numbers[..at] {
       if all[done].action is :set(column, value) {
         0 <= column < cells.size and cells[column] == value and setters[column] is not none
@@ -217,13 +216,7 @@ fn Trail.rows_by_correction(self) -> List<List<Int>> {
   }
 
   var rows = List.filled(@corrections.all.size, List<Int>())
-  for _, marked in @marked {
-    invariant rows.size == @corrections.all.size
-    invariant every table, done in @marked { _rest.has(table) or has_matches(rows, done.matches) }
-
-    add_matches(edit rows, marked.matches)
-  }
-
+  for _, marked in @marked { add_matches(edit rows, marked.matches) }
   rows
 }
 
@@ -243,15 +236,7 @@ fn add_matches(edit rows: List<List<Int>>, matches: [List<Int>]) {
   claim has_matches(rows, matches) and keeps(rows, old rows)
 
   for row, numbers in matches {
-    invariant has_matches(rows, matches[..row]) and keeps(rows, old rows)
-
-    spec before = rows
-    for at, number in numbers {
-      invariant keeps(rows, before)
-      invariant every done in numbers[..at] { 0 <= done < rows.size and rows[done].has(row) }
-
-      rows[number].push(row)
-    }
+    for number in numbers { rows[number].push(row) }
   }
 }
 
