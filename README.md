@@ -25,14 +25,69 @@ The last command prints this. `?1` and `?2` are placeholders.
     SN3,monitor,Bo,Lab 2
     SN4,laptop,Cy,?2
 
-If North had SN1 as a tablet, the chase would stop and name the rows that disagree. Correct one of
-them, load that file again, and chase again.
+## Settling a conflict
 
+North's next export has SN1 as a tablet, so the chase stops and names the rows that disagree.
+
+    $ tmp/exchange load tmp/db north example/north-feb.csv
+    north: 4 rows, so the chase will start again
+    $ tmp/exchange chase tmp/db
     exchange: 1 conflict:
       equipment with serial "SN1" has two values for kind: "tablet" and "laptop"
-        example/north.csv:2: north("SN1", "tablet", "Lab 2")
+        example/north-feb.csv:2: north("SN1", "tablet", "Lab 2")
         example/south.csv:2: south("SN1", "T14", "Ada")
         example/models.csv:2: models("T14", "laptop")
+    $ tmp/exchange conflicts tmp/db > tmp/worksheet.csv
+
+The worksheet has a line for each of those rows. Fill in the last four cells of the one that's wrong:
+
+| conflict | problem | place | row | action | column | value | reason |
+|-|-|-|-|-|-|-|-|
+| 1 | equipment with … | example/north-feb.csv:2 | `north("SN1", "tablet", "Lab 2")` | set | kind | laptop | Seen on Ada's desk |
+| 1 | equipment with … | example/south.csv:2 | `south("SN1", "T14", "Ada")` | | | | |
+| 1 | equipment with … | example/models.csv:2 | `models("T14", "laptop")` | | | | |
+
+`correct` takes that file as it is. example/fixes.csv has the same decision, and three wider ones:
+
+    row,action,column,value,reason
+    "north(""SN1"", ""tablet"", ""Lab 2"")",set,kind,laptop,Seen on Ada's desk
+    "north(_, ""Printr"", _)",set,kind,printer,Misspelled
+    "north(_, _, ""Attic"")",drop,,,Scrapped
+    "north(_, _, ""n/a"")",set,room,,Not a room
+
+Keep them in the store, chase again, and export.
+
+    $ tmp/exchange correct tmp/db example/fixes.csv
+    4 corrections
+    $ tmp/exchange chase tmp/db
+    round 1: 8 firings, 5 merges
+    round 2: 1 firing, 0 merges
+    finished after 2 rounds
+    $ tmp/exchange export tmp/db --to tmp/february
+    equipment: 4 rows
+    location: 3 rows
+    3 unknowns
+    $ tmp/exchange corrections tmp/db
+    correction,place,action,column,old,new,reason
+    example/fixes.csv:2,example/north-feb.csv:2,set,kind,tablet,laptop,Seen on Ada's desk
+    example/fixes.csv:3,example/north-feb.csv:3,set,kind,Printr,printer,Misspelled
+    example/fixes.csv:4,example/north-feb.csv:5,drop,,,,Scrapped
+    example/fixes.csv:5,unused,set,room,,,Not a room
+
+That last list is the trail, which is also in tmp/february/corrections.csv. The corrections apply to
+March's export too, as soon as it's loaded.
+
+- **`correct` replaces all of the store's corrections,** so add a new worksheet's decisions to the file
+  that has the earlier ones. A file with only a header clears them.
+- It reads the columns `row`, `action`, `column`, `value` and `reason`, and skips a line whose last four
+  are empty. Every correction needs a reason. One bad line refuses the whole file.
+- `row` is a pattern: a source, and a term for each column. A quoted text matches exactly, `""` matches
+  an empty cell, and `_` matches anything. Patterns match rows as loaded, never as corrected.
+- `set` puts the value in that column of each matching row, and an empty value makes the cell unknown.
+  `drop` leaves each matching row out, and no `set` matches that row.
+- If two sets give one cell different values, `chase` and `conflicts` refuse, and name all three lines.
+- If a corrected row is still in a conflict, `chase` shows it as corrected, followed by
+  `corrected by fixes.csv:2`. The worksheet's pattern is for the row as loaded.
 
 ## Mappings
 
@@ -77,6 +132,10 @@ differ only under a `_`. These can be as slow as quadratic:
 
 A changed mapping needs a new store, and any new target is exported with the rest.
 
+A correction is only tried on the rows that have the rarest text in its pattern. On a million rows,
+100,000 that each name a serial added a second or two to a command, and 100,000 that each name one of
+316 kinds and one of 316 rooms added about 3. A source that has corrections is held in memory twice.
+
 ## Commands
 
 | Command | What it does |
@@ -85,18 +144,21 @@ A changed mapping needs a new store, and any new target is exported with the res
 | `init STORE MAPPING` | Makes a store, unless the rules could invent placeholders forever. |
 | `load STORE TABLE FILE` | Replaces a source's rows. If they've changed, the chase starts over. |
 | `chase STORE` | Goes on from the last checkpoint. `--rounds N` pauses after N rounds, and `--restart` drops the checkpoints. |
-| `status STORE` | Says what's loaded, and how far the chase is. |
+| `conflicts STORE` | Prints the conflicts that `chase` would report, as a worksheet. It saves nothing, and exits with 0 even if there are some. |
+| `correct STORE FILE` | Replaces the corrections. If they've changed, the chase starts over. |
+| `corrections STORE` | Prints the trail: each correction with each row that it matches, or as `unused`. |
+| `status STORE` | Says what's loaded, how many corrections there are and how many are unused, and how far the chase is. |
 | `show STORE TABLE` | Prints a finished target table. |
 | `unknowns STORE` | Lists each cell that still has a placeholder, and where that came from. |
-| `export STORE --to FOLDER` | Writes `tables/NAME.csv` and `unknowns.csv` to a new folder. |
+| `export STORE --to FOLDER` | Writes `tables/NAME.csv`, `unknowns.csv` and, if there are corrections, `corrections.csv` to a new folder. |
 
 The exit code is 1 for conflicts, 2 for a refused command, mapping or CSV, and 3 for a file that
 can't be read or written, a damaged store, or tables that fail the audit (see below). The chase works
 in memory: two inventories of a million rows each took about 5 seconds and 1.2 GB.
 
 If a store's file is damaged or missing, the message names it and says what to do: load that source
-again, run `chase --restart` for the checkpoints, or for the manifest, make a new store in an empty
-folder. Several damaged files are reported one at a time. Then chase again.
+again, run `correct` again, run `chase --restart` for the checkpoints, or for the manifest, make a new
+store in an empty folder. Several damaged files are reported one at a time. Then chase again.
 
 ## How sure it is
 
@@ -111,13 +173,15 @@ audit runs each rule's join once, so long joins make those commands slower too.
 
 | Proved | Only tested |
 |-|-|
-| Each text has one number, which no other text has. The chase starts from just the loaded cells, with a placeholder for an empty one. No step equates two known values, or changes one. | Reading cells from a CSV file, and rules and constants from a mapping. Getting the cells back from the store. That no two empty cells share a placeholder. |
+| Each text has one number, which no other text has. The chase starts from just the cells that it's given, with a placeholder for an empty one. No step equates two known values, or changes one. | Reading cells from a CSV file, and rules and constants from a mapping. Getting the cells back from the store. That no two empty cells share a placeholder. |
+| Correcting a source gives just the rows that editing it by hand would, as src/editing.stet defines that, each on its old line. It's refused just when two sets differ on a cell. | Reading corrections from their file, and getting them back from the store. That the chase is given the corrected rows. |
+| Each loaded row that a correction matches is among the rows that the trail lists for it. | That each command puts every source in the trail. Writing the rows out as CSV, their order, that there are no others, and the count of unused corrections. The worksheet, and `corrected by`. |
 | A table's CSV reads back as its header and the chase's rows, with none lost or added. A known value comes out as its text, with one more `?` if it could pass for a label. Two cells are equal just when their values are. | That no row is repeated, the list of unknowns, and that each table goes to the right file. |
 | A rule is split into parts, which are all satisfied by just the same tables as the whole. The cycle check and the audit work on the parts. | That the parser keeps all the parts, and that they're as small as they can be. |
 | `init` only makes a store for a mapping that passed the cycle check, and that check misses no cycle of columns in the rules that creates placeholders. | That harmless rule sets are accepted, and that the cycle in a refusal is real. That the chase ends if there's no such cycle is a known theorem, which isn't proved here. |
-| A store is only marked finished after a round has reported nothing to do, and an audit has passed. A load that saves new rows drops the checkpoints and that mark. | That a rerun adds nothing, and that a resumed chase does exactly what an unbroken one would. |
-| `status` prints nothing about a store until each source and the checkpoints have matched their sizes and checksums. | That the other commands report damage, that a damaged manifest is noticed, and that each remedy works. |
-| Loads and checkpoints write a data file, and sync that file, before they commit. | That a crash loses at most the round in progress. |
+| A store is only marked finished after a round has reported nothing to do, and an audit has passed. Saving new rows or new corrections drops the checkpoints and that mark. | That a rerun adds nothing, and that a resumed chase does exactly what an unbroken one would. |
+| `status` prints nothing about a store until each source, the corrections and the checkpoints have matched their sizes and checksums. | That the other commands report damage, that a damaged manifest is noticed, and that each remedy works. |
+| Loads and checkpoints write a data file, and sync that file, before they commit. So does `correct`, unless it clears the corrections. | That a crash loses at most the round in progress. |
 
 **Checked at run time, by checks that are only tested:** every step, new or read from a checkpoint,
 has to follow from a rule or a key, and the manifest has to match its checksum.
@@ -127,6 +191,7 @@ reported once, with rows that are enough to cause it, and that a store leaves ot
 
 The chase's written tables and the audit's verdicts are compared with a plain model on thousands of
 random mappings, and 200 of those go through the real commands. For longer rules, each round's steps
-are compared with those of a chase that has no plans. Speed is only tested, on large inputs with time
-limits. The commands that write are tested under simulated kills, power cuts and disk failures, and
-`load`, `chase` and `show` two at a time.
+are compared with those of a chase that has no plans. After random orders of loads, corrections and
+chases, a store is compared with one whose files were edited by hand. Speed is only tested, on large
+inputs with time limits. The commands that write are tested under simulated kills, power cuts and disk
+failures, and `load`, `correct`, `chase`, `conflicts` and `show` two at a time.

@@ -12,11 +12,23 @@ for table in north south models; do "$PROGRAM" load db $table "$example/$table.c
 grep -qx 'SN3,monitor,Bo,Lab 2' merged/tables/equipment.csv
 "$PROGRAM" unknowns db | cmp - merged/unknowns.csv
 
+# README.md's way to settle a conflict, by the worksheet and then by the example's corrections.
+"$PROGRAM" load db north "$example/north-feb.csv"
+"$PROGRAM" conflicts db | sed '2s/,,,,$/,set,kind,laptop,Seen/' > worksheet.csv
+test "$("$PROGRAM" correct db worksheet.csv)" = '1 correction'
+"$PROGRAM" chase db
+"$PROGRAM" correct db "$example/fixes.csv"
+"$PROGRAM" chase db
+"$PROGRAM" export db --to february
+diff -r merged/tables february/tables
+"$PROGRAM" corrections db | cmp - february/corrections.csv
+
 # Output that can't be written is a problem with a file, whichever command it's from.
 test -c /dev/full || exit 0
-cp "$example/inventory.map" "$example/north.csv" .
+cp "$example/inventory.map" "$example/north.csv" "$example/fixes.csv" .
 for command in 'check inventory.map' 'status db' 'chase db' 'show db location' 'unknowns db' \
-    'export db --to again' 'load db north north.csv'; do
+    'export db --to again' 'conflicts db' 'corrections db' 'correct db fixes.csv' \
+    'load db north north.csv'; do
   code=0
   "$PROGRAM" $command > /dev/full 2> message || code=$?
   echo "$command: exit $code"
