@@ -18,6 +18,10 @@ None.
    hold of those corrected rows.
 10. No loaded cell is corrected, and no row dropped, without its line in the trail.
 11. A store without corrections, even one made before there were any, answers as it did then, and as fast.
+12. A source with several files gives just the finished tables that one file with all of their rows,
+    in that order, would.
+13. A store in which `--add` was never used, even one made before there was an `--add`, answers as it
+    did then, and as fast.
 
 ## Other rules
 - Values are compared exactly, as text: spaces, case and leading zeros count.
@@ -33,6 +37,8 @@ None.
 - Every source has to be loaded before a chase. A file with only a header will do.
 - The same rows or corrections under another file name, or on other lines, count as changed, since
   messages name both. So does a new reason. Clearing the corrections of a store that has none is no change.
+- Adding a file with only a header is a change too, and so is a `load` that leaves one out.
+- Wherever a row is named, it's by its own file and its line in that file.
 - A pattern can't have a variable, so a text that has lost its quotes is refused and doesn't match every row.
 - A correction's action and column are spelled exactly, the column without a mapping's quotes. A reason
   of spaces isn't empty.
@@ -63,4 +69,7 @@ None.
 - `status` checks every file before it prints anything. `load` and `correct` check only the manifest and
   what they replace, so they succeed beside a damaged checkpoint, and files can be mended one at a time.
   `corrections` checks all but the checkpoints.
+- `load --add` also checks the files that the source keeps, and changes nothing if one is damaged,
+  unless it's replacing a damaged one itself. It can't mend a file that was loaded before there was an
+  `--add`, while that's the source's only one. A plain `load` does.
 - `conflicts` refuses whatever `chase` would refuse before its first round, such as a source that isn't loaded.
