@@ -166,7 +166,7 @@ fn line_of(instance: Instance, id: RowId) -> Int {
 }
 
 fn place_of(instance: Instance, id: RowId) -> Text {
-  "{instance.file_of(id.table)}:{line_of(instance, id)}"
+  instance.place(id.table, line_of(instance, id))
 }
 
 // A source row's cells, before any correction changed them or any key filled them in.

@@ -3,7 +3,7 @@ import bytes { Bytes }
 import scan
 import ./mapping { Mapping, Pattern, Table }
 import ./parser
-import ./source { BadFile }
+import ./source { BadFile, Source }
 
 pub type Action = set(column: Int, value: Text) | drop
 
@@ -21,7 +21,7 @@ const columns: List<Text> = ["row", "action", "column", "value", "reason"]
 
 // Fails with the first line that's wrong.
 pub fn read_csv(file: Str, text: Str, mapping: Mapping) -> Corrections {
-  rows = source.read_csv(file, text, columns)
+  rows = Source.of(source.read_csv(file, text, columns))
   var all = List<Correction>()
   for row, line in rows.lines {
     cells = rows.row(row, columns.size)

@@ -73,7 +73,7 @@ pub spec fn has_edited_rows(
   width: Int,
   loaded: Source,
 ) -> Bool {
-  edited.file == loaded.file and edited.lines.size == rows.size and every at, row in rows {
+  edited.files == loaded.files and edited.lines.size == rows.size and every at, row in rows {
     loaded.lines.get(row) == edited.lines[at]
       and is_edited_row(row_of(edited, at, width), all, table, row_of(loaded, row, width))
   }

@@ -4,7 +4,7 @@
 import bytes { Bytes }
 import ./equalities { Equalities, Value }
 import ./mapping { Mapping }
-import ./source { Source }
+import ./source { FileStart, Source, place }
 import ./texts { Texts }
 
 pub data RowId { table: Int, row: Int }
@@ -23,7 +23,12 @@ pub Step is Bytes { is_saved = true }
 // What a step relies on: some rows, and pairs of their values that have to be equal.
 pub data Premises { rows: List<RowId>, pairs: List<(Value, Value)> = [] }
 
-data Rows { width: Int, file: Text = "", cells: List<Value> = [], origins: List<Origin> = [] }
+data Rows {
+  width: Int,
+  files: List<FileStart> = [],
+  cells: List<Value> = [],
+  origins: List<Origin> = [],
+}
 
 pub type Instance {
   pub readonly mapping: Mapping,
@@ -135,7 +140,7 @@ fn Instance.add_source(edit self, table: Int, source: Source, numbered: [Value?]
   claim @holds_source(table, source) and @only_adds_to(table, old self)
 
   width = @tables[table].width
-  @tables[table].file = source.file
+  @tables[table].files = source.files
   for row, line in source.lines {
     values = @fill_in(numbered[row * width..(row + 1) * width])
     _ = @add_row(table, values, :line(line))
@@ -178,7 +183,7 @@ fn Instance.add_row(edit self, table: Int, values: [Value], origin: Origin) -> R
 }
 
 pub fn Instance.row_count(self, table: Int) -> Int { @tables[table].origins.size }
-pub fn Instance.file_of(self, table: Int) -> Str { @tables[table].file }
+pub fn Instance.place(self, table: Int, line: Int) -> Text { place(@tables[table].files, line) }
 pub fn Instance.origin(self, id: RowId) -> Origin { @tables[id.table].origins[id.row] }
 pub fn Instance.text_of(self, known: Value) -> Str { @texts.text_of(known) }
 

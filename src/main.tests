@@ -7,7 +7,7 @@ import server/scenarios {
 }
 import ./instance { Firing, Step }
 import ./model { Problem, says_no_more }
-import ./source { Source }
+import ./source { SourceFile }
 
 const example = embed "../example/"
 
@@ -486,7 +486,12 @@ fn write_store_that_stopped_early(fired_rows: [Int]) {
   with Fs, Disk, FileInfo, FileControl = edit disk {
     store.create("db", "source s(a, b) target t(a, b) key(a) rule copy: s(x, y) -> t(x, y)")
     var saved = store.open("db", :writing)
-    _ = saved.put_source("s", Source { file: "s.csv", lines: [2, 3], cells: ["1", "x", "1", ""] })
+    _ = saved.put_source("s", SourceFile {
+      file: "s.csv",
+      lines: [2, 3],
+      cells: ["1", "x", "1", ""],
+    })
+
     saved.add_round(fired_rows.map(row => Step.fired(Firing { rule: 0, rows: [row] })))
     saved.finish()
   }

@@ -1,4 +1,5 @@
 import ./correction { Action }
+import ./source { FileStart }
 
 type Cell = empty | a | b
 data Sample { is_for_other_table: Bool, terms: [Cell?; 3], drops: Bool }
@@ -12,7 +13,8 @@ fn correction_of(table: Int, take texts: List<Text?>, action: Action) -> Correct
 }
 
 fn source_of(rows: [List<Text>]) -> Source {
-  Source { file: "f", lines: List.filled_by(rows.size, row => row + 2), cells: rows.join([]) }
+  lines = List.filled_by(rows.size, row => row + 2)
+  Source { files: [FileStart { name: "f" }], lines, cells: rows.join([]) }
 }
 
 test "a row gets the corrections that fit it, or just the drops if there are any" (

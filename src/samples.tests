@@ -8,7 +8,7 @@ pub fn instance_of(mapping_text: Str, files: [Text]) -> Instance {
   mapping = parser.parse(mapping_text)
   var sources = Map<Text, Source>()
   for number, table in mapping.tables.filter(table => table.side is :source) {
-    sources[table.name] = read_csv("{table.name}.csv", files[number], table.columns)
+    sources[table.name] = Source.of(read_csv("{table.name}.csv", files[number], table.columns))
   }
 
   Instance.new(mapping, sources)

@@ -201,7 +201,7 @@ fn escape(known: Str) -> Text {
 fn Solution.origin(self, placeholder: Value) -> Text {
   first = @instance.uses_of(placeholder)[0]
   match @instance.origin(first) {
-    :line(line) => "empty cell at {@instance.file_of(first.table)}:{line}"
+    :line(line) => "empty cell at {@instance.place(first.table, line)}"
     :step(step) => {
       :fired(firing) = @instance.steps[step] else panic("only a firing adds a row")
       "rule {@instance.mapping.rules[firing.rule].name}"

@@ -1,14 +1,40 @@
-// The rows of a source table, as they're read from a CSV file.
+// The rows of a source table, as they're read from its CSV files.
 import bytes { Bytes }
 import csv
 
-pub data Source {
+pub data SourceFile {
   file: Text,              // The name that messages use.
   lines: List<Int> = [],   // The line that each row starts on.
   cells: List<Text> = [],  // Row after row. An empty cell is an unknown value.
 }
 
-pub Source is Bytes { is_saved = true }
+pub SourceFile is Bytes { is_saved = true }
+
+// The rows of all of a source's files, in order. Lines are counted on from one file to the next, so
+// a line is enough to tell which row is meant. `place` gives it as the user knows it.
+pub data Source { files: List<FileStart>, lines: List<Int> = [], cells: List<Text> = [] }
+
+pub data FileStart { name: Text, lines_before: Int = 0 }
+
+pub fn Source.of(take first: SourceFile) -> Source {
+  SourceFile { file, lines, cells } = take first
+  Source { files: [FileStart { name: file }], lines, cells }
+}
+
+// Puts the file's rows after those that the source has.
+pub fn Source.add(edit self, take next: SourceFile) {
+  SourceFile { file, lines, cells } = take next
+  lines_before = @lines.last() else 0
+  @files.push(FileStart { name: file, lines_before })
+  for line in lines { @lines.push(lines_before + line) }
+  @cells.append(cells)
+}
+
+// The FILE:LINE of one of a source's lines.
+pub fn place(files: [FileStart], line: Int) -> Text {
+  file = files[files.partition_point(each => each.lines_before < line) - 1]
+  "{file.name}:{line - file.lines_before}"
+}
 
 // `width` is the number of the table's columns.
 pub fn Source.row(self, row: Int, width: Int) -> [Text] { @cells[row * width..(row + 1) * width] }
@@ -16,13 +42,13 @@ pub fn Source.row(self, row: Int, width: Int) -> [Text] { @cells[row * width..(r
 pub data BadFile { line: Int, message: Text }
 
 // Takes these columns from the file, by the names in its first row, and ignores any others.
-pub fn read_csv(file: Str, text: Str, columns: [Text]) -> Source {
+pub fn read_csv(file: Str, text: Str, columns: [Text]) -> SourceFile {
   read_rows(file, text, columns) catch csv.ParseError(e) {
     fail BadFile { line: e.line, message: "{e.kind.message()}" }
   }
 }
 
-fn read_rows(file: Str, text: Str, columns: [Text]) -> Source {
+fn read_rows(file: Str, text: Str, columns: [Text]) -> SourceFile {
   // A named reader would refuse any repeated name, even of a column that's ignored.
   var reader = csv.reader(text, ',')
   header: List<Text> = if reader.next() { copy reader.row } else { [] }
@@ -35,7 +61,7 @@ fn read_rows(file: Str, text: Str, columns: [Text]) -> Source {
       else fail BadFile { line: reader.line, message: "there's no column called {column}" }
   })
 
-  var source = Source { file }
+  var source = SourceFile { file }
   while reader.next() {
     if reader.row.size != header.size {
       fail csv.ParseError { line: reader.line, kind: :wrong_cell_count }

@@ -1,7 +1,7 @@
 test "columns are found by name, and each row keeps its line" {
   text = "\u{feff}b,extra,a\r\n1,x,2\r\n\r\n\"3\n4\",y,\r\n\"5,\"\"\",z, 6\r\n"
   expect read_csv("f", text, ["a", "b"])
-    == Source { file: "f", lines: [2, 4, 6], cells: ["2", "1", "", "3\n4", " 6", "5,\""] }
+    == SourceFile { file: "f", lines: [2, 4, 6], cells: ["2", "1", "", "3\n4", " 6", "5,\""] }
 }
 
 fn mistake(text: Str) -> Text {
@@ -37,5 +37,25 @@ test "columns that aren't declared make no difference" (extras: List<(Extra, u8)
   }
 
   expect read_csv("f", rows.map(row => row.join(",")).join("\n"), ["a", "b"])
-    == Source { file: "f", lines: [2, 3], cells: ["2", "1", "3", ""] }
+    == SourceFile { file: "f", lines: [2, 3], cells: ["2", "1", "3", ""] }
+}
+
+test "each row of a source keeps its own file and line" (gaps_by_file: List<List<u8>>) {
+  var files: List<SourceFile> = [], places = List<Text>()
+  for number, gaps in gaps_by_file {
+    var file = SourceFile { file: "f{number}" }, line = 1
+    for gap in gaps {
+      line += 1 + gap % 3
+      file.lines.push(line)
+      file.cells.push("f{number}:{line}")
+      places.push("f{number}:{line}")
+    }
+
+    files.push(file)
+  }
+
+  var source = Source.of(files.first() else return)
+  for file in files[1..] { source.add(file) }
+  expect source.cells == places and source.lines.map(line => place(source.files, line)) == places
+  expect source.files.map(file => file.name) == files.map(file => file.file)
 }

@@ -10,7 +10,7 @@ import file_trees
 import io
 import ./correction { Corrections }
 import ./instance { Step }
-import ./source { Source }
+import ./source { Source, SourceFile }
 
 const magic = "exchange store 1\n"
 const data_prefix = "data-"
@@ -96,19 +96,22 @@ pub fn Store.verify(self) {
 }
 
 // Returns none if the table hasn't been loaded.
-pub fn Store.source(self, table: Str) -> Source? {
+pub fn Store.source(self, table: Str) -> Source? { Source.of(try @source_file(table)) }
+
+fn Store.source_file(self, table: Str) -> SourceFile? {
   extent = try @manifest.sources.get(table)
-  bytes.try_decode<Source>(@read(extent, :source(table))) else fail extent.damaged(:source(table))
+  bytes.try_decode<SourceFile>(@read(extent, :source(table)))
+    else fail extent.damaged(:source(table))
 }
 
 // Replaces a table's rows, and drops the checkpoints, which came from the old ones. Returns false,
 // and changes nothing, if it has just those rows already.
-pub fn Store.put_source(edit self, table: Str, source: Source) -> Bool {
+pub fn Store.put_source(edit self, table: Str, source: SourceFile) -> Bool {
   claim before save_manifest(_, _) { Store.append returned _ }
   claim before save_manifest(_, manifest) { manifest.rounds is none and not manifest.is_finished }
 
   // Loading a table again is how to mend it.
-  saved = @source(table) catch StoreError(_) { none }
+  saved = @source_file(table) catch StoreError(_) { none }
   if saved == source { return false }
 
   var manifest = @manifest.without_rounds()

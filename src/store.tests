@@ -3,7 +3,7 @@ import ./instance { Firing }
 
 with Fs, Disk, FileInfo, FileControl = FakeDisk.new()
 
-fn rows(cell: Str) -> Source { Source { file: "f", lines: [2], cells: [cell] } }
+fn rows(cell: Str) -> SourceFile { SourceFile { file: "f", lines: [2], cells: [cell] } }
 fn step(row: Int) -> Step { :fired(Firing { rule: 0, rows: [row] }) }
 
 // Makes a store with a source in data-1, and two rounds in data-2.
@@ -27,7 +27,7 @@ fn contents() -> (Source?, List<Step>) {
   (store.source("s"), steps)
 }
 
-fn put(source: Source) -> Bool {
+fn put(source: SourceFile) -> Bool {
   var store = open("db", :writing)
   store.put_source("s", source)
 }
@@ -35,9 +35,9 @@ fn put(source: Source) -> Bool {
 test "the same rows keep the checkpoints, and other rows drop them" {
   fill()
   expect not put(rows("a"))
-  expect contents() == (rows("a"), [step(1), step(2), step(3)])
+  expect contents() == (Source.of(rows("a")), [step(1), step(2), step(3)])
   expect put(rows("b"))
-  expect contents() == (rows("b"), []) and not open("db", :reading).is_finished()
+  expect contents() == (Source.of(rows("b")), []) and not open("db", :reading).is_finished()
   expect io.list_names("db") == ["data-3", "manifest"]
 }
 
@@ -77,14 +77,14 @@ test "a lost source is reported, and loading it again mends it" {
   fill()
   io.remove("db/data-1")
   expect contents() fails StoreError.damaged("data-1", :source("s"))
-  expect put(rows("a")) and contents() == (rows("a"), [])
+  expect put(rows("a")) and contents() == (Source.of(rows("a")), [])
 }
 
 test "a store is only made in an empty folder, and keeps its mapping" {
   expect open("db", :reading) fails StoreError.not_a_store
   fill()
   create("db", "mapping")
-  expect contents().0 == rows("a")
+  expect contents().0 == Source.of(rows("a"))
   expect create("db", "other") fails StoreError.other_mapping
 
   io.remove("db/manifest")

@@ -7,7 +7,7 @@ import ./editing {
 }
 import ./mapping { Mapping }
 import ./matcher
-import ./source { Source }
+import ./source { Source, place }
 
 // A source as it was loaded, with the numbers of the corrections that match each row.
 data Marked { source: Source, matches: List<List<Int>> }
@@ -87,10 +87,10 @@ pub fn Trail.correct(edit self, table: Int, take source: Source) -> Source {
 
   @add(table, source)
   edit_rows(@corrections.all, table, @width(table), @marked[table]) catch SetsDiffer(e) {
-    place = "{@marked[table].source.file}:{e.line}"
+    row_place = place(@marked[table].source.files, e.line)
     sets = "{@place(e.first)} and {@place(e.second)}"
     column = @mapping.tables[table].columns[e.column]
-    fail Contradiction { message: "{place}: {sets} set {column} to different values" }
+    fail Contradiction { message: "{row_place}: {sets} set {column} to different values" }
   }
 }
 
@@ -107,7 +107,7 @@ fn edit_rows(all: [Correction], table: Int, width: Size, marked: Marked) -> Sour
   }
 
   loaded = marked.source
-  var edited = Source { file: loaded.file }
+  var edited = Source { files: loaded.files }
   for row, numbers in marked.matches {
     invariant edited.cells.size == edited.lines.size * width
 
@@ -132,7 +132,7 @@ fn edit_rows(all: [Correction], table: Int, width: Size, marked: Marked) -> Sour
 
 fn add_row(edit source: Source, line: Int, take cells: List<Text>) {
   proved require source.cells.size == source.lines.size * cells.size
-  claim source.file == old source.file
+  claim source.files == old source.files
     and source.lines == old source.lines + [line]
     and source.cells.size == source.lines.size * (old cells).size
   claim row_of(source, (old source.lines).size, (old cells).size) == old cells
@@ -252,22 +252,22 @@ pub fn Trail.to_csv(self) -> Text {
     table = @corrections.all[number].pattern.table
     for row in rows {
       source = @marked[table].source
-      place = "{source.file}:{source.lines[row]}"
-      out.write_row(@line(number, place, source.row(row, @width(table))))
+      row_place = place(source.files, source.lines[row])
+      out.write_row(@line(number, row_place, source.row(row, @width(table))))
     }
   }
 
   out.take_text()
 }
 
-fn Trail.line(self, number: Int, place: Str, loaded: [Text]?) -> List<Text> {
+fn Trail.line(self, number: Int, row_place: Str, loaded: [Text]?) -> List<Text> {
   each = @corrections.all[number]
   match each.action {
-    :drop => [@place(number), place, "drop", "", "", "", each.reason]
+    :drop => [@place(number), row_place, "drop", "", "", "", each.reason]
     :set(column, value) => {
       name = @mapping.tables[each.pattern.table].columns[column]
       was = if loaded is some(cells) { cells[column] } else { "" }
-      [@place(number), place, "set", name, was, value, each.reason]
+      [@place(number), row_place, "set", name, was, value, each.reason]
     }
   }
 }
