@@ -958,3 +958,43 @@ test "a store from before corrections answers as it did, and can be corrected" w
     expect output("show db t") == "a,b\n1,x\n2,y\n"
   })
 }
+
+// The release before --add wrote these, from the same s.csv and a correction that sets x to y.
+const old_corrected_store = [
+  (
+    "manifest",
+    "65786368616e67652073746f726520310add444e9b87d7020333817bed808ca92add2fea01045838736f7572"
+      + "6365207328612c20622920746172676574207428612c2062292072756c6520723a207328782c207929202d3e"
+      + "207428782c2079298387abfcfaa9fd1b9a56bfb11603018387abfcfaa9fd1b0637a783182f026241738387ab"
+      + "fcfaa9fd1b8579b02d181801",
+  ),
+  ("data-1", "83f812d8c7a9fd644131417841324042020345732e637376"),
+  (
+    "data-2",
+    "82e158a9fda104fc011486baa69bea0282ba7d43d162e0417800445365656ec224c10141794966697865732e637376",
+  ),
+  ("data-3", "c1d39f82af99fdbc410000c1d39f82af99fdbc410100"),
+]
+
+fn write_old_corrected_store() {
+  for (name, hex) in old_corrected_store {
+    write_file("db/{name}", codec.from_hex(hex) else panic("hex"))
+  }
+
+  write_file("s.csv", "a,b\n1,x\n2,\n")
+}
+
+test "a store from when a source had one file answers as it did" with scenarios {
+  with_tool(() => {
+    write_old_corrected_store()
+    expect output("load db s s.csv") == "s: 2 rows, as before\n"
+    expect output("status db")
+      == "s: 2 rows from s.csv\n1 correction from fixes.csv, 0 unused\nfinished after 1 round\n"
+    expect output("show db t") == "a,b\n1,y\n2,?1\n"
+
+    _ = output("chase db --restart")
+    expect output("show db t") == "a,b\n1,y\n2,?1\n"
+    damage("db/data-1", :changed)
+    expect run_command("status db") == damage_report("data-1", "load the source s again")
+  })
+}

@@ -18,17 +18,53 @@ const data_prefix = "data-"
 // The part of a data file that has been committed.
 data Extent { file: Int, size: Size = 0, checksum: u32 = 0 }
 
+// One of a source's files. Only a source's sole file, from a ManifestV1, has no label.
+data Part { extent: Extent, label: Label? }
+
+// What has to be known of a file even when its data is damaged.
+data Label { name: Text, row_count: Int }
+
 data Manifest {
   mapping: Text,
-  sources: Map<Text, Extent> = Map(),
-  rounds: Extent? = none,  // The steps of each round in turn.
+  sources: Map<Text, List<Part>> = Map(),  // A source that's loaded has at least one file.
+  rounds: Extent? = none,                  // The steps of each round in turn.
   round_count: Int = 0,
   is_finished: Bool = false,
   next_file: Int = 1,
   corrections: Extent? = none,
 }
 
-Manifest is Bytes { is_saved = true }
+Manifest is Bytes {
+  is_saved = true
+  version = 2
+
+  fn upgrade(take old: ManifestV1) -> Manifest {
+    var sources = Map<Text, List<Part>>()
+    for table, extent in old.sources { sources[table] = [Part { extent, label: none }] }
+    Manifest {
+      mapping: old.mapping,
+      sources,
+      rounds: old.rounds,
+      round_count: old.round_count,
+      is_finished: old.is_finished,
+      next_file: old.next_file,
+      corrections: old.corrections,
+    }
+  }
+}
+
+// The manifest from when a source had just one file.
+data ManifestV1 {
+  mapping: Text,
+  sources: Map<Text, Extent> = Map(),
+  rounds: Extent? = none,
+  round_count: Int = 0,
+  is_finished: Bool = false,
+  next_file: Int = 1,
+  corrections: Extent? = none,
+}
+
+ManifestV1 is Bytes
 
 // What one of the store's files holds, which decides how it can be mended.
 pub type Contents = manifest | source(table: Text) | corrections | checkpoints
@@ -85,40 +121,59 @@ pub fn Store.has_corrections(self) -> Bool { @manifest.corrections is not none }
 // Fails if any of the data files is damaged.
 pub fn Store.verify(self) {
   claim if succeeds {
-    (every _, extent in @manifest.sources { Store.read(_, extent, _) returned _ })
+    (every _, parts in @manifest.sources {
+      every part in parts { Store.read(_, part.extent, _) returned _ }
+    })
       and (if @manifest.corrections is some(extent) { Store.read(_, extent, _) returned _ })
       and if @manifest.rounds is some(extent) { Store.read(_, extent, _) returned _ }
   }
 
-  for table, extent in @manifest.sources { _ = @read(extent, :source(table)) }
+  for table, parts in @manifest.sources {
+    for part in parts { _ = @read(part.extent, :source(table)) }
+  }
+
   if @manifest.corrections is some(extent) { _ = @read(extent, :corrections) }
   if @manifest.rounds is some(extent) { _ = @read(extent, :checkpoints) }
 }
 
 // Returns none if the table hasn't been loaded.
-pub fn Store.source(self, table: Str) -> Source? { Source.of(try @source_file(table)) }
-
-fn Store.source_file(self, table: Str) -> SourceFile? {
-  extent = try @manifest.sources.get(table)
-  bytes.try_decode<SourceFile>(@read(extent, :source(table)))
-    else fail extent.damaged(:source(table))
+pub fn Store.source(self, table: Str) -> Source? {
+  parts = try @manifest.sources.get(table)
+  var source = Source.of(@read_part(table, parts[0]))
+  for part in parts[1..] { source.add(@read_part(table, part)) }
+  source
 }
 
-// Replaces a table's rows, and drops the checkpoints, which came from the old ones. Returns false,
-// and changes nothing, if it has just those rows already.
-pub fn Store.put_source(edit self, table: Str, source: SourceFile) -> Bool {
+// Replaces all of a table's files with this one, and drops the checkpoints, which came from the old
+// rows. Returns false, and changes nothing, if it has just this file already.
+pub fn Store.put_source(edit self, table: Str, file: SourceFile) -> Bool {
+  if @manifest.sources.get(table) is some([only]) {
+    // Loading a table again is how to mend it.
+    saved = @read_part(table, only) catch StoreError(_) { none }
+    if saved == file { return false }
+  }
+
+  @save_part(table, [], file, [])
+  true
+}
+
+// Saves the file, and gives the table just `earlier`, that file and `later`.
+fn Store.save_part(edit self, table: Str, earlier: [Part], file: SourceFile, later: [Part]) {
   claim before save_manifest(_, _) { Store.append returned _ }
   claim before save_manifest(_, manifest) { manifest.rounds is none and not manifest.is_finished }
 
-  // Loading a table again is how to mend it.
-  saved = @source_file(table) catch StoreError(_) { none }
-  if saved == source { return false }
-
   var manifest = @manifest.without_rounds()
-  manifest.sources[table] = @append(manifest.new_extent(), bytes.encode(source))
+  extent = @append(manifest.new_extent(), bytes.encode(file))
+  manifest.sources[table] = earlier + [Part { extent, label: Label.of(file) }] + later
   @commit(manifest)
   @remove_unused()
-  true
+}
+
+fn Label.of(file: SourceFile) -> Label { Label { name: file.file, row_count: file.lines.size } }
+
+fn Store.read_part(self, table: Str, part: Part) -> SourceFile {
+  contents = Contents.source(table)
+  bytes.try_decode<SourceFile>(@read(part.extent, contents)) else fail part.extent.damaged(contents)
 }
 
 pub fn Store.corrections(self) -> Corrections {
@@ -238,9 +293,10 @@ fn Store.commit(edit self, take manifest: Manifest) {
 
 // A crash can leave the next file behind, but any with a later number is someone else's.
 fn Store.remove_unused(self) {
-  var used = @manifest.sources.map((_, extent) => extent.file)
-  if @manifest.corrections is some(extent) { used.push(extent.file) }
-  if @manifest.rounds is some(extent) { used.push(extent.file) }
+  var used = Set<Int>()
+  for _, parts in @manifest.sources { used.extend(parts.map(part => part.extent.file)) }
+  if @manifest.corrections is some(extent) { used.put(extent.file) }
+  if @manifest.rounds is some(extent) { used.put(extent.file) }
   for name in io.list_names(@folder) {
     file = file_number(name) else continue
     if file <= @manifest.next_file and not used.has(file) { io.remove("{@folder}/{name}") }
