@@ -89,8 +89,9 @@ pub fn init(folder: Path, file: Input) {
   store.create(folder, file.text)
 }
 
-pub fn load(folder: Path, table: Str, file: Input) {
+pub fn load(folder: Path, table: Str, file: Input, adds: Bool) {
   claim before Store.put_source(_, _, _) { accept_mapping returned _ }
+  claim before Store.add_source(_, _, _) { accept_mapping returned _ }
 
   var saved = store.open(folder, :writing)
   mapping = mapping_of(saved)
@@ -100,8 +101,14 @@ pub fn load(folder: Path, table: Str, file: Input) {
   }
 
   had_rounds = saved.round_count() > 0
-  is_changed = saved.put_source(table, rows)
-  print("{table}: {count_rows(rows.lines.size)}{ending(is_changed, had_rounds)}")
+  is_changed = if adds { saved.add_source(table, rows) } else { saved.put_source(table, rows) }
+  total = if adds {
+    " from {file.name}, {saved.row_count(table).with_commas()} in all"
+  } else {
+    ""
+  }
+
+  print("{table}: {count_rows(rows.lines.size)}{total}{ending(is_changed, had_rounds)}")
 }
 
 pub fn correct(folder: Path, file: Input) {

@@ -12,17 +12,22 @@ import ./trail { Contradiction }
 
 // Maps rows from one schema into another.
 type Command =
-  | check(mapping: cli.File)  // check a mapping, and print its joins
+  | check(mapping: cli.File)                  // check a mapping, and print its joins
   | init(store: cli.File, mapping: cli.File)  // make a store for a mapping
-  | load(store: cli.File, table: Text, file: cli.File)  // set a source table's rows from a CSV file
-  | chase(store: cli.File, ChaseOptions)  // run the rules, from the last checkpoint
-  | conflicts(store: cli.File)  // print the conflicts as a worksheet for corrections
+  // load a source from a CSV file
+  | load(store: cli.File, table: Text, file: cli.File, LoadOptions)
+  | chase(store: cli.File, ChaseOptions)      // run the rules, from the last checkpoint
+  | conflicts(store: cli.File)                // print the conflicts as a worksheet for corrections
   | correct(store: cli.File, file: cli.File)  // set all of the corrections from a CSV file
-  | corrections(store: cli.File)  // print which rows each correction matches
-  | status(store: cli.File)  // say what's loaded, and how far the chase is
-  | show(store: cli.File, table: Text)  // print a finished target table
-  | unknowns(store: cli.File)  // list the remaining unknowns
-  | export(store: cli.File, ExportOptions)  // write those tables and that list to a new folder
+  | corrections(store: cli.File)              // print which rows each correction matches
+  | status(store: cli.File)                   // say what's loaded, and how far the chase is
+  | show(store: cli.File, table: Text)        // print a finished target table
+  | unknowns(store: cli.File)                 // list the remaining unknowns
+  | export(store: cli.File, ExportOptions)    // write those tables and that list to a new folder
+
+data LoadOptions {
+  add: Bool,  // keep the rows from the source's other files
+}
 
 data ChaseOptions {
   rounds: RoundCount?,  // stop after N more rounds
@@ -34,6 +39,7 @@ data ExportOptions { to: cli.File }
 type RoundCount = Int where it >= 1
 
 Command is cli.Cli
+LoadOptions is cli.Cli
 ChaseOptions is cli.Cli { rounds as "--rounds N" }
 ExportOptions is cli.Cli { to as "--to FOLDER" }
 
@@ -68,7 +74,8 @@ fn run(command: Command) {
   match command {
     :check(file) => commands.check(read_input(file))
     :init(folder, file) => commands.init(folder.path(), read_input(file))
-    :load(folder, table, file) => commands.load(folder.path(), table, read_input(file))
+    :load(folder, table, file, options) =>
+      commands.load(folder.path(), table, read_input(file), options.add)
     :chase(folder, options) => commands.run_chase(folder.path(), options.rounds, options.restart)
     :conflicts(folder) => commands.conflicts(folder.path())
     :correct(folder, file) => commands.correct(folder.path(), read_input(file))

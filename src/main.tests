@@ -998,3 +998,123 @@ test "a store from when a source had one file answers as it did" with scenarios 
     expect run_command("status db") == damage_report("data-1", "load the source s again")
   })
 }
+
+// Leaves hq.csv's rows in data-1, annex.csv's in data-2 and the checkpoints in data-3.
+fn chase_two_sites() {
+  write_file("sites.map", items_map)
+  write_file("hq.csv", "serial,kind,room\nSN1,laptop,Lab 2\nSN2,printer,\n")
+  write_file("annex.csv", "room,note,serial,kind\nLobby,moved here,SN2,printer\n,,SN3,monitor\n")
+  expect output("init db sites.map") == ""
+  expect output("load db north hq.csv") == "north: 2 rows\n"
+  expect output("load db north annex.csv --add") == "north: 2 rows from annex.csv, 4 in all\n"
+  expect output("chase db") == "round 1: 4 firings, 1 merge\nfinished after 1 round\n"
+}
+
+const two_sites = "serial,kind,room\nSN1,laptop,Lab 2\nSN2,printer,Lobby\nSN3,monitor,?1\n"
+
+test "an added file's rows come last, and a file that's sent again keeps its place" with scenarios {
+  with_tool(() => {
+    chase_two_sites()
+    expect output("show db equipment") == two_sites
+
+    write_file("hq.csv", "serial,kind,room\nSN1,laptop,Lab 3\nSN2,printer,\nSN4,desk,Lab 2\n")
+    expect output("load db north hq.csv --add")
+      == "north: 3 rows from hq.csv, 5 in all, so the chase will start again\n"
+    expect output("status db")
+      == "north: 5 rows from hq.csv, annex.csv\nnot finished after 0 rounds\n"
+    expect output("chase db") == "round 1: 5 firings, 1 merge\nfinished after 1 round\n"
+    expect output("show db equipment")
+      == "serial,kind,room\nSN1,laptop,Lab 3\nSN2,printer,Lobby\nSN4,desk,Lab 2\nSN3,monitor,?1\n"
+  })
+}
+
+test "adding the same file again, or a bad one, changes nothing" with scenarios {
+  with_tool(() => {
+    chase_two_sites()
+    name = each("hq.csv", "annex.csv")
+    expect output("load db north {name} --add")
+      == "north: 2 rows from {name}, 4 in all, as before\n"
+
+    for bad in [name, "new.csv"] {
+      write_file(bad, "serial,kind\nSN9,desk")
+      expect run_command("load db north {bad} --add")
+        == refusal("{bad}:1: there's no column called room")
+    }
+
+    expect output("show db equipment") == two_sites
+  })
+}
+
+test "a source needn't be loaded first, and a name has to be spelled the same" with scenarios {
+  with_tool(() => {
+    _ = output("init db inventory.map")
+    for name in ["m.csv", "M.csv"] { write_file(name, "model,kind\nT14,laptop") }
+    for at, name in ["m.csv", "./m.csv", "M.csv"] {
+      expect output("load db models {name} --add") == "models: 1 row from {name}, {at + 1} in all\n"
+    }
+
+    expect output("status db").contains("not loaded\nmodels: 3 rows from m.csv, ./m.csv, M.csv\n")
+  })
+}
+
+test "a file with only a header is one of the source's files" with scenarios {
+  with_tool(() => {
+    chase_two_sites()
+    for name in ["shed.csv", "hq.csv"] { write_file(name, "kind,serial,room\n") }
+    expect output("load db north shed.csv --add")
+      == "north: 0 rows from shed.csv, 4 in all, so the chase will start again\n"
+    expect output("load db north hq.csv --add") == "north: 0 rows from hq.csv, 2 in all\n"
+    expect output("status db").starts_with("north: 2 rows from hq.csv, annex.csv, shed.csv\n")
+  })
+}
+
+test "a load without --add replaces all of the files, even with one of them" with scenarios {
+  with_tool(() => {
+    chase_two_sites()
+    name = each("hq.csv", "annex.csv")
+    expect output("load db north {name}") == "north: 2 rows, so the chase will start again\n"
+    expect output("status db") == "north: 2 rows from {name}\nnot finished after 0 rounds\n"
+    expect read_file_bytes("db/data-1") is none and read_file_bytes("db/data-2") is none
+
+    expect output("load db north {name} --add")
+      == "north: 2 rows from {name}, 2 in all, as before\n"
+  })
+}
+
+test "unknowns, conflicts and the trail name each row by its own file and line" with scenarios {
+  with_tool(() => {
+    chase_two_sites()
+    expect output("unknowns db").ends_with("\n?1,equipment,4,room,empty cell at annex.csv:3\n")
+
+    write_file("shed.csv", "serial,kind,room\nSN1,Tablt,\n")
+    write_file("fixes.csv", fixes_header + `"north(_, ""Tablt"", _)",set,kind,tablet,Typo`)
+    for command in ["load db north shed.csv --add", "correct db fixes.csv"] { _ = output(command) }
+    stderr = """
+      exchange: 1 conflict:
+        equipment with serial "SN1" has two values for kind: "laptop" and "tablet"
+          hq.csv:2: north("SN1", "laptop", "Lab 2")
+          shed.csv:2: north("SN1", "tablet", _) corrected by fixes.csv:2
+
+      """
+    expect run_command("chase db") == CommandResult { exit_code: 1, stderr }
+    expect csv_output("conflicts db")[1..].map(line => "{line[2]} {line[3]}")
+      == [`hq.csv:2 north("SN1", "laptop", "Lab 2")`, `shed.csv:2 north("SN1", "Tablt", "")`]
+    expect output("corrections db")
+      == "{trail_header}fixes.csv:2,shed.csv:2,set,kind,Tablt,tablet,Typo\n"
+  })
+}
+
+test "a store from when a source had one file knows that file's name and rows" with scenarios {
+  with_tool(() => {
+    write_old_corrected_store()
+    again = "load db s s.csv --add"
+    expect output(again) == "s: 2 rows from s.csv, 2 in all, as before\n"
+
+    write_file("more.csv", "b,a\nx,3")
+    expect output("load db s more.csv --add")
+      == "s: 1 row from more.csv, 3 in all, so the chase will start again\n"
+    expect output(again) == "s: 2 rows from s.csv, 3 in all, as before\n"
+    _ = output("chase db")
+    expect output("show db t") == "a,b\n1,y\n2,?1\n3,y\n"
+  })
+}

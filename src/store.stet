@@ -157,6 +157,35 @@ pub fn Store.put_source(edit self, table: Str, file: SourceFile) -> Bool {
   true
 }
 
+// Like put_source, but keeps the table's other files. This one goes in the place of the one that
+// has its name, or else last.
+pub fn Store.add_source(edit self, table: Str, file: SourceFile) -> Bool {
+  parts = @labeled_parts(table)
+  at = parts.find_where(part => part.label?.name == file.file) else {
+    @save_part(table, parts, file, [])
+    return true
+  }
+
+  saved = @read_part(table, parts[at]) catch StoreError(_) { none }
+  if saved == file { return false }
+  @save_part(table, parts[..at], file, parts[at + 1..])
+  true
+}
+
+// Counts the rows of a table that's loaded.
+pub fn Store.row_count(self, table: Str) -> Int {
+  @manifest.sources[table].sum(part => @label_of(table, part).row_count)
+}
+
+fn Store.labeled_parts(self, table: Str) -> List<Part> {
+  parts = @manifest.sources.get(table) else return []
+  parts.map(part => Part { ..part, label: @label_of(table, part) })
+}
+
+fn Store.label_of(self, table: Str, part: Part) -> Label {
+  part.label else Label.of(@read_part(table, part))
+}
+
 // Saves the file, and gives the table just `earlier`, that file and `later`.
 fn Store.save_part(edit self, table: Str, earlier: [Part], file: SourceFile, later: [Part]) {
   claim before save_manifest(_, _) { Store.append returned _ }
