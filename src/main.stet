@@ -106,6 +106,7 @@ fn report_store_error(problem: StoreError) -> u8 {
 fn remedy(damaged: Contents) -> Text {
   match damaged {
     :source(table) => "load the source {table} again"
+    :source_file(table, name) => "load {name} into the source {table} again, with --add"
     :corrections => "run correct again"
     :checkpoints => "run chase --restart"
     :manifest => "make a new store"

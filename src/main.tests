@@ -259,6 +259,8 @@ fn run_with_remedies(command: Str, edit remedies: Set<Text>) {
   expect ran.exit_code == 3 and remedies.add(remedy)
   match remedy.words().list() {
     ["load", "the", "source", table, "again"] => _ = output("load db {table} {table}.csv")
+    ["load", name, "into", "the", "source", table, "again,", "with", "--add"] =>
+      _ = output("load db {table} {name} --add")
     ["run", "chase", "--restart"] => run_with_remedies("chase db --restart", edit remedies)
     else => panic("the message gives no remedy")
   }
@@ -377,6 +379,7 @@ test "whatever fails, an export is whole or missing" with scenarios {
 table Concurrent | arguments: Str {
   load           | "load db north new.csv"
   correct        | "correct db fixes.csv"
+  add            | "load db north new.csv --add"
   restart        | "chase db --restart"
   conflicts      | "conflicts db"
   show           | "show db equipment"
@@ -1116,5 +1119,90 @@ test "a store from when a source had one file knows that file's name and rows" w
     expect output(again) == "s: 2 rows from s.csv, 3 in all, as before\n"
     _ = output("chase db")
     expect output("show db t") == "a,b\n1,y\n2,?1\n3,y\n"
+  })
+}
+
+test "damage to one of a source's files names that file, and no other is added beside it"
+    with scenarios {
+  with_tool(() => {
+    chase_two_sites()
+    (file, name, other) = each(("data-1", "hq.csv", "annex.csv"), ("data-2", "annex.csv", "hq.csv"))
+    damage("db/{file}", each(Damage.all))
+    for command in [
+      "status db",
+      "chase db",
+      "conflicts db",
+      "corrections db",
+      "show db equipment",
+      "unknowns db",
+      "export db --to o",
+      "load db north north.csv --add",
+      "load db north {other} --add",
+    ] {
+      expect run_command(command)
+        == damage_report(file, "load {name} into the source north again, with --add")
+    }
+
+    expect output("load db north {other}") == "north: 2 rows, so the chase will start again\n"
+  })
+}
+
+test "whichever of a source's files are damaged, doing as told keeps them all, in order"
+    with scenarios {
+  set_time_limit(120s)
+  with_tool(() => {
+    chase_two_sites()
+    kind = each(Damage.all)
+    for file in 1..=3 {
+      if each(false, true) { damage("db/data-{file}", kind) }
+    }
+
+    var remedies = Set<Text>()
+    run_with_remedies(each("status db", "chase db", "load db north annex.csv --add"), edit remedies)
+    run_with_remedies("chase db", edit remedies)
+    expect output("show db equipment") == two_sites
+    expect output("status db").starts_with("north: 4 rows from hq.csv, annex.csv\n")
+  })
+}
+
+test "--add mends a source's only file, but adds nothing beside it" with scenarios {
+  with_tool(() => {
+    load_example()
+    damage("db/data-1", each(Damage.all))
+    expect run_command("load db north north-feb.csv --add")
+      == damage_report("data-1", "load the source north again")
+    expect output("load db north north.csv --add") == "north: 3 rows from north.csv, 3 in all\n"
+    _ = output("chase db")
+    expect output("show db equipment") == equipment
+  })
+}
+
+test "an old store's damaged file has lost its name, so only a plain load mends it" with scenarios {
+  with_tool(() => {
+    write_old_corrected_store()
+    damage("db/data-1", :changed)
+    expect run_command("load db s s.csv --add")
+      == damage_report("data-1", "load the source s again")
+    expect output("load db s s.csv") == "s: 2 rows, so the chase will start again\n"
+  })
+}
+
+test "whatever fails, a file is added whole or not at all, and the others stay" with scenarios {
+  set_time_limit(120s)
+  with_tool(() => {
+    chase_two_sites()
+    name = each("hq.csv", "shed.csv")
+    write_file(name, "serial,kind,room\nSN9,desk,Attic")
+    check_all_or_nothing("load db north {name} --add", reads: ["status db", "show db equipment"])
+  })
+}
+
+test "two sites that add their files at once both get in" with scenarios {
+  set_time_limit(120s)
+  with_tool(() => {
+    _ = output("init db inventory.map")
+    check_concurrent("load db north north.csv --add", "load db north north-feb.csv --add", reads: [
+      "status db",
+    ])
   })
 }

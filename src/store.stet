@@ -67,7 +67,12 @@ data ManifestV1 {
 ManifestV1 is Bytes
 
 // What one of the store's files holds, which decides how it can be mended.
-pub type Contents = manifest | source(table: Text) | corrections | checkpoints
+pub type Contents =
+  | manifest
+  | source(table: Text)
+  | source_file(table: Text, name: Text)  // One of several, so a plain load would lose the others.
+  | corrections
+  | checkpoints
 
 pub type StoreError = not_a_store | not_empty | other_mapping | damaged(file: Text, Contents)
 pub type Access = reading | writing
@@ -128,12 +133,22 @@ pub fn Store.verify(self) {
       and if @manifest.rounds is some(extent) { Store.read(_, extent, _) returned _ }
   }
 
-  for table, parts in @manifest.sources {
-    for part in parts { _ = @read(part.extent, :source(table)) }
-  }
-
+  for table, parts in @manifest.sources { @verify_parts(table, parts) }
   if @manifest.corrections is some(extent) { _ = @read(extent, :corrections) }
   if @manifest.rounds is some(extent) { _ = @read(extent, :checkpoints) }
+}
+
+fn Store.verify_parts(self, table: Str, parts: [Part]) {
+  claim if succeeds {
+    every part in parts { Store.read(_, part.extent, _) returned _ }
+  }
+
+  for part in parts { _ = @read(part.extent, @contents_of(table, part)) }
+}
+
+fn Store.contents_of(self, table: Str, part: Part) -> Contents {
+  if @manifest.sources[table].size == 1 { return :source(table) }
+  :source_file(table, part.label?.name else panic("adding a file labels the one that was there"))
 }
 
 // Returns none if the table hasn't been loaded.
@@ -162,13 +177,18 @@ pub fn Store.put_source(edit self, table: Str, file: SourceFile) -> Bool {
 pub fn Store.add_source(edit self, table: Str, file: SourceFile) -> Bool {
   parts = @labeled_parts(table)
   at = parts.find_where(part => part.label?.name == file.file) else {
+    @verify_parts(table, parts)
     @save_part(table, parts, file, [])
     return true
   }
 
+  // A damaged file is replaced whatever state the others are in, so each can be mended in turn.
+  (earlier, later) = (parts[..at], parts[at + 1..])
   saved = @read_part(table, parts[at]) catch StoreError(_) { none }
+  if saved is not none { @verify_parts(table, earlier + later) }
+
   if saved == file { return false }
-  @save_part(table, parts[..at], file, parts[at + 1..])
+  @save_part(table, earlier, file, later)
   true
 }
 
@@ -201,7 +221,7 @@ fn Store.save_part(edit self, table: Str, earlier: [Part], file: SourceFile, lat
 fn Label.of(file: SourceFile) -> Label { Label { name: file.file, row_count: file.lines.size } }
 
 fn Store.read_part(self, table: Str, part: Part) -> SourceFile {
-  contents = Contents.source(table)
+  contents = @contents_of(table, part)
   bytes.try_decode<SourceFile>(@read(part.extent, contents)) else fail part.extent.damaged(contents)
 }
 
