@@ -1,5 +1,5 @@
-// Compares a store that has corrections with one whose files were edited by hand. The editing is
-// written from the rules alone, and uses none of the program's code.
+// Compares a store that has corrections and added files with one whose files were pasted together
+// and edited by hand. That's written from the rules alone, and uses none of the program's code.
 import random { Rng }
 import server/scenarios { read_file, run_command, write_file }
 import ./main
@@ -10,8 +10,28 @@ type Rows = List<List<Text>>
 // A term is "_" or a cell's text. Without a column, it's a drop.
 data Fix { table: Int, terms: List<Text>, column: Int?, value: Text }
 
-// The sources' rows and the corrections, each of which starts on line 2 of its file.
-data Files { tables: List<Rows> = [[], []], fixes: List<Fix> = [] }
+data Sent { name: Text, rows: Rows }
+
+// Each source's files, and the corrections. Rows and corrections start on line 2 of their file.
+data Files { tables: List<List<Sent>> = [[], []], fixes: List<Fix> = [] }
+
+fn Files.pasted(self, table: Int) -> Rows { @tables[table].flat_map(sent => sent.rows) }
+
+fn Files.places(self, table: Int) -> List<Text> {
+  @tables[table].flat_map(sent => List.filled_by(sent.rows.size, at => "{sent.name}:{at + 2}"))
+}
+
+// Rewrites each place in a pasted file as the place that its row came from.
+fn Files.unpasted(self, text: Str) -> Text {
+  var rewritten = Text(text)
+  for table in 0..2 {
+    for at, place in reverse @places(table) {
+      rewritten = rewritten.replace("t{table}.csv:{at + 2}", place)
+    }
+  }
+
+  rewritten
+}
 
 fn pick(edit rng: Rng, texts: [Text]) -> Text { texts[rng.below(texts.size)] }
 
@@ -43,8 +63,8 @@ fn Files.drops(self, table: Int, row: [Text]) -> Bool {
 
 // A dropped row leaves a blank line, so the others keep theirs. Returns none if two sets differ.
 fn Files.edited(self, table: Int) -> Rows? {
-  var rows = @tables[table]
-  for at, loaded in @tables[table] {
+  var rows = @pasted(table)
+  for at, loaded in @pasted(table) {
     if @drops(table, loaded) {
       rows[at] = []
       continue
@@ -64,9 +84,9 @@ fn Files.trail(self) -> Text {
   var text = "correction,place,action,column,old,new,reason\n"
   for number, fix in @fixes {
     var found = List<(Text, Text)>()
-    for at, row in @tables[fix.table] {
+    for at, row in @pasted(fix.table) {
       if not fix.fits(fix.table, row) { continue }
-      place = "t{fix.table}.csv:{at + 2}"
+      place = @places(fix.table)[at]
       match fix.column {
         none => found.push((place, ""))
         some(column) => if not @drops(fix.table, row) { found.push((place, row[column])) }
@@ -87,6 +107,29 @@ fn load(store: Str, table: Int, rows: Rows) {
   expect run_command("load {store} t{table} t{table}.csv").exit_code == 0
 }
 
+// Sends one of three files, with its columns in either order, and now and then without --add.
+fn Files.send(edit self, edit rng: Rng, table: Int) {
+  sent = Sent { name: "{pick(edit rng, ["a", "b", "c"])}{table}.csv", rows: random_rows(edit rng) }
+  var lines: Rows = [["c0", "c1"]]
+  lines.extend(sent.rows)
+  if rng.below(2) == 0 { lines = lines.map(line => line.reversed()) }
+  write_file(sent.name, lines.map(line => line.join(",")).join("\n"))
+
+  adds = rng.below(6) > 0
+  if not adds { @tables[table] = [] }
+  match @tables[table].find_where(each => each.name == sent.name) {
+    some(at) => @tables[table][at] = sent
+    none => @tables[table].push(sent)
+  }
+
+  option = if adds { " --add" } else { "" }
+  expect run_command("load db t{table} {sent.name}{option}").exit_code == 0
+
+  count = @pasted(table).size.with_noun("row", "rows")
+  names = @tables[table].map(each => each.name).join(", ")
+  expect run_command("status db").stdout.lines()[table] == "t{table}: {count} from {names}"
+}
+
 fn correct(fixes: [Fix]) {
   lines = fixes.map(fix => {
     terms = fix.terms.map(term => if term == "_" { "_" } else { "\"\"{term}\"\"" })
@@ -98,14 +141,16 @@ fn correct(fixes: [Fix]) {
 }
 
 // Loads, corrects and chases in a random order, and returns the files that came last.
-fn random_history(edit rng: Rng) -> Files {
+fn random_history(edit rng: Rng, adds: Bool) -> Files {
   var files = Files {}, steps: List<Int> = [0, 0, 1, 1, 2, 2, 3, 3, 3]
+  if adds { steps.extend([0, 0, 1, 1]) }
   rng.shuffle(edit steps)
   for step in steps {
     match step {
+      0 | 1 if adds => files.send(edit rng, step)
       0 | 1 => {
-        files.tables[step] = random_rows(edit rng)
-        load("db", step, files.tables[step])
+        files.tables[step] = [Sent { name: "t{step}.csv", rows: random_rows(edit rng) }]
+        load("db", step, files.pasted(step))
       }
       2 => {
         files.fixes = List.filled_by(rng.below(7), _ => random_fix(edit rng))
@@ -134,21 +179,19 @@ fn compare_with_edited(files: Files) {
   wanted = run_command("chase hand")
   expect chased.exit_code == wanted.exit_code
   expect chased.stderr.lines().map(line => line.cut_text(" corrected by ").0)
-    == wanted.stderr.lines()
+    == files.unpasted(wanted.stderr).lines()
   for store in ["db", "hand"] {
     expect (run_command("export {store} --to {store}-out").exit_code == 0)
       == (wanted.exit_code == 0)
   }
 
   for name in ["tables/t2.csv", "tables/t3.csv", "tables/t4.csv", "unknowns.csv"] {
-    expect read_file("db-out/{name}") == read_file("hand-out/{name}")
+    expect read_file("db-out/{name}")
+      == read_file("hand-out/{name}").map(text => files.unpasted(text))
   }
 }
 
-test "in any order, loads and corrections give what editing the files by hand would"
-    with scenarios {
-  set_time_limit(120s)
-  seed = each(0..200)
+fn compare_random_history(seed: Int, adds: Bool) {
   problem = model.random_problem(seed)
   if not problem.is_weakly_acyclic() { return }
 
@@ -157,6 +200,17 @@ test "in any order, loads and corrections give what editing the files by hand wo
     for store in ["db", "hand"] { expect run_command("init {store} random.map").exit_code == 0 }
 
     var rng = random.new(seed)
-    compare_with_edited(random_history(edit rng))
+    compare_with_edited(random_history(edit rng, adds))
   })
+}
+
+test "in any order, loads and corrections give what editing the files by hand would"
+    with scenarios {
+  set_time_limit(120s)
+  compare_random_history(each(0..200), false)
+}
+
+test "with added files too, they give what pasting those together first would" with scenarios {
+  set_time_limit(120s)
+  compare_random_history(each(0..200), true)
 }

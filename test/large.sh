@@ -140,3 +140,21 @@ rows 'serial,kind,room' 0 900000 '"SN" i ",laptop,r" i % 3' | cmp - settled/tabl
 rows 'correction,place,action,column,old,new,reason' 0 100000 \
   '"fixes.csv:" 2 * i + 3 ",north.csv:" 900002 + i ",set,kind,tablet,laptop,Seen"' |
   cmp - settled/corrections.csv
+
+# The same million rows come as 100 files, and one from the middle comes twice.
+"$PROGRAM" init parts items.map
+tail -n +2 north.csv | split -l 10000 -d -a 2 - rows-
+for part in rows-*; do
+  head -n 1 north.csv | cat - $part > $part.csv
+  "$PROGRAM" load parts north $part.csv --add > loaded
+done
+test "$(cat loaded)" = 'north: 10,000 rows from rows-99.csv, 1,000,000 in all'
+test "$("$PROGRAM" load parts north rows-50.csv --add)" = \
+  'north: 10,000 rows from rows-50.csv, 1,000,000 in all, as before'
+"$PROGRAM" correct parts fixes.csv
+timeout 60 "$PROGRAM" chase parts
+timeout 60 "$PROGRAM" export parts --to pasted
+cmp settled/tables/equipment.csv pasted/tables/equipment.csv
+rows 'correction,place,action,column,old,new,reason' 0 100000 \
+  '"fixes.csv:" 2 * i + 3 ",rows-" 90 + int(i / 10000) ".csv:" 2 + i % 10000 ",set,kind,tablet,laptop,Seen"' |
+  cmp - pasted/corrections.csv
