@@ -17,12 +17,17 @@ pub data Source { files: List<FileStart>, lines: List<Int> = [], cells: List<Tex
 pub data FileStart { name: Text, lines_before: Int = 0 }
 
 pub fn Source.of(take first: SourceFile) -> Source {
+  claim result.cells == (old first).cells and result.lines == (old first).lines
+
   SourceFile { file, lines, cells } = take first
   Source { files: [FileStart { name: file }], lines, cells }
 }
 
 // Puts the file's rows after those that the source has.
 pub fn Source.add(edit self, take next: SourceFile) {
+  claim @cells == old @cells + (old next).cells
+  claim @lines.size == (old @lines).size + (old next).lines.size
+
   SourceFile { file, lines, cells } = take next
   lines_before = @lines.last() else 0
   @files.push(FileStart { name: file, lines_before })

@@ -162,6 +162,9 @@ pub fn Store.source(self, table: Str) -> Source? {
 // Replaces all of a table's files with this one, and drops the checkpoints, which came from the old
 // rows. Returns false, and changes nothing, if it has just this file already.
 pub fn Store.put_source(edit self, table: Str, file: SourceFile) -> Bool {
+  claim before save_manifest(_, _) { Store.append returned _ }
+  claim before save_manifest(_, manifest) { manifest.rounds is none and not manifest.is_finished }
+
   if @manifest.sources.get(table) is some([only]) {
     // Loading a table again is how to mend it.
     saved = @read_part(table, only) catch StoreError(_) { none }
@@ -175,10 +178,29 @@ pub fn Store.put_source(edit self, table: Str, file: SourceFile) -> Bool {
 // Like put_source, but keeps the table's other files. This one goes in the place of the one that
 // has its name, or else last.
 pub fn Store.add_source(edit self, table: Str, file: SourceFile) -> Bool {
+  claim before save_manifest(_, _) { Store.append returned _ }
+  claim before save_manifest(_, manifest) { manifest.rounds is none and not manifest.is_finished }
+
+  claim if succeeds and not result {
+    @manifest == old @manifest and any Store.read_part(_, _, _) returned saved { saved == file }
+  }
+
+  claim if succeeds and result {
+    @manifest.sources.get(table) is some(now) and match old @manifest.sources.get(table) {
+      some(was) => adds_file(now, was, file)
+      none => adds_file(now, [], file)
+    }
+  }
+
+  claim every other: Text {
+    other == table or @manifest.sources.get(other) == old @manifest.sources.get(other)
+  }
+
   parts = @labeled_parts(table)
   at = parts.find_where(part => part.label?.name == file.file) else {
     @verify_parts(table, parts)
     @save_part(table, parts, file, [])
+    prove adds_file_at(parts.size, @manifest.sources[table], parts, file)
     return true
   }
 
@@ -189,7 +211,30 @@ pub fn Store.add_source(edit self, table: Str, file: SourceFile) -> Bool {
 
   if saved == file { return false }
   @save_part(table, earlier, file, later)
+  prove adds_file_at(at, @manifest.sources[table], parts, file)
   true
+}
+
+// `now` has the file, and each file of another name that `was` has, with its data and in its place.
+spec fn adds_file(now: [Part], was: [Part], file: SourceFile) -> Bool {
+  any at in 0..now.size { adds_file_at(at, now, was, file) }
+}
+
+spec fn adds_file_at(at: Int, now: [Part], was: [Part], file: SourceFile) -> Bool {
+  now.get(at)?.label is some(label)
+    and label.name == file.file
+    and label.row_count == file.lines.size
+    and now.size == max(was.size, at + 1)
+    and at <= was.size
+    and every place, part in was {
+      if place == at {
+        part.label is not some(replaced) or replaced.name == file.file
+      } else {
+        now[place].extent == part.extent
+          and (part.label is none or now[place].label == part.label)
+          and (place > at or now[place].label?.name != file.file)
+      }
+    }
 }
 
 // Counts the rows of a table that's loaded.
@@ -198,6 +243,17 @@ pub fn Store.row_count(self, table: Str) -> Int {
 }
 
 fn Store.labeled_parts(self, table: Str) -> List<Part> {
+  claim if succeeds {
+    match @manifest.sources.get(table) {
+      none => result.is_empty()
+      some(parts) => result.size == parts.size and every at, part in parts {
+        result[at].extent == part.extent
+          and result[at].label is not none
+          and (part.label is none or result[at].label == part.label)
+      }
+    }
+  }
+
   parts = @manifest.sources.get(table) else return []
   parts.map(part => Part { ..part, label: @label_of(table, part) })
 }
@@ -208,8 +264,13 @@ fn Store.label_of(self, table: Str, part: Part) -> Label {
 
 // Saves the file, and gives the table just `earlier`, that file and `later`.
 fn Store.save_part(edit self, table: Str, earlier: [Part], file: SourceFile, later: [Part]) {
-  claim before save_manifest(_, _) { Store.append returned _ }
-  claim before save_manifest(_, manifest) { manifest.rounds is none and not manifest.is_finished }
+  claim if succeeds {
+    @manifest.sources.get(table) is some(now)
+      and now.size == earlier.size + 1 + later.size
+      and now[..earlier.size] == earlier
+      and now[earlier.size].label == Label.of(file)
+      and now[earlier.size + 1..] == later
+  }
 
   var manifest = @manifest.without_rounds()
   extent = @append(manifest.new_extent(), bytes.encode(file))
