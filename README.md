@@ -25,6 +25,27 @@ The last command prints this. `?1` and `?2` are placeholders.
     SN3,monitor,Bo,Lab 2
     SN4,laptop,Cy,?2
 
+## A source in several files
+
+North's annex sends a file of its own, with the columns in another order. `--add` keeps the rows that
+the source has, and puts the new ones after them.
+
+    $ tmp/exchange load tmp/db north example/annex.csv --add
+    north: 2 rows from example/annex.csv, 5 in all, so the chase will start again
+    $ tmp/exchange status tmp/db
+    north: 5 rows from example/north.csv, example/annex.csv
+    south: 3 rows from example/south.csv
+    models: 2 rows from example/models.csv
+    not finished after 0 rounds
+
+Then `tmp/exchange chase tmp/db` gives the tables that one file with those five rows would.
+
+- If the source already has a file of that name, the new rows take the place of that file's old ones,
+  so a site can send its file again. **Spell the name just as `status` does:** `./example/annex.csv`
+  would be a third file.
+- The source needn't have been loaded yet. A file with only a header adds no rows, and is still listed.
+- `load` without `--add` replaces all of the source's files with the one given.
+
 ## Settling a conflict
 
 North's next export has SN1 as a tablet, so the chase stops and names the rows that disagree.
@@ -142,7 +163,7 @@ A correction is only tried on the rows that have the rarest text in its pattern.
 |-|-|
 | `check MAPPING` | Checks a mapping, and prints each rule's joins. Tables that only serve as a test are in brackets, and those that are equally good to join next are taken in the order written. |
 | `init STORE MAPPING` | Makes a store, unless the rules could invent placeholders forever. |
-| `load STORE TABLE FILE` | Replaces a source's rows. If they've changed, the chase starts over. |
+| `load STORE TABLE FILE` | Replaces a source's rows, or with `--add`, keeps those from its other files. If they've changed, the chase starts over. |
 | `chase STORE` | Goes on from the last checkpoint. `--rounds N` pauses after N rounds, and `--restart` drops the checkpoints. |
 | `conflicts STORE` | Prints the conflicts that `chase` would report, as a worksheet. It saves nothing, and exits with 0 even if there are some. |
 | `correct STORE FILE` | Replaces the corrections. If they've changed, the chase starts over. |
@@ -157,8 +178,9 @@ can't be read or written, a damaged store, or tables that fail the audit (see be
 in memory: two inventories of a million rows each took about 5 seconds and 1.2 GB.
 
 If a store's file is damaged or missing, the message names it and says what to do: load that source
-again, run `correct` again, run `chase --restart` for the checkpoints, or for the manifest, make a new
-store in an empty folder. Several damaged files are reported one at a time. Then chase again.
+again, or just one of its several files with `--add`, run `correct` again, run `chase --restart` for
+the checkpoints, or for the manifest, make a new store in an empty folder. Several damaged files are
+reported one at a time. Then chase again.
 
 ## How sure it is
 
@@ -174,13 +196,14 @@ audit runs each rule's join once, so long joins make those commands slower too.
 | Proved | Only tested |
 |-|-|
 | Each text has one number, which no other text has. The chase starts from just the cells that it's given, with a placeholder for an empty one. No step equates two known values, or changes one. | Reading cells from a CSV file, and rules and constants from a mapping. Getting the cells back from the store. That no two empty cells share a placeholder. |
+| `load --add` lists the file in the place of the one with its name, or else last, and leaves every other file listed in its place. Joining a file to a source puts just its cells after those that were there. | Finding the file's name in a store from before `--add`. That the listed files are read back and joined in order, so that the tables are those that one file would give. The counts, when it's `as before`, and the file and line that a row is named by. |
 | Correcting a source gives just the rows that editing it by hand would, as src/editing.stet defines that, each on its old line. It's refused just when two sets differ on a cell. | Reading corrections from their file, and getting them back from the store. That the chase is given the corrected rows. |
 | Each loaded row that a correction matches is among the rows that the trail lists for it. | That each command puts every source in the trail. Writing the rows out as CSV, their order, that there are no others, and the count of unused corrections. The worksheet, and `corrected by`. |
 | A table's CSV reads back as its header and the chase's rows, with none lost or added. A known value comes out as its text, with one more `?` if it could pass for a label. Two cells are equal just when their values are. | That no row is repeated, the list of unknowns, and that each table goes to the right file. |
 | A rule is split into parts, which are all satisfied by just the same tables as the whole. The cycle check and the audit work on the parts. | That the parser keeps all the parts, and that they're as small as they can be. |
 | `init` only makes a store for a mapping that passed the cycle check, and that check misses no cycle of columns in the rules that creates placeholders. | That harmless rule sets are accepted, and that the cycle in a refusal is real. That the chase ends if there's no such cycle is a known theorem, which isn't proved here. |
 | A store is only marked finished after a round has reported nothing to do, and an audit has passed. Saving new rows or new corrections drops the checkpoints and that mark. | That a rerun adds nothing, and that a resumed chase does exactly what an unbroken one would. |
-| `status` prints nothing about a store until each source, the corrections and the checkpoints have matched their sizes and checksums. | That the other commands report damage, that a damaged manifest is noticed, and that each remedy works. |
+| `status` prints nothing about a store until each source's files, the corrections and the checkpoints have matched their sizes and checksums. | That the other commands report damage, that a damaged manifest is noticed, and that each remedy works. |
 | Loads and checkpoints write a data file, and sync that file, before they commit. So does `correct`, unless it clears the corrections. | That a crash loses at most the round in progress. |
 
 **Checked at run time, by checks that are only tested:** every step, new or read from a checkpoint,
@@ -191,7 +214,8 @@ reported once, with rows that are enough to cause it, and that a store leaves ot
 
 The chase's written tables and the audit's verdicts are compared with a plain model on thousands of
 random mappings, and 200 of those go through the real commands. For longer rules, each round's steps
-are compared with those of a chase that has no plans. After random orders of loads, corrections and
-chases, a store is compared with one whose files were edited by hand. Speed is only tested, on large
-inputs with time limits. The commands that write are tested under simulated kills, power cuts and disk
-failures, and `load`, `correct`, `chase`, `conflicts` and `show` two at a time.
+are compared with those of a chase that has no plans. After random orders of loads, added files,
+corrections and chases, a store is compared with one whose files were pasted together and edited by
+hand. Speed is only tested, on large inputs with time limits. The commands that write are tested under
+simulated kills, power cuts and disk failures, and `load`, `load --add`, `correct`, `chase`, `conflicts`
+and `show` two at a time.

@@ -12,6 +12,14 @@ for table in north south models; do "$PROGRAM" load db $table "$example/$table.c
 grep -qx 'SN3,monitor,Bo,Lab 2' merged/tables/equipment.csv
 "$PROGRAM" unknowns db | cmp - merged/unknowns.csv
 
+# README.md's way to add a file, which has the annex's room for an item that South knows of.
+"$PROGRAM" load db north "$example/annex.csv" --add |
+  grep -q '^north: 2 rows from .*/annex.csv, 5 in all, so the chase will start again$'
+"$PROGRAM" status db > status
+grep -q '^north: 5 rows from .*/north.csv, .*/annex.csv$' status
+"$PROGRAM" chase db
+"$PROGRAM" show db equipment | grep -qx 'SN4,laptop,Cy,Annex'
+
 # README.md's way to settle a conflict, by the worksheet and then by the example's corrections.
 "$PROGRAM" load db north "$example/north-feb.csv"
 "$PROGRAM" conflicts db | sed '2s/,,,,$/,set,kind,laptop,Seen/' > worksheet.csv
@@ -28,7 +36,7 @@ test -c /dev/full || exit 0
 cp "$example/inventory.map" "$example/north.csv" "$example/fixes.csv" .
 for command in 'check inventory.map' 'status db' 'chase db' 'show db location' 'unknowns db' \
     'export db --to again' 'conflicts db' 'corrections db' 'correct db fixes.csv' \
-    'load db north north.csv'; do
+    'load db north north.csv' 'load db north north.csv --add'; do
   code=0
   "$PROGRAM" $command > /dev/full 2> message || code=$?
   echo "$command: exit $code"

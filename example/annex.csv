@@ -1,0 +1,3 @@
+room,serial,kind
+Annex,SN4,laptop
+Annex,SN5,scanner
