@@ -184,27 +184,30 @@ reported one at a time. Then chase again.
 
 ## How sure it is
 
-**Checked at run time, by a check that's proved.** The tables are audited against every rule and key
-before `chase` marks a store finished, and again each time that `show`, `unknowns` or `export` reads
+**Checked at run time, by a check that's proved.** An audit checks the tables against every rule and
+key before `chase` marks a store finished, and again each time that `show`, `unknowns` or `export` reads
 them back. It's proved that tables which pass do satisfy them all, as src/meaning.stet defines that,
 and that no others are turned into CSV. So a step that the chase missed gives an error, and not wrong
 tables. That the chase misses none, and that the audit passes all good tables, are only tested. An
 audit runs each rule's join once, so long joins make those commands slower too.
 
-**Proved,** and where each proof stops:
+**Where all the proofs stop.** These are only tested, and the audit and the table below rely on them:
+- Mappings, CSV files and corrections are read correctly, and good ones aren't refused.
+- The store gives back the rows, corrections and lists of files that it was given.
+- Each command hands the right rows and options to the proved code, and writes its answer to the right place.
 
 | Proved | Only tested |
 |-|-|
-| Each text has one number, which no other text has. The chase starts from just the cells that it's given, with a placeholder for an empty one. No step equates two known values, or changes one. | Reading cells from a CSV file, and rules and constants from a mapping. Getting the cells back from the store. That no two empty cells share a placeholder. |
-| `load --add` lists the file in the place of the one with its name, or else last, and leaves every other file listed in its place. Joining a file to a source puts just its cells after those that were there. | Finding the file's name in a store from before `--add`. That the listed files are read back and joined in order, so that the tables are those that one file would give. The counts, when it's `as before`, and the file and line that a row is named by. |
-| Correcting a source gives just the rows that editing it by hand would, as src/editing.stet defines that, each on its old line. It's refused just when two sets differ on a cell. | Reading corrections from their file, and getting them back from the store. That the chase is given the corrected rows. |
-| Each loaded row that a correction matches is among the rows that the trail lists for it. | That each command puts every source in the trail. Writing the rows out as CSV, their order, that there are no others, and the count of unused corrections. The worksheet, and `corrected by`. |
-| A table's CSV reads back as its header and the chase's rows, with none lost or added. A known value comes out as its text, with one more `?` if it could pass for a label. Two cells are equal just when their values are. | That no row is repeated, the list of unknowns, and that each table goes to the right file. |
-| A rule is split into parts, which are all satisfied by just the same tables as the whole. The cycle check and the audit work on the parts. | That the parser keeps all the parts, and that they're as small as they can be. |
-| `init` only makes a store for a mapping that passed the cycle check, and that check misses no cycle of columns in the rules that creates placeholders. | That harmless rule sets are accepted, and that the cycle in a refusal is real. That the chase ends if there's no such cycle is a known theorem, which isn't proved here. |
-| A store is only marked finished after a round has reported nothing to do, and an audit has passed. Saving new rows or new corrections drops the checkpoints and that mark. | That a rerun adds nothing, and that a resumed chase does exactly what an unbroken one would. |
-| `status` prints nothing about a store until each source's files, the corrections and the checkpoints have matched their sizes and checksums. | That the other commands report damage, that a damaged manifest is noticed, and that each remedy works. |
-| Loads and checkpoints write a data file, and sync that file, before they commit. So does `correct`, unless it clears the corrections. | That a crash loses at most the round in progress. |
+| The chase starts from just the source's cells, with a placeholder for each empty one. It never equates two different known values, or changes one. | That each empty cell has a placeholder of its own. |
+| In a source's list of files, an added file takes the place of the one with its name, or else goes last. The others keep their places. When two files' rows are put together, the second's follow the first's, with none lost or changed. | That the chase gets every listed file, in order, so that the tables are those that one file would give. Finding a file's name in a store from before `--add`. The counts, and the file and line that a row is named by. |
+| Correcting a source gives just the rows that editing it by hand would, as src/editing.stet defines that, each on its old line. It's refused just when two `set`s give one cell different values. | That the chase is given the corrected rows. The worksheet, and `corrected by`. |
+| The trail misses no row that a correction matches in a source that it's given. | That it's given every source, and lists no other rows. How it's printed, its order, and the count of unused corrections. |
+| A table's CSV has its header and the chase's rows, with none lost or added. A known value comes out as its text, with one more `?` if it looks like a placeholder. Two cells are equal just when their values are. | That no row is repeated, and the list of unknowns. |
+| When a rule is split into smaller ones for the chase, the audit and the cycle check, those together mean the same. | That all of them are kept, and that they're as small as they can be. |
+| `init` makes no store for rules with a cycle that creates placeholders. | That harmless rules are accepted, and that the cycle in a refusal is real. That the chase ends without such a cycle is a known theorem, which isn't proved here. |
+| A store is only marked finished after a round has reported nothing to do, and an audit has passed. Whenever rows or corrections are saved, that mark and the checkpoints are dropped. | That `load` and `correct` save every change, and say `as before` just when there's none. That a rerun adds nothing, and that a resumed chase does exactly what an unbroken one would. |
+| `status` prints nothing about a store until its rows, corrections and checkpoints have matched their sizes and checksums. | That the other commands report damage, that a damaged manifest is noticed, and that each remedy works. |
+| Before new rows, corrections or a checkpoint take effect, a data file is written and flushed to disk. | That a crash loses at most the round in progress. |
 
 **Checked at run time, by checks that are only tested:** every step, new or read from a checkpoint,
 has to follow from a rule or a key, and the manifest has to match its checksum.
