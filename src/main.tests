@@ -1,10 +1,12 @@
 // These tests run the real main on a simulated machine.
 import codec
 import csv
+import file_details
 import server/scenarios {
   CommandResult, check_all_or_nothing, check_concurrent, read_file, read_file_bytes, run_command,
   write_file,
 }
+import sim
 import ./instance { Firing, Step }
 import ./model { Problem, says_no_more }
 import ./source { SourceFile }
@@ -1204,5 +1206,48 @@ test "two sites that add their files at once both get in" with scenarios {
     check_concurrent("load db north north.csv --add", "load db north north-feb.csv --add", reads: [
       "status db",
     ])
+  })
+}
+
+fn move(from: Path, to: Path) {
+  scenarios.main_host().edit_disk(disk => {
+    with Fs, Disk, FileInfo, FileControl = edit disk {
+      expect Fs.rename(:path(from), :path(to)) is :done
+    }
+  })
+}
+
+fn point_current_at(name: Path) {
+  scenarios.main_host().edit_disk(disk => {
+    with Fs, Disk, FileInfo, FileControl = edit disk {
+      file_details.make_symlink(name, "next") catch e { panic("the fake disk works: {e}") }
+    }
+  })
+
+  move("next", "current")
+}
+
+test "a chase leaves alone the store that its link is then pointed at" with scenarios {
+  with_tool(() => {
+    for name in ["jan", "feb"] {
+      _ = output("init {name} inventory.map")
+      for table in ["north", "south", "models"] { _ = output("load {name} {table} {table}.csv") }
+    }
+
+    for command in ["load feb north north-feb.csv", "correct feb fixes.csv", "chase feb"] {
+      _ = output(command)
+    }
+
+    before = ["status feb", "corrections feb"].map(command => output(command))
+    point_current_at("jan")
+    (chased, _) = sim.pause_at_file_operation(
+      25,
+      1m,
+      () => run_command("chase current"),
+      _ => point_current_at("feb"),
+    )
+
+    expect ["status feb", "corrections feb"].map(command => output(command)) == before
+    expect chased.exit_code == 0 and output("show jan equipment") == equipment
   })
 }
