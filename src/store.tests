@@ -121,3 +121,34 @@ test "a data file that a crash left behind is removed" {
   _ = open("db", :writing)
   expect io.list_names("db") == ["data-3", "manifest"]
 }
+
+// A copy or a restore from a backup pays no heed to the lock.
+test "a store whose files are replaced by another's neither reads nor changes those" {
+  fill()
+  create("other", "other mapping")
+  var other = open("other", :writing)
+  for cell in ["x", "y"] { _ = other.put_source("s", rows(cell)) }
+  other.add_round([step(7)])
+
+  var store = open("db", :writing)
+  for name in io.list_names("db") { io.remove("db/{name}") }
+  for name in io.list_names("other") { io.copy_file("other/{name}", "db/{name}") }
+  before = copy Fs.files
+  action = each(0..6)
+  problem = {
+    match action {
+      0 => store.verify()
+      1 => _ = store.source("s")
+      2 => _ = store.put_source("s", rows("b"))
+      3 => _ = store.add_source("s", rows("b"))
+      4 => store.add_round([step(4)])
+      else => store.drop_rounds()
+    }
+
+    "nothing"
+  } catch e {
+    "{e}"
+  }
+
+  expect Fs.files == before and problem == "replaced"
+}
