@@ -22,6 +22,7 @@ None.
     in that order, would.
 13. A store in which `--add` was never used, even one made before there was an `--add`, answers as it
     did then, and as fast.
+14. No command changes any store but the one that it opened, or mixes two stores in its answer.
 
 ## Other rules
 - Values are compared exactly, as text: spaces, case and leading zeros count.
@@ -63,7 +64,11 @@ None.
   it is in the worksheet and the trail, which have no labels.
 - In the list of unknowns, rows are numbered as in a spreadsheet, with the header as row 1.
 - A store's files are `manifest`, and `data-1`, `data-2` and so on, up to the next number that it will
-  use. Anything else in its folder is left alone.
+  use. Anything else in its folder is left alone. A store can be reached through a link, but
+  one of its files can't be a symbolic link.
+- A command keeps to the folder that it opened, even if that's moved, or a link to it is pointed
+  elsewhere. If the store is removed, or its files are replaced, it stops with exit 3 when it next
+  needs one of them. An export goes wherever `--to` leads at the time that it's written.
 - A command whose output can't be written stops there, with exit 3. What it has saved stays saved.
 - Commands on one store wait for each other, except that several can read at once.
 - `status` checks every file before it prints anything. `load` and `correct` check only the manifest and

@@ -98,6 +98,8 @@ fn report_store_error(problem: StoreError) -> u8 {
     :not_a_store => report(exit_refused, "there's no store there, so run init first")
     :not_empty => report(exit_refused, "that folder has other files in it")
     :other_mapping => report(exit_refused, "that store already has a different mapping")
+    :replaced =>
+      report(exit_file_problem, "the store was removed or replaced while this command ran")
     :damaged(file, contents) =>
       report(exit_file_problem, "the store's file {file} is damaged, so {remedy(contents)}")
   }

@@ -74,48 +74,79 @@ pub type Contents =
   | corrections
   | checkpoints
 
-pub type StoreError = not_a_store | not_empty | other_mapping | damaged(file: Text, Contents)
+pub type StoreError =
+  | not_a_store
+  | not_empty
+  | other_mapping
+  | replaced  // It was removed, or its files were replaced, after the command had opened it.
+  | damaged(file: Text, Contents)
+
 pub type Access = reading | writing
 
-// Other commands wait while one has the store open for writing.
-pub type Store { folder: Path, manifest: Manifest, _lock: io.Lock }
+// Other commands wait while one has the store open for writing. It holds the folder itself and not
+// a path, which could come to lead to another store.
+pub type Store { folder: io.Folder, manifest: Manifest, _lock: io.Lock }
 
 // Does nothing if the folder already is a store for this mapping.
-pub fn create(folder: Path, mapping: Str) {
+pub fn create(path: Path, mapping: Str) {
   claim before save_manifest(_, manifest) { manifest.mapping == mapping }
 
-  io.make_folders(folder)
-  _lock = io.lock("{folder}/")
+  folder = io.Folder.open_or_create(path)
+  _lock = folder.lock()
   if read_manifest(folder) is some(manifest) {
     if manifest.mapping != mapping { fail StoreError.other_mapping }
-    return io.sync(folder)
+    return folder.sync()
   }
 
-  if not io.list_names(folder).all(name => file_trees.is_unfinished(name)) {
+  if not folder.list_names().all(name => file_trees.is_unfinished(name)) {
     fail StoreError.not_empty
   }
 
   save_manifest(folder, Manifest { mapping })
 }
 
-pub fn open(folder: Path, access: Access) -> Store {
-  lock = io.lock("{folder}/", shared: access is :reading) catch io.Error { reason: :missing, .. } {
+pub fn open(path: Path, access: Access) -> Store {
+  folder = match access {
+    :reading => io.Folder.open_to_read(path)
+    :writing => io.Folder.open_to_edit(path)
+  } catch io.Error { reason: :missing, .. } {
     fail StoreError.not_a_store
   }
 
+  lock = folder.lock(shared: access is :reading)
   manifest = read_manifest(folder) else {
-    has_data = io.list_names(folder).any(name => file_number(name) is not none)
+    // It may have been removed while this waited for the lock.
+    if not leads_to(path, folder) { fail StoreError.replaced }
+    has_data = folder.list_names().any(name => file_number(name) is not none)
     fail if has_data { StoreError.damaged("manifest", :manifest) } else { StoreError.not_a_store }
   }
 
   store = Store { folder, manifest, _lock: lock }
   if access is :writing {
     // The last writer may have been killed before its manifest was durable, or before it tidied up.
-    io.sync(folder)
+    store.change(() => store.folder.sync())
     store.remove_unused()
   }
 
   store
+}
+
+fn leads_to(path: Path, folder: io.Folder) -> Bool {
+  io.stat(path) is some(named) and folder.stat() is some(held) and named.is_same_file(held)
+}
+
+// The lock only keeps out other commands, and not `rm` or a restore from a backup.
+fn Store.fail_if_replaced(self) {
+  if read_manifest(@folder) != @manifest { fail StoreError.replaced }
+}
+
+// Each change to an open store's files goes through this.
+fn Store.change(self, write: fn() fails io.Error) {
+  @fail_if_replaced()
+  write() catch e {
+    if not @folder.exists("manifest") { fail StoreError.replaced }
+    fail e
+  }
 }
 
 pub fn Store.mapping(self) -> Str { @manifest.mapping }
@@ -372,13 +403,12 @@ fn Store.read(self, extent: Extent, contents: Contents) -> List<u8> {
     result.size == extent.size and crc.crc32c(0, result) == extent.checksum
   }
 
-  file = io.open("{@folder}/{extent.name()}") catch io.Error { reason: :missing, .. } {
-    fail extent.damaged(contents)
-  }
+  file = @folder.open(extent.name()) catch io.Error { reason: :missing, .. } { none }
+  saved = file?.read_exact(0, extent.size)
+  if take saved is some(whole) and crc.crc32c(0, whole) == extent.checksum { return whole }
 
-  saved = file.read_exact(0, extent.size) else fail extent.damaged(contents)
-  if crc.crc32c(0, saved) != extent.checksum { fail extent.damaged(contents) }
-  saved
+  @fail_if_replaced()
+  fail extent.damaged(contents)
 }
 
 // Writes durably after the extent's end, over anything that a crash left there.
@@ -389,15 +419,18 @@ fn Store.append(self, extent: Extent, data: [u8]) -> Extent {
 
   claim if succeeds { io.File.write_at(_, extent.size, data) returned _ }
 
-  file = io.open_to_write("{@folder}/{extent.name()}", create: extent.size == 0)
-  file.resize(extent.size)
-  file.write_at(extent.size, data)
-  file.sync()
+  @change(() => {
+    file = @folder.open_to_write(extent.name(), create: extent.size == 0)
+    file.resize(extent.size)
+    file.write_at(extent.size, data)
+    file.sync()
+  })
+
   Extent { ..extent, size: extent.size + data.size, checksum: crc.crc32c(extent.checksum, data) }
 }
 
 fn Store.commit(edit self, take manifest: Manifest) {
-  save_manifest(@folder, manifest)
+  @change(() => save_manifest(@folder, manifest))
   @manifest = manifest
 }
 
@@ -407,19 +440,21 @@ fn Store.remove_unused(self) {
   for _, parts in @manifest.sources { used.extend(parts.map(part => part.extent.file)) }
   if @manifest.corrections is some(extent) { used.put(extent.file) }
   if @manifest.rounds is some(extent) { used.put(extent.file) }
-  for name in io.list_names(@folder) {
-    file = file_number(name) else continue
-    if file <= @manifest.next_file and not used.has(file) { io.remove("{@folder}/{name}") }
-  }
+  @change(() => {
+    for name in @folder.list_names() {
+      file = file_number(name) else continue
+      if file <= @manifest.next_file and not used.has(file) { @folder.remove(name) }
+    }
+  })
 }
 
-fn save_manifest(folder: Path, manifest: Manifest) {
+fn save_manifest(folder: io.Folder, manifest: Manifest) {
   body = bytes.encode(manifest)
-  io.save("{folder}/manifest", concat([magic, crc.crc32c(0, body).le_bytes(), body]))
+  folder.save("manifest", concat([magic, crc.crc32c(0, body).le_bytes(), body]))
 }
 
-fn read_manifest(folder: Path) -> Manifest? {
-  saved = io.read("{folder}/manifest") catch io.Error { reason: :missing, .. } { return none }
+fn read_manifest(folder: io.Folder) -> Manifest? {
+  saved = folder.read("manifest") catch io.Error { reason: :missing, .. } { return none }
   decode_manifest(saved) else fail StoreError.damaged("manifest", :manifest)
 }
 
