@@ -103,3 +103,38 @@ test "chains of tables that only serve as a test take linear time" {
   mapping = "{tables} target covered(a) rule r: {shuffled(edit rng, body)} -> covered(i)"
   expect last_row_count(mapping, files) == item_count / 2
 }
+
+// Each table of the chain has four different rows, which lead from a site to itself. Its file has
+// them many times over, or else with an empty cell that a key fills in before the join can start.
+test "a source's repeated rows take linear time, wherever they are in a join" {
+  set_time_limit(120s)
+  var rng = random.new(each(0..16))
+  var tables = "source item(a, b)", rules = "", body: List<Text> = ["item(i, x0)"]
+  var files: List<Text> = [file_of(id => "{id},{id % 4}")]
+  length = rng.between(1, 3)
+  for link in 0..length {
+    name = "link{link}"
+    tables.add(" source {name}(a, b)")
+    body.push("{name}(x{link}, x{link + 1})")
+
+    is_filled_in = rng.below(3) == 0
+    files.push(file_of(id => if is_filled_in and id >= 4 {
+      "{id % 4},"
+    } else {
+      "{id % 4},{id % 4}"
+    }))
+
+    if is_filled_in {
+      tables.add(" target only_{name}(a, b) key(a)")
+      rules.add(" rule {name}: {name}(a, b) -> only_{name}(a, b)")
+      body.push("only_{name}(x{link}, _)")
+    }
+  }
+
+  values = List.filled_by(length + 1, link => "x{link}").join(", ")
+  mapping = """
+    {tables} target t(i, {values}) {some_of(edit rng, ["key(i)"])} {rules}
+    rule r: {shuffled(edit rng, body)} -> t(i, {values})
+    """
+  expect last_row_count(mapping, files) == item_count
+}
