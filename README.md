@@ -142,7 +142,7 @@ or without keys:
   `item(i, s) -> exists r, b: building(b, s), room(r, b), equipment(i, r)`. A million took 6 to 10.
 
 Otherwise a rule's time grows with the matches that its join goes through, not counting rows that
-differ only under a `_`. These can be as slow as quadratic:
+are repeated or differ only under a `_`. These can be as slow as quadratic:
 
 | Slow | What to do |
 |-|-|

@@ -2,12 +2,14 @@
 import csv
 import ./audit
 import ./equalities { Value }
+import ./index { hash_of }
 import ./instance { Instance }
 import ./meaning { Row, Tables, satisfies }
+import ./repeats
 
 pub type Solution {
   instance: read Instance,
-  tables: Tables,        // A target has each of its rows once.
+  tables: Tables,        // Each row is here once, or a source's repeats would multiply the audit.
   unknowns: Set<Value>,  // In the order that they appear in the targets, which gives their labels.
 }
   claim @tables.size == @instance.mapping.tables.size
@@ -29,16 +31,20 @@ fn rows_of(instance: Instance, table: Int) -> List<Row> {
   claim instance.table_is(table, result)
 
   rows = List.filled_by(instance.row_count(table), row => instance.resolved(table, row))
-  if instance.mapping.tables[table].side is :source { rows } else { without_repeats(rows) }
+  without_repeats(rows, instance.mapping.tables[table].columns.size)
 }
 
-fn without_repeats(take rows: List<Row>) -> List<Row> {
+fn without_repeats(take rows: List<Row>, width: Size) -> List<Row> {
   claim every row: Row { result.has(row) == (old rows).has(row) }
 
-  var seen = Set<Row>()
-  seen.reserve(rows.size)
-  for row in take rows { seen.put(row) }
-  seen.into_list()
+  columns = List.filled_by(width, column => column)
+  is_suspect = repeats.suspects(rows.map(row => hash_of(columns, column => row[column])))
+  var seen = Set<Row>(), kept = List<Row>()
+  for at, row in take rows {
+    if not is_suspect[at] or seen.add(row) { kept.push(row) }
+  }
+
+  kept
 }
 
 fn unknowns_in(instance: Instance, tables: Tables) -> Set<Value> {
