@@ -30,3 +30,24 @@ rows 'serial,kind,owner,location' 0 1000000 '"S" i ",k" (i < 900000 ? i % 5 : 0)
 # Each repeated row is still counted, and has its line in the trail.
 run status models | grep -qx 'models: 1,000,000 rows from one.csv, two.csv'
 test "$(wc -l < merged/corrections.csv)" = 145001
+
+# Each of five sites needs a warden on its staff, and only one has any.
+cat > wardens.map <<'END'
+source item(serial, site)
+source people(person, site)
+source trained(person)
+target staff(person, site) key(person)
+target warden(person)
+rule a: people(p, s) -> staff(p, s)
+rule b: trained(p) -> warden(p)
+rule guarded: item(_, s) -> exists p: staff(p, s), warden(p)
+END
+rows serial,site 0 1000000 '"S" i ",s" i % 5' > item.csv
+rows person,site 0 500000 '"p" i ",s" i % 5' > people.csv
+rows person 0 100000 '"p" i * 5' > trained.csv
+run init wardens wardens.map
+for table in item people trained; do run load wardens $table $table.csv; done
+run chase wardens
+test "$(run conflicts wardens | wc -l)" = 1
+printf '?%s\n' 1 2 3 4 | cat trained.csv - > expected
+run show wardens warden | diff expected -
