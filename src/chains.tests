@@ -138,3 +138,50 @@ test "a source's repeated rows take linear time, wherever they are in a join" {
     """
   expect last_row_count(mapping, files) == item_count
 }
+
+// How the rule gets to an item's site: from its row, from a row that a key fills in just before the
+// rule fires, or by one more link in the head.
+type SiteFrom = row | key | head
+
+// Each site has many staff, and there are many wardens, but those are all at one of the four sites.
+test "a head that many items ask for takes linear time, however long it takes to find" {
+  set_time_limit(120s)
+  site_from = each(SiteFrom.all)
+  var rng = random.new(each(0..6))
+  var tables = "source item(a, b) source people(a, b) source trained(a, b) source pair(a, b)"
+  var rules: List<Text> = [
+    "rule staff: people(p, s) -> staff(p, s)",
+    "rule warden: trained(p, _) -> warden(p)",
+  ]
+  var head: List<Text> = ["staff(p0, s)"], unknowns: List<Text> = ["p0"]
+  length = rng.below(3)
+  for link in 0..length {
+    tables.add(" target link{link}(a, b) {some_of(edit rng, ["key(a)", "key(b)"])}")
+    rules.push("rule link{link}: pair(p, q) -> link{link}(p, q)")
+    head.push("link{link}(p{link}, p{link + 1})")
+    unknowns.push("p{link + 1}")
+  }
+
+  head.push("warden(p{length})")
+  if site_from is not :row { rules.push("rule at: people(i, s) -> at(i, s)") }
+  if site_from is :key { rules.push("rule fill: item(i, s) -> at(i, s)") }
+  if site_from is :head {
+    head.push("at(i, s)")
+    unknowns.push("s")
+  }
+
+  body = if site_from is :head { "item(i, _)" } else { "item(i, s)" }
+  rules.push("rule r: {body} -> exists {unknowns.join(", ")}: {shuffled(edit rng, head)}")
+  rng.shuffle(edit rules)
+  mapping = """
+    {tables} target at(a, b) key(a) target staff(a, b) {some_of(edit rng, ["key(a)"])}
+    target warden(a) {some_of(edit rng, ["key(a)"])} {rules.join(" ")}
+    """
+  files = [
+    file_of(id => if site_from is :key { "{id}," } else { "{id},site{id % 4}" }),
+    file_of(id => "{id},site{id % 4}"),
+    file_of(id => "{id / 4 * 4},"),
+    file_of(id => "{id},{id}"),
+  ]
+  expect last_row_count(mapping, files) == item_count / 4 + 3
+}
