@@ -98,3 +98,33 @@ test "a join that's long from every start is still checked to its end" {
   with_stray.insert(each(0..20), [20, 0])
   expect violation(closure, [with_stray]) == :rule("r")
 }
+
+// The tables are large enough for searches to leave bookmarks, and the same sites keep coming up.
+test "the audit agrees with the model on heads that take a long search" {
+  set_time_limit(120s)
+  var verdicts = List<Bool>()
+  for seed in 0..300 {
+    var rng = random.new(seed), facts = List<Fact>()
+    for number in 0..100 {
+      (site, person) = ("S{rng.below(3)}", "P{rng.below(400)}")
+      if number < 10 { facts.push(Fact { table: 0, cells: ["I{number}", site] }) }
+      facts.push(Fact { table: 2, cells: [person, site] })
+      facts.push(Fact { table: 3, cells: ["P{rng.below(400)}", "T{rng.below(4)}"] })
+      facts.push(Fact { table: 4, cells: ["T{rng.below(4)}", "A", "B{number}"] })
+    }
+
+    facts.push(Fact { table: 4, cells: ["T0", "A", "A"] })
+    rng.shuffle(edit facts)
+    var head: List<Fact> = [
+      Fact { table: 2, cells: ["p", "s"] },
+      Fact { table: 3, cells: ["p", "t"] },
+      Fact { table: 4, cells: ["t", "v", "v"] },
+    ]
+    rng.shuffle(edit head)
+    law = model.Law { body: [Fact { table: 0, cells: ["i", "s"] }], head }
+    problem = Problem { keys: [[], [], [], [], []], laws: [law], facts }
+    verdicts.push(is_satisfied(problem, facts))
+  }
+
+  expect [true, false].all(verdict => verdicts.count(each => each == verdict) >= 50)
+}

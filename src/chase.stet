@@ -43,8 +43,9 @@ pub fn Chase.run_round(edit self) -> Round {
   triggers = @order.map(rule => find_triggers(edit @live, rule, @plans[rule], changed))
   for position, matches in take triggers {
     rule = @order[position]
+    var head = HeadSearch.new(@live.instance.mapping.rules[rule])
     for rows in take matches {
-      fire_if_missing(edit @live, @plans[rule], Firing { rule, rows })
+      fire_if_missing(edit @live, edit head, @plans[rule], Firing { rule, rows })
     }
   }
 
@@ -108,9 +109,7 @@ fn find_triggers(
 }
 
 // An earlier firing in this round may have supplied the head.
-fn fire_if_missing(edit live: Live, plan: RulePlan, take firing: Firing) {
-  rule = live.instance.mapping.rules[firing.rule]
-  var head = HeadSearch.new(rule)
+fn fire_if_missing(edit live: Live, edit head: HeadSearch, plan: RulePlan, take firing: Firing) {
   for variable, binding in live.instance.bindings(firing) {
     if binding is some(value) { head.set(variable, live.instance.equalities.resolve(value)) }
   }

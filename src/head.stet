@@ -3,18 +3,30 @@
 import ./equalities { Value }
 import ./index { hash_of }
 import ./live { Live }
-import ./mapping { Rule, Term }
-import ./plan { Probe }
+import ./mapping { Atom, Rule, Term }
+import ./plan { Probe, few_rows }
 
-// A search leaves this as it found it, so one can be used for many.
+// The atoms that have a row, and the values in the others. Nothing else affects the rest of a
+// search.
+data Question { is_found: List<Bool>, values: List<Value?> }
+
+// The candidate at which a long search stopped. If the instance has taken steps since, that's only
+// a good place to start.
+data Bookmark { position: Int, step_count: Int }
+
+// One of these can be used for many searches, even as the live rows change.
 pub type HeadSearch {
+  atoms: List<Atom>,
   values: List<Value?>,
   is_found: List<Bool>,   // For each atom, whether it has a row.
   trail: List<Int> = [],  // The variables that those rows have set, in order.
+  bookmarks: Map<Question, Bookmark> = Map(),
+  few: Int = few_rows,
 }
 
 pub fn HeadSearch.new(rule: Rule) -> HeadSearch {
   HeadSearch {
+    atoms: rule.head,
     values: List<Value?>.filled(rule.variables.size, none),
     is_found: List.filled(rule.head.size, false),
   }
@@ -30,21 +42,49 @@ pub fn HeadSearch.has_match(edit self, live: Live, probes: [Probe]) -> Bool {
 // Looks for the `count` atoms that have no row yet.
 fn HeadSearch.finds_rest(edit self, live: Live, probes: [Probe], count: Int) -> Bool {
   (probe, rows) = @next_probe(live, probes)
+  step_count = live.instance.steps.size
+  var start = 0, end = rows.size
+  if rows.size > @few
+      and not @bookmarks.is_empty()
+      and @bookmarks.get(@question()) is some(bookmark) {
+    start = min(bookmark.position, rows.size)
+
+    // The earlier candidates may fit by now, so it goes round to them.
+    if bookmark.step_count != step_count { end += start }
+  }
+
   mark = @trail.size
-  var is_matched = false
+  var is_matched = false, position = rows.size, passed_over = 0
   @is_found[probe.atom] = true
-  for row in rows {
-    fits = @try_row(live, probe, row)
+  for turn in start..end {
+    at = if turn < rows.size { turn } else { turn - rows.size }
+    fits = @try_row(live, probe, rows[at])
     is_matched = fits and (count == 1 or @finds_rest(live, probes, count - 1))
     for variable in @trail[mark..] { @values[variable] = none }
     @trail.truncate(mark)
 
     // If the atom only has to exist, its other rows would lead to the same.
-    if is_matched or (fits and probe.outputs.is_empty()) { break }
+    if is_matched or (fits and probe.outputs.is_empty()) {
+      position = at
+      break
+    }
+
+    passed_over += 1
   }
 
   @is_found[probe.atom] = false
+  if passed_over > @few { @bookmarks[@question()] = Bookmark { position, step_count } }
   is_matched
+}
+
+fn HeadSearch.question(self) -> Question {
+  var values = List<Value?>()
+  for at, atom in @atoms {
+    if @is_found[at] { continue }
+    for term in atom.terms { values.push(@value_of(term)) }
+  }
+
+  Question { is_found: @is_found, values }
 }
 
 // The cheapest probe that can be used now, and its candidates.

@@ -24,6 +24,10 @@ pub fn Probe.cost(self, row_count: Int) -> Int {
   if @outputs.is_empty() { min(row_count, 1) } else { row_count }
 }
 
+// A search for a head only remembers how far it got if it passed over more rows than this. Most
+// searches are short, and are never asked for again.
+pub const few_rows = 16
+
 pub data Join {
   probes: List<Probe>,
 

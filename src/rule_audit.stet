@@ -8,11 +8,15 @@ import ./mapping { Atom, Mapping, Rule, Term }
 import ./meaning {
   Choice, Row, Tables, fills_head, has_head, is_match, satisfies_rule, spells, value_of,
 }
-import ./plan { Probe, RulePlan, plan_rule }
+import ./plan { Probe, RulePlan, few_rows, plan_rule }
 import ./sieve { are_enough, passing_rows }
 
 // The values that a search has found so far, for some of a rule's variables.
 type Partial = List<Value?>
+
+// For some atoms of the head and the values in them, how many candidates a long search passed over.
+// It only says where to start, so the proof needs nothing of it.
+type Bookmarks = Map<(List<Int>, List<Value?>), Int>
 
 type Search {
   lookup: read Lookup,
@@ -86,7 +90,8 @@ fn check_from(edit lookup: Lookup, rule: Rule, plan: RulePlan, start: Int, limit
   search = Search { lookup, rule, head_probes: plan.head, head_atoms, tested, passing }
   unset = List<Value?>.filled(rule.variables.size, none)
   var budget = limit else return search.covers_in_parallel(probes, unset)
-  if search.covers(probes, unset, edit budget) { return true }
+  var bookmarks = Bookmarks()
+  if search.covers(probes, unset, edit budget, edit bookmarks) { return true }
   if budget >= 0 { false } else { none }
 }
 
@@ -124,17 +129,23 @@ fn Search.covers_share(self, probes: [Probe], table: [Row], rows: [Int], values:
     }
   }
 
-  var unlimited = Int.max_value()
-  @covers_rows(probes, table, rows, values, edit unlimited)
+  var unlimited = Int.max_value(), bookmarks = Bookmarks()
+  @covers_rows(probes, table, rows, values, edit unlimited, edit bookmarks)
 }
 
 // Each row that's tried comes out of the budget, and it gives up if that goes below 0.
-fn Search.covers(self, probes: [Probe], values: Partial, edit budget: Int) -> Bool {
+fn Search.covers(
+  self,
+  probes: [Probe],
+  values: Partial,
+  edit budget: Int,
+  edit bookmarks: Bookmarks,
+) -> Bool {
   claim if result { is_covered(@rule, values, @lookup.tables) }
 
-  probe = probes.first() else return @finds_head(values)
+  probe = probes.first() else return @finds_head(values, edit bookmarks)
   (table, rows) = @body_candidates(probe, values)
-  @covers_rows(probes, table, rows, values, edit budget)
+  @covers_rows(probes, table, rows, values, edit budget, edit bookmarks)
 }
 
 // Tries these rows of the table for the first probe.
@@ -145,6 +156,7 @@ fn Search.covers_rows(
   rows: [Int],
   values: Partial,
   edit budget: Int,
+  edit bookmarks: Bookmarks,
 ) -> Bool {
   require probes.size > 0, 0 <= probes[0].atom < @rule.body.size
   claim if result {
@@ -161,7 +173,7 @@ fn Search.covers_rows(
 
     bound = bind(atom, probe.ignored, table[row], values) else continue
     next = without_unneeded(bound, probe)
-    if not @covers(probes[1..], next, edit budget) { return false }
+    if not @covers(probes[1..], next, edit budget, edit bookmarks) { return false }
 
     // The atom only has to exist, so its other rows would lead to the same.
     if next == values { return true }
@@ -189,14 +201,14 @@ spec fn Search.covers_row(
   }
 }
 
-fn Search.finds_head(self, values: Partial) -> Bool {
+fn Search.finds_head(self, values: Partial, edit bookmarks: Bookmarks) -> Bool {
   claim if result { is_covered(@rule, values, @lookup.tables) }
 
   if not @is_ready(values) {
     panic("a plan sets the shared variables, and joins the whole head")
   }
 
-  filled = @fill(@head_atoms, values) else return false
+  filled = @fill(@head_atoms, values, edit bookmarks) else return false
   prove is_match(@rule.head, filled, @lookup.tables)
   prove every choice: Choice {
     if extends(choice.values, values) {
@@ -216,7 +228,7 @@ fn Search.is_ready(self, values: Partial) -> Bool {
 }
 
 // Looks for values that make rows of these atoms of the head.
-fn Search.fill(self, waiting: [Int], take values: Partial) -> Partial? {
+fn Search.fill(self, waiting: [Int], take values: Partial, edit bookmarks: Bookmarks) -> Partial? {
   claim if result is some(filled) {
     extends(filled, old values) and every at in waiting {
       @rule.head.get(at) is some(atom) and is_match([atom], filled, @lookup.tables)
@@ -228,13 +240,24 @@ fn Search.fill(self, waiting: [Int], take values: Partial) -> Partial? {
   (probe, rows) = @next_probe(waiting, values)
   atom = @rule.head[probe.atom]
   others = waiting.filter(at => at != probe.atom)
-  for row in rows {
-    bound = bind(atom, [], @lookup.tables[atom.table][row], values) else continue
-    filled = @fill(others, bound)
-    if filled is not none or probe.outputs.is_empty() { return filled }
+  may_be_marked = rows.size > few_rows and not bookmarks.is_empty()
+  start = if may_be_marked { bookmarks.get(@question(waiting, values)) else 0 } else { 0 }
+  var filled: Partial? = none, at = start
+  while at < rows.size {
+    if bind(atom, [], @lookup.tables[atom.table][rows[at]], values) is some(bound) {
+      filled = @fill(others, bound, edit bookmarks)
+      if filled is not none or probe.outputs.is_empty() { break }
+    }
+
+    at += 1
   }
 
-  none
+  if at - start > few_rows { bookmarks[@question(waiting, values)] = at }
+  filled
+}
+
+fn Search.question(self, waiting: [Int], values: Partial) -> (List<Int>, List<Value?>) {
+  (waiting, waiting.flat_map(at => @rule.head[at].terms.map(term => known(term, values))))
 }
 
 // The cheapest way to look up one of these atoms of the head, and its candidates.
