@@ -1024,12 +1024,39 @@ test "an added file's rows come last, and a file that's sent again keeps its pla
 
     write_file("hq.csv", "serial,kind,room\nSN1,laptop,Lab 3\nSN2,printer,\nSN4,desk,Lab 2\n")
     expect output("load db north hq.csv --add")
-      == "north: 3 rows from hq.csv, 5 in all, so the chase will start again\n"
+      == "north: 3 rows from hq.csv in place of 2, 5 in all, so the chase will start again\n"
     expect output("status db")
       == "north: 5 rows from hq.csv, annex.csv\nnot finished after 0 rounds\n"
     expect output("chase db") == "round 1: 5 firings, 1 merge\nfinished after 1 round\n"
     expect output("show db equipment")
       == "serial,kind,room\nSN1,laptop,Lab 3\nSN2,printer,Lobby\nSN4,desk,Lab 2\nSN3,monitor,?1\n"
+  })
+}
+
+test "a file that takes another's place says how many rows that had" with scenarios {
+  with_tool(() => {
+    _ = output("init db inventory.map")
+    _ = output("load db north north.csv")
+    for (count, line) in [
+      (2, "2 rows from inv.csv, 5 in all"),
+      (3, "3 rows from inv.csv in place of 2, 6 in all"),
+      (0, "0 rows from inv.csv in place of 3, 3 in all"),
+      (1000, "1,000 rows from inv.csv in place of 0, 1,003 in all"),
+      (1000, "1,000 rows from inv.csv, 1,003 in all, as before"),
+      (1, "1 row from inv.csv in place of 1,000, 4 in all"),
+    ] {
+      write_file("inv.csv", "serial,kind,room\n" + "SN9,desk,Attic\n".repeat(count))
+      expect output("load db north inv.csv --add") == "north: {line}\n"
+    }
+  })
+}
+
+test "so does one in a store from when a source had one file" with scenarios {
+  with_tool(() => {
+    write_old_corrected_store()
+    write_file("s.csv", "a,b\n3,z")
+    expect output("load db s s.csv --add")
+      == "s: 1 row from s.csv in place of 2, 1 in all, so the chase will start again\n"
   })
 }
 
@@ -1068,7 +1095,8 @@ test "a file with only a header is one of the source's files" with scenarios {
     for name in ["shed.csv", "hq.csv"] { write_file(name, "kind,serial,room\n") }
     expect output("load db north shed.csv --add")
       == "north: 0 rows from shed.csv, 4 in all, so the chase will start again\n"
-    expect output("load db north hq.csv --add") == "north: 0 rows from hq.csv, 2 in all\n"
+    expect output("load db north hq.csv --add")
+      == "north: 0 rows from hq.csv in place of 2, 2 in all\n"
     expect output("status db").starts_with("north: 2 rows from hq.csv, annex.csv, shed.csv\n")
   })
 }
@@ -1173,7 +1201,8 @@ test "--add mends a source's only file, but adds nothing beside it" with scenari
     damage("db/data-1", each(Damage.all))
     expect run_command("load db north north-feb.csv --add")
       == damage_report("data-1", "load the source north again")
-    expect output("load db north north.csv --add") == "north: 3 rows from north.csv, 3 in all\n"
+    expect output("load db north north.csv --add")
+      == "north: 3 rows from north.csv in place of 3, 3 in all\n"
     _ = output("chase db")
     expect output("show db equipment") == equipment
   })
