@@ -1,7 +1,7 @@
 // Compares a store that has corrections and added files with one whose files were pasted together
 // and edited by hand. That's written from the rules alone, and uses none of the program's code.
 import random { Rng }
-import server/scenarios { read_file, run_command, write_file }
+import server/scenarios { CommandResult, read_file, run_command, write_file }
 import ./main
 import ./model
 
@@ -116,6 +116,8 @@ fn Files.send(edit self, edit rng: Rng, table: Int) {
   write_file(sent.name, lines.map(line => line.join(",")).join("\n"))
 
   adds = rng.below(6) > 0
+  had_rounds = not run_command("status db").stdout.ends_with(" after 0 rounds\n")
+  before = copy @tables[table]
   if not adds { @tables[table] = [] }
   match @tables[table].find_where(each => each.name == sent.name) {
     some(at) => @tables[table][at] = sent
@@ -123,11 +125,42 @@ fn Files.send(edit self, edit rng: Rng, table: Int) {
   }
 
   option = if adds { " --add" } else { "" }
-  expect run_command("load db t{table} {sent.name}{option}").exit_code == 0
+  stdout = load_message(table, before, @tables[table], sent, adds, had_rounds)
+  expect run_command("load db t{table} {sent.name}{option}") == CommandResult { stdout }
 
   count = @pasted(table).size.with_noun("row", "rows")
   names = @tables[table].map(each => each.name).join(", ")
   expect run_command("status db").stdout.lines()[table] == "t{table}: {count} from {names}"
+}
+
+// `before` and `after` are the source's files. What an --add says has to account for all their
+// rows.
+fn load_message(
+  table: Int,
+  before: [Sent],
+  after: [Sent],
+  sent: Sent,
+  adds: Bool,
+  had_rounds: Bool,
+) -> Text {
+  (was, now) = (before.sum(file => file.rows.size), after.sum(file => file.rows.size))
+  var text = "t{table}: {sent.rows.size.with_noun("row", "rows")}"
+  if adds {
+    text.add(" from {sent.name}")
+    if after.size == before.size and after != before {
+      text.add(" in place of {was + sent.rows.size - now}")
+    }
+
+    text.add(", {now} in all")
+  }
+
+  if after == before {
+    text.add(", as before")
+  } else if had_rounds {
+    text.add(", so the chase will start again")
+  }
+
+  text + "\n"
 }
 
 fn correct(fixes: [Fix]) {
