@@ -17,7 +17,8 @@ None.
    current source files would give if edited by hand as the current corrections say. Rules 1 to 8
    hold of those corrected rows.
 10. No loaded cell is corrected, and no row dropped, without its line in the trail.
-11. A store without corrections, even one made before there were any, answers as it did then, and as fast.
+11. A store without corrections, even one made before there were any, answers as it did then, and as
+    fast, except that `--add` now says what it replaced.
 12. A source with several files gives just the finished tables that one file with all of their rows,
     in that order, would.
 13. A store in which `--add` was never used, even one made before there was an `--add`, answers as it
@@ -39,6 +40,7 @@ None.
 - The same rows or corrections under another file name, or on other lines, count as changed, since
   messages name both. So does a new reason. Clearing the corrections of a store that has none is no change.
 - Adding a file with only a header is a change too, and so is a `load` that leaves one out.
+- `in place of` gives the rows that the file had as loaded, before any corrections, even if it's damaged.
 - Wherever a row is named, it's by its own file and its line in that file.
 - A pattern can't have a variable, so a text that has lost its quotes is refused and doesn't match every row.
 - A correction's action and column are spelled exactly, the column without a mapping's quotes. A reason

@@ -41,8 +41,15 @@ the source has, and puts the new ones after them.
 Then `tmp/exchange chase tmp/db` gives the tables that one file with those five rows would.
 
 - If the source already has a file of that name, the new rows take the place of that file's old ones,
-  so a site can send its file again. **Spell the name just as `status` does:** `./example/annex.csv`
-  would be a third file.
+  so a site can send its file again. The message then says how many rows that had, as in
+  `north: 3 rows from inv.csv in place of 2, 6 in all`. **Spell the name just as `status` does:**
+  `./example/annex.csv` would be a third file.
+- **Different files need different names, even from different folders or pipes.** Only the name as you
+  type it counts. Two sites' `inv.csv`, each added from its own folder, replace each other, and so do
+  two pipes given as `/dev/stdin` or `<(…)`. Add them as `leeds/inv.csv` and `york/inv.csv`, and save
+  what comes from a pipe under a name of its own.
+- To empty a file that was added by mistake, add one with only the header, under that same name. If it
+  took another's place, add the other again.
 - The source needn't have been loaded yet. A file with only a header adds no rows, and is still listed.
 - `load` without `--add` replaces all of the source's files with the one given.
 

@@ -101,14 +101,16 @@ pub fn load(folder: Path, table: Str, file: Input, adds: Bool) {
   }
 
   had_rounds = saved.round_count() > 0
-  is_changed = if adds { saved.add_source(table, rows) } else { saved.put_source(table, rows) }
-  total = if adds {
-    " from {file.name}, {saved.row_count(table).with_commas()} in all"
+  (detail, is_changed) = if adds {
+    added = saved.add_source(table, rows)
+    replaced = if added is :in_place_of(count) { " in place of {count.with_commas()}" } else { "" }
+    total = saved.row_count(table).with_commas()
+    (" from {file.name}{replaced}, {total} in all", added is not :as_before)
   } else {
-    ""
+    ("", saved.put_source(table, rows))
   }
 
-  print("{table}: {count_rows(rows.lines.size)}{total}{ending(is_changed, had_rounds)}")
+  print("{table}: {count_rows(rows.lines.size)}{detail}{ending(is_changed, had_rounds)}")
 }
 
 pub fn correct(folder: Path, file: Input) {

@@ -206,17 +206,19 @@ pub fn Store.put_source(edit self, table: Str, file: SourceFile) -> Bool {
   true
 }
 
+pub type Added = as_before | last | in_place_of(row_count: Int)
+
 // Like put_source, but keeps the table's other files. This one goes in the place of the one that
 // has its name, or else last.
-pub fn Store.add_source(edit self, table: Str, file: SourceFile) -> Bool {
+pub fn Store.add_source(edit self, table: Str, file: SourceFile) -> Added {
   claim before save_manifest(_, _) { Store.append returned _ }
   claim before save_manifest(_, manifest) { manifest.rounds is none and not manifest.is_finished }
 
-  claim if succeeds and not result {
+  claim if succeeds and result is :as_before {
     @manifest == old @manifest and any Store.read_part(_, _, _) returned saved { saved == file }
   }
 
-  claim if succeeds and result {
+  claim if succeeds and result is not :as_before {
     @manifest.sources.get(table) is some(now) and match old @manifest.sources.get(table) {
       some(was) => adds_file(now, was, file)
       none => adds_file(now, [], file)
@@ -232,7 +234,7 @@ pub fn Store.add_source(edit self, table: Str, file: SourceFile) -> Bool {
     @verify_parts(table, parts)
     @save_part(table, parts, file, [])
     prove adds_file_at(parts.size, @manifest.sources[table], parts, file)
-    return true
+    return :last
   }
 
   // A damaged file is replaced whatever state the others are in, so each can be mended in turn.
@@ -240,10 +242,10 @@ pub fn Store.add_source(edit self, table: Str, file: SourceFile) -> Bool {
   saved = @read_part(table, parts[at]) catch StoreError(_) { none }
   if saved is not none { @verify_parts(table, earlier + later) }
 
-  if saved == file { return false }
+  if saved == file { return :as_before }
   @save_part(table, earlier, file, later)
   prove adds_file_at(at, @manifest.sources[table], parts, file)
-  true
+  :in_place_of(@label_of(table, parts[at]).row_count)
 }
 
 // `now` has the file, and each file of another name that `was` has, with its data and in its place.
