@@ -1238,6 +1238,79 @@ test "two sites that add their files at once both get in" with scenarios {
   })
 }
 
+test "a spreadsheet's empty lines are no rows, and the others keep their lines" with scenarios {
+  with_tool(() => {
+    write_file("items.map", items_map.replace("north", "item"))
+    _ = output("init db items.map")
+    lines: List<Text> = [
+      "serial,note,kind,room",
+      "SN1,,laptop,Lab",
+      ",,,",
+      `"","","",""`,
+      ",label worn off,,",
+      "SN2,,,Lobby",
+      ",,,",
+      "",
+    ]
+    write_file("hq.csv", lines.join("\r\n"))
+    expect output("load db item hq.csv") == "item: 3 rows\n"
+
+    for (rows, line) in [
+      ("SN3,desk,Annex\nSN4,desk,Annex\n,,\n", "2 rows from annex.csv, 5 in all"),
+      ("SN5,scanner,Annex\n", "1 row from annex.csv in place of 2, 4 in all"),
+      ("SN5,scanner,Annex\n,,\n,,", "1 row from annex.csv, 4 in all, as before"),
+    ] {
+      write_file("annex.csv", "serial,kind,room\n{rows}")
+      expect output("load db item annex.csv --add") == "item: {line}\n"
+    }
+
+    write_file("wide.csv", "serial,kind,room\nSN6,desk,Lab\n,,,,\n")
+    expect run_command("load db item wide.csv --add")
+      == refusal("wide.csv:3: a row has a different number of cells than the header")
+    expect output("chase db") == "round 1: 4 firings, 0 merges\nfinished after 1 round\n"
+    expect output("unknowns db") == """
+      placeholder,table,row,column,origin
+      ?1,equipment,3,serial,empty cell at hq.csv:5
+      ?2,equipment,3,kind,empty cell at hq.csv:5
+      ?3,equipment,3,room,empty cell at hq.csv:5
+      ?4,equipment,4,kind,empty cell at hq.csv:6
+
+      """
+  })
+}
+
+// The last release that read an empty line as a row wrote these, from s.csv with `1,x` and `,`.
+const store_with_empty_line = [
+  (
+    "manifest",
+    "65786368616e67652073746f726520310ab0cc4d1e880000d7020333817bed808ca92add2fea020103583873"
+      + "6f75726365207328612c20622920746172676574207428612c2062292072756c6520723a207328782c207929"
+      + "202d3e207428782c2079298387abfcfaa9fd1b9a56bfb1160201e0624173a1026ae164fa82df30535245732e"
+      + "637376028387abfcfaa9fd1bafa804ec1701",
+  ),
+  ("data-1", "83f812d8c7a9fd6441314178404042020345732e637376"),
+  ("data-2", "c1d39f82af99fdbc410000c1d39f82af99fdbc410100"),
+]
+
+test "an empty line that's already in a store is a row until its file is loaded again"
+    with scenarios {
+  with_tool(() => {
+    for (name, hex) in store_with_empty_line {
+      write_file("db/{name}", codec.from_hex(hex) else panic("hex"))
+    }
+
+    expect output("show db t") == "a,b\n1,x\n?1,?2\n"
+    _ = output("chase db --restart")
+    expect output("show db t") == "a,b\n1,x\n?1,?2\n"
+
+    write_file("s.csv", "a,b\n1,x\n,\n")
+    expect output("load db s s.csv --add")
+      == "s: 1 row from s.csv in place of 2, 1 in all, so the chase will start again\n"
+    _ = output("chase db")
+    expect output("show db t") == "a,b\n1,x\n"
+  })
+}
+
 fn move(from: Path, to: Path) {
   scenarios.main_host().edit_disk(disk => {
     with Fs, Disk, FileInfo, FileControl = edit disk {
