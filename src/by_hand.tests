@@ -10,7 +10,21 @@ type Rows = List<List<Text>>
 // A term is "_" or a cell's text. Without a column, it's a drop.
 data Fix { table: Int, terms: List<Text>, column: Int?, value: Text }
 
-data Sent { name: Text, rows: Rows }
+// A file's rows, and the line that each is on.
+data Sent { name: Text, rows: Rows = [], lines: List<Int> = [] }
+
+// Each of the lines has two cells and a note, and is only a row if one of those has something in
+// it.
+fn Sent.of(name: Str, lines: Rows) -> Sent {
+  var sent = Sent { name }
+  for at, cells in lines {
+    if cells == ["", "", ""] { continue }
+    sent.rows.push(cells[..2])
+    sent.lines.push(at + 2)
+  }
+
+  sent
+}
 
 // Each source's files, and the corrections. Rows and corrections start on line 2 of their file.
 data Files { tables: List<List<Sent>> = [[], []], fixes: List<Fix> = [] }
@@ -18,7 +32,7 @@ data Files { tables: List<List<Sent>> = [[], []], fixes: List<Fix> = [] }
 fn Files.pasted(self, table: Int) -> Rows { @tables[table].flat_map(sent => sent.rows) }
 
 fn Files.places(self, table: Int) -> List<Text> {
-  @tables[table].flat_map(sent => List.filled_by(sent.rows.size, at => "{sent.name}:{at + 2}"))
+  @tables[table].flat_map(sent => sent.lines.map(line => "{sent.name}:{line}"))
 }
 
 // Rewrites each place in a pasted file as the place that its row came from.
@@ -35,8 +49,11 @@ fn Files.unpasted(self, text: Str) -> Text {
 
 fn pick(edit rng: Rng, texts: [Text]) -> Text { texts[rng.below(texts.size)] }
 
-fn random_rows(edit rng: Rng) -> Rows {
-  List.filled_by(rng.below(6), _ => List.filled_by(2, _ => pick(edit rng, ["A", "B", "C", ""])))
+fn random_lines(edit rng: Rng) -> Rows {
+  List.filled_by(rng.below(6), _ => {
+    cells = List.filled_by(2, _ => pick(edit rng, ["A", "B", "C", ""]))
+    cells + [pick(edit rng, ["", "x"])]
+  })
 }
 
 fn random_fix(edit rng: Rng) -> Fix {
@@ -102,16 +119,16 @@ fn Files.trail(self) -> Text {
   text
 }
 
-fn load(store: Str, table: Int, rows: Rows) {
-  write_file("t{table}.csv", "c0,c1\n{rows.map(row => row.join(",")).join("\n")}")
+fn load(store: Str, table: Int, lines: Rows) {
+  write_file("t{table}.csv", "c0,c1,note\n{lines.map(line => line.join(",")).join("\n")}")
   expect run_command("load {store} t{table} t{table}.csv").exit_code == 0
 }
 
 // Sends one of three files, with its columns in either order, and now and then without --add.
 fn Files.send(edit self, edit rng: Rng, table: Int) {
-  sent = Sent { name: "{pick(edit rng, ["a", "b", "c"])}{table}.csv", rows: random_rows(edit rng) }
-  var lines: Rows = [["c0", "c1"]]
-  lines.extend(sent.rows)
+  var lines = random_lines(edit rng)
+  sent = Sent.of("{pick(edit rng, ["a", "b", "c"])}{table}.csv", lines)
+  lines.insert(0, ["c0", "c1", "note"])
   if rng.below(2) == 0 { lines = lines.map(line => line.reversed()) }
   write_file(sent.name, lines.map(line => line.join(",")).join("\n"))
 
@@ -182,8 +199,9 @@ fn random_history(edit rng: Rng, adds: Bool) -> Files {
     match step {
       0 | 1 if adds => files.send(edit rng, step)
       0 | 1 => {
-        files.tables[step] = [Sent { name: "t{step}.csv", rows: random_rows(edit rng) }]
-        load("db", step, files.pasted(step))
+        lines = random_lines(edit rng)
+        files.tables[step] = [Sent.of("t{step}.csv", lines)]
+        load("db", step, lines)
       }
       2 => {
         files.fixes = List.filled_by(rng.below(7), _ => random_fix(edit rng))
@@ -206,7 +224,8 @@ fn compare_with_edited(files: Files) {
       return
     }
 
-    load("hand", table, rows)
+    // A row that corrections have emptied is still a row, so each gets a note.
+    load("hand", table, rows.map(row => if row.is_empty() { [] } else { row + ["x"] }))
   }
 
   wanted = run_command("chase hand")

@@ -141,7 +141,9 @@ pub fn Problem.source_files(self) -> List<Text> {
       .map(
         fact => fact.cells.map(cell => if is_placeholder(cell) { "" } else { copy cell }).join(",")
       )
-    "c0,c1\n{rows.join("\n")}"
+
+    // The note keeps a row of nothing but unknowns from being an empty line.
+    "c0,c1,note\n{rows.map(row => "{row},x").join("\n")}"
   })
 }
 

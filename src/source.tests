@@ -59,3 +59,31 @@ test "each row of a source keeps its own file and line" (gaps_by_file: List<List
   expect source.cells == places and source.lines.map(line => place(source.files, line)) == places
   expect source.files.map(file => file.name) == files.map(file => file.file)
 }
+
+table Cell | written: Str | text: Str {
+  empty    | ""           | ""
+  quoted   | `""`         | ""
+  space    | " "          | " "
+  quote    | `""""`       | `"`
+  word     | "x"          | "x"
+}
+
+test "a line is a row just when something is in one of its cells, declared or not" {
+  width = each(1..=3)
+  cells = List.filled_by(width, _ => each(Cell.all))
+  header = ["a", "b", "c"][..width].join(",")
+  filled = List.filled(width, "x").join(",")
+  lines: List<Text> = [header, cells.map(cell => cell.written).join(","), filled]
+  expect read_csv("f", lines.join(each("\n", "\r\n")), ["a"])
+    == if cells.all(cell => cell.text == "") {
+      SourceFile { file: "f", lines: [3], cells: ["x"] }
+    } else {
+      SourceFile { file: "f", lines: [2, 3], cells: [cells[0].text, "x"] }
+    }
+}
+
+test "empty cells still have to be as many as the header's, and can't come before it" {
+  expect mistake("a,b\n{each(",,", `""`)}")
+    == "2: a row has a different number of cells than the header"
+  expect mistake(",\na,b") == "1: there's no column called a"
+}
