@@ -18,17 +18,18 @@ None.
    hold of those corrected rows.
 10. No loaded cell is corrected, and no row dropped, without its line in the trail.
 11. A store without corrections, even one made before there were any, answers as it did then, and as
-    fast, except that `--add` now says what it replaced.
+    fast, except that `--add` now says what it replaced, and a line of empty cells is no longer loaded.
 12. A source with several files gives just the finished tables that one file with all of their rows,
     in that order, would.
 13. A store in which `--add` was never used, even one made before there was an `--add`, answers as it
-    did then, and as fast.
+    did then, and as fast, except that a line of empty cells is no longer loaded.
 14. No command changes any store but the one that it opened, or mixes two stores in its answer.
 
 ## Other rules
 - Values are compared exactly, as text: spaces, case and leading zeros count.
 - A CSV file is UTF-8 with commas. Undeclared columns are ignored, and a blank line is no row, even in
-  a file of one column.
+  a file of one column. README.md has the rule for a line of empty cells. Above the header, such a line
+  is taken for the header.
 - An empty source cell is an unknown of its own. It joins with no other empty cell, and a key can fill
   it in. A cell of spaces is a known text.
 - Cycles are judged by column, not by table: a rule set is refused if a value that goes into making a
@@ -51,7 +52,7 @@ None.
 - Of several cells that sets disagree on, only the first is named, by source and row. `correct`, `load`,
   `status` and `corrections` work all the same.
 - A corrected row keeps its line, so a cell that a `set` emptied is listed as an empty cell at that line.
-  A row whose only cell is emptied is still a row.
+  A row whose cells are all emptied is still a row, so for rule 9 it isn't an empty line.
 - A store's mapping can't be changed. To try another, make a new store.
 - A chase stops after the first round that has a conflict, and doesn't save that round. It reports the
   conflicts among all the rows made so far, on every key, by table and row. Each value is set against

@@ -25,6 +25,11 @@ The last command prints this. `?1` and `?2` are placeholders.
     SN3,monitor,Bo,Lab 2
     SN4,laptop,Cy,?2
 
+Below a CSV file's header, a line whose cells are all empty, such as `,,` or `"","",""`, is no row, like
+a blank line. It still needs the right number of cells. Anything in any cell makes a row, even a space,
+or a note in a column that the mapping doesn't declare. If an earlier release loaded such lines, they
+stay in the store as rows until you load their file again.
+
 ## A source in several files
 
 North's annex sends a file of its own, with the columns in another order. `--add` keeps the rows that

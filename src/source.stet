@@ -72,6 +72,9 @@ fn read_rows(file: Str, text: Str, columns: [Text]) -> SourceFile {
       fail csv.ParseError { line: reader.line, kind: :wrong_cell_count }
     }
 
+    // A spreadsheet writes an empty line as commas.
+    if reader.row.all(cell => cell == "") { continue }
+
     source.lines.push(reader.line)
     for position in positions { source.cells.push(reader.row[position]) }
   }
