@@ -152,15 +152,23 @@ or without keys:
   items took 3 to 4 seconds.
 - A chain of placeholders hangs on a value that few rows share, such as a serial:
   `item(i, s) -> exists r, b: building(b, s), room(r, b), equipment(i, r)`. A million took 6 to 10.
+  The table below has one exception.
+- Many rows ask for the same linked rows: `item(_, s) -> exists p: staff(p, s), warden(p)`. A million
+  items and half a million staff took about 3.
 
 Otherwise a rule's time grows with the matches that its join goes through, not counting rows that
-are repeated or differ only under a `_`. These can be as slow as quadratic:
+are repeated or differ only under a `_`. So the example's `models` can be read from a whole inventory: a
+million items took 4 to 6 seconds.
+
+These can be as slow as quadratic:
 
 | Slow | What to do |
 |-|-|
 | Tables joined in a ring: `item(i, s), staff(p, s), owns(p, i)` | Write first the two that have the fewest matches together, here `item` and `owns`, or join those in a rule of their own. |
 | Values taken from both ends of a chain that has many rows in the middle: `item(i, s), staff(p, s), skill(p, k) -> served(i, k)` | Join the far end in a rule of its own: `staff(p, s), skill(p, k) -> offers(s, k)`. |
 | A chain of placeholders between two values that many rows share, such as each of 300 kinds at each of 300 sites. This is a ring across the arrow. | Put the serial in the chain too, or give both ends a key if the design allows it. |
+| A chain from a serial that goes on through a value that many rows share, and is missing for many items: `item(i, _) -> exists s, p: at(i, s), staff(p, s), warden(p)` | Give the first table a key, here `at` on the serial. |
+| A joined table with many empty cells in a column that's used after the arrow, such as `models` with no kind on many lines. Each is an unknown of its own, so those rows aren't repeats. | Fill them in or drop them, by a correction. |
 | A rule whose tables keep growing for many rounds, as a recursive rule's do. Each round goes through all the rows that its new ones join. | Give that rule only the small tables, as in `staff(p, s), active(p) -> staffed(s)`, and join the items to `staffed`. |
 
 A changed mapping needs a new store, and any new target is exported with the rest.
@@ -189,6 +197,9 @@ The exit code is 1 for conflicts, 2 for a refused command, mapping or CSV, and 3
 can't be read or written, a damaged store, or tables that fail the audit (see below). The chase works
 in memory: two inventories of a million rows each took about 5 seconds and 1.2 GB.
 
+A command keeps to the store that it opened, even if that's moved meanwhile, or a link to it is pointed
+at another. If the store is removed while the command still needs it, it stops with exit 3 and says so.
+
 If a store's file is damaged or missing, the message names it and says what to do: load that source
 again, or just one of its several files with `--add`, run `correct` again, run `chase --restart` for
 the checkpoints, or for the manifest, make a new store in an empty folder. Several damaged files are
@@ -211,7 +222,7 @@ audit runs each rule's join once, so long joins make those commands slower too.
 | Proved | Only tested |
 |-|-|
 | The chase starts from just the source's cells, with a placeholder for each empty one. It never equates two different known values, or changes one. | That each empty cell has a placeholder of its own. |
-| In a source's list of files, an added file takes the place of the one with its name, or else goes last. The others keep their places. When two files' rows are put together, the second's follow the first's, with none lost or changed. | That the chase gets every listed file, in order, so that the tables are those that one file would give. Finding a file's name in a store from before `--add`. The counts, and the file and line that a row is named by. |
+| In a source's list of files, an added file takes the place of the one with its name, or else goes last. The others keep their places. When two files' rows are put together, the second's follow the first's, with none lost or changed. | That the chase gets every listed file, in order, so that the tables are those that one file would give. Finding a file's name in a store from before `--add`. The counts, including that after `in place of`, and the file and line that a row is named by. |
 | Correcting a source gives just the rows that editing it by hand would, as src/editing.stet defines that, each on its old line. It's refused just when two `set`s give one cell different values. | That the chase is given the corrected rows. The worksheet, and `corrected by`. |
 | The trail misses no row that a correction matches in a source that it's given. | That it's given every source, and lists no other rows. How it's printed, its order, and the count of unused corrections. |
 | A table's CSV has its header and the chase's rows, with none lost or added. A known value comes out as its text, with one more `?` if it looks like a placeholder. Two cells are equal just when their values are. | That no row is repeated, and the list of unknowns. |
@@ -225,7 +236,10 @@ audit runs each rule's join once, so long joins make those commands slower too.
 has to follow from a rule or a key, and the manifest has to match its checksum.
 
 **Also only tested:** that the tables say no more than the rules and keys imply, that each conflict is
-reported once, with rows that are enough to cause it, and that a store leaves other files alone.
+reported once, with rows that are enough to cause it, that a store leaves other files alone, and that a
+command keeps to one store. For that, each is paused before each of its file operations while another
+store takes the name. Files that are copied into a store's own folder during a command are noticed
+before its next change, but not in the middle of one.
 
 The chase's written tables and the audit's verdicts are compared with a plain model on thousands of
 random mappings, and 200 of those go through the real commands. For longer rules, each round's steps

@@ -1,5 +1,7 @@
 # Reviews
 
+The three bugs below have since been fixed, and so have the first review's points 1 and 5.
+
 ## 2027-01-08, at 5476a6d
 One bug, of speed. No wrong table, panic or lost data was seen, apart from the cases for the owner below.
 
