@@ -1,3 +1,4 @@
+import file_details
 import system { FakeDisk }
 import ./instance { Firing }
 
@@ -16,14 +17,19 @@ fn fill() {
   store.finish()
 }
 
-fn contents() -> (Source?, List<Step>) {
-  store = open("db", :reading)
+fn steps_of(store: Store) -> List<Step> {
   var steps = List<Step>()
   store.replay(each => {
     steps.push(each)
     true
   })
 
+  steps
+}
+
+fn contents() -> (Source?, List<Step>) {
+  store = open("db", :reading)
+  steps = steps_of(store)
   (store.source("s"), steps)
 }
 
@@ -151,4 +157,29 @@ test "a store whose files are replaced by another's neither reads nor changes th
   }
 
   expect Fs.files == before and problem == "replaced"
+}
+
+// As `cp -al` makes, and some backups.
+test "a store and a copy that's made of hard links to its files never change each other" (
+  turns: List<(Bool, Bool)>,
+) {
+  fill()
+  io.make_folders("copy")
+  for name in io.list_names("db") { file_details.make_hard_link("db/{name}", "copy/{name}") }
+
+  for number, (is_copy, adds_round) in turns.first_items(6) {
+    (own, other): (Path, Path) = if is_copy { ("copy", "db") } else { ("db", "copy") }
+    before = io.list_names(other).map(name => io.read("{other}/{name}"))
+    var store = open(own, :writing)
+    if adds_round {
+      steps = steps_of(store) + [step(10 + number)]
+      store.add_round([step(10 + number)])
+      expect steps_of(store) == steps
+    } else {
+      _ = store.put_source("s", rows("{number}"))
+    }
+
+    expect io.list_names(other).map(name => io.read("{other}/{name}")) == before
+    expect io.list_names(own).size == if store.round_count() > 0 { 3 } else { 2 }
+  }
 }
