@@ -68,7 +68,7 @@ None.
 - In the list of unknowns, rows are numbered as in a spreadsheet, with the header as row 1.
 - A store's files are `manifest`, and `data-1`, `data-2` and so on, up to the next number that it will
   use. Anything else in its folder is left alone. A store can be reached through a link, but
-  one of its files can't be a symbolic link.
+  one of its files can't be a symbolic link. A copy that's made of hard links is a store of its own.
 - A command keeps to the folder that it opened, even if that's moved, or a link to it is pointed
   elsewhere. If the store is removed, or its files are replaced, it stops with exit 3 when it next
   needs one of them. An export goes wherever `--to` leads at the time that it's written.

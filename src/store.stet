@@ -6,6 +6,7 @@
 // be mistaken for a crash.
 import bytes { Bytes }
 import crc
+import file_details
 import file_trees
 import io
 import ./correction { Corrections }
@@ -361,15 +362,23 @@ pub fn Store.replay(self, apply: fn(Step) -> Bool) {
 pub fn Store.add_round(edit self, steps: [Step]) {
   claim before save_manifest(_, _) { Store.append returned _ }
 
-  var encoded = List<u8>()
-  for step in steps { bytes.encode_to(step, edit encoded) }
+  // Checkpoints that a hard link shares with another store are moved to a file of this one's own.
+  var manifest = @manifest, encoded = List<u8>(), is_moved = false
+  if @manifest.rounds is some(earlier) and @has_other_names(earlier) {
+    (encoded, manifest.rounds, is_moved) = (@read(earlier, :checkpoints), none, true)
+  }
 
-  var manifest = @manifest
+  for step in steps { bytes.encode_to(step, edit encoded) }
   extent = manifest.rounds else manifest.new_extent()
   manifest.rounds = @append(extent, encoded)
   manifest.round_count += 1
   manifest.is_finished = false
   @commit(manifest)
+  if is_moved { @remove_unused() }
+}
+
+fn Store.has_other_names(self, extent: Extent) -> Bool {
+  file_details.metadata_in(@folder, extent.name()) is some(file) and file.links > 1
 }
 
 pub fn Store.finish(edit self) {
