@@ -13,23 +13,17 @@ None.
 7. A damaged store is reported, and never read as if it were whole.
 8. While the manifest is whole, doing what each damage message says, and then chasing, gives the
    tables that an undamaged store would.
-9. Whatever the order of loads, corrections and crashes, the finished tables are just those that the
-   current source files would give if edited by hand as the current corrections say. Rules 1 to 8
-   hold of those corrected rows.
+9. Whatever the order of loads, corrections and crashes, the finished tables are just those that each
+   source's current files would give if they were pasted together, in order, and edited by hand as the
+   current corrections say. Rules 1 to 8 hold of those corrected rows.
 10. No loaded cell is corrected, and no row dropped, without its line in the trail.
-11. A store without corrections, even one made before there were any, answers as it did then, and as
-    fast, except that `--add` now says what it replaced, and a line of empty cells is no longer loaded.
-12. A source with several files gives just the finished tables that one file with all of their rows,
-    in that order, would.
-13. A store in which `--add` was never used, even one made before there was an `--add`, answers as it
-    did then, and as fast, except that a line of empty cells is no longer loaded.
-14. No command changes any store but the one that it opened, or mixes two stores in its answer.
+11. A store that an earlier release made still opens, and its chase resumes from its checkpoints.
+12. No command changes any store but the one that it opened, or mixes two stores in its answer.
 
 ## Other rules
 - Values are compared exactly, as text: spaces, case and leading zeros count.
 - A CSV file is UTF-8 with commas. Undeclared columns are ignored, and a blank line is no row, even in
-  a file of one column. README.md has the rule for a line of empty cells. Above the header, such a line
-  is taken for the header.
+  a file of one column. Above the header, a line of empty cells is taken for the header.
 - An empty source cell is an unknown of its own. It joins with no other empty cell, and a key can fill
   it in. A cell of spaces is a known text.
 - Cycles are judged by column, not by table: a rule set is refused if a value that goes into making a
@@ -37,10 +31,11 @@ None.
 - The planner may look at the data, but needn't. No plan changes the tables, labels, unknowns, rounds
   or conflict reports.
 - A quote inside a mapping's quoted text is doubled, and a quoted text can't be empty.
-- Every source has to be loaded before a chase. A file with only a header will do.
+- Every source has to be loaded before a chase. A file with only a header will do. `conflicts` refuses
+  whatever `chase` would refuse before its first round.
 - The same rows or corrections under another file name, or on other lines, count as changed, since
-  messages name both. So does a new reason. Clearing the corrections of a store that has none is no change.
-- Adding a file with only a header is a change too, and so is a `load` that leaves one out.
+  messages name both. So does a new reason, adding a file with only a header, or a `load` that leaves
+  one out. Clearing the corrections of a store that has none is no change.
 - `in place of` gives the rows that the file had as loaded, before any corrections, even if it's damaged.
 - Wherever a row is named, it's by its own file and its line in that file.
 - A pattern can't have a variable, so a text that has lost its quotes is refused and doesn't match every row.
@@ -53,7 +48,6 @@ None.
   `status` and `corrections` work all the same.
 - A corrected row keeps its line, so a cell that a `set` emptied is listed as an empty cell at that line.
   A row whose cells are all emptied is still a row, so for rule 9 it isn't an empty line.
-- A store's mapping can't be changed. To try another, make a new store.
 - A chase stops after the first round that has a conflict, and doesn't save that round. It reports the
   conflicts among all the rows made so far, on every key, by table and row. Each value is set against
   the first known one for its key. Mending those may bring out more.
@@ -63,8 +57,8 @@ None.
   the rule, or the table whose key is broken.
 - Once a key fills in an empty source cell, rules see that value in the source row too.
 - Placeholders are numbered from `?1` as they appear in the target tables, so a new load may renumber them.
-- A known value that's one or more `?` and then digits is written with one more `?` in a table, and as
-  it is in the worksheet and the trail, which have no labels.
+- A known value looks like a placeholder if it's one or more `?` and then digits. It gets no extra `?`
+  in the worksheet or the trail, which have no labels.
 - In the list of unknowns, rows are numbered as in a spreadsheet, with the header as row 1.
 - A store's files are `manifest`, and `data-1`, `data-2` and so on, up to the next number that it will
   use. Anything else in its folder is left alone. A store can be reached through a link, but
@@ -80,4 +74,3 @@ None.
 - `load --add` also checks the files that the source keeps, and changes nothing if one is damaged,
   unless it's replacing a damaged one itself. It can't mend a file that was loaded before there was an
   `--add`, while that's the source's only one. A plain `load` does.
-- `conflicts` refuses whatever `chase` would refuse before its first round, such as a source that isn't loaded.
