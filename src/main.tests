@@ -2,44 +2,20 @@
 import codec
 import csv
 import file_details
+import sim
 import server/scenarios {
   CommandResult, check_all_or_nothing, check_concurrent, read_file, read_file_bytes, run_command,
   write_file,
 }
-import sim
 import ./instance { Firing, Step }
 import ./model { Problem, says_no_more }
 import ./source { SourceFile }
-
-const example = embed "../example/"
-
-fn with_tool(scene: fn()) {
-  scenarios.run(main, autostart: false, () => {
-    for (name, contents) in example { write_file(name, contents) }
-    scene()
-  })
+import ./end_to_end/stores {
+  chase_corrected_february, chase_two_sites, corrected_equipment, example_equipment,
+  example_locations, example_unknowns, february_fixes, fixes_header, items_map, load_example,
+  load_january, trail_header, two_sites, worksheet_header,
 }
-
-// Returns what a command prints, which has to succeed.
-fn output(command: Str) -> Text {
-  ran = run_command(command)
-  expect ran.stderr == "" and ran.exit_code == 0
-  ran.stdout
-}
-
-fn load_example() {
-  _ = output("init db inventory.map")
-  for table in ["north", "south", "models"] { _ = output("load db {table} {table}.csv") }
-}
-
-fn refusal(message: Str) -> CommandResult {
-  CommandResult { exit_code: 2, stderr: "exchange: {message}\n" }
-}
-
-fn damage_report(file: Str, remedy: Str) -> CommandResult {
-  stderr = "exchange: the store's file {file} is damaged, so {remedy}\n"
-  CommandResult { exit_code: 3, stderr }
-}
+import ./end_to_end/tool { Damage, csv_output, damage, damage_report, output, refusal, with_tool }
 
 test "check says where a mapping's mistake is" with scenarios {
   with_tool(() => {
@@ -205,20 +181,6 @@ test "a damaged source and damaged checkpoints each say how to mend them" with s
   })
 }
 
-type Damage = changed | cut_short | lost
-
-fn damage(path: Str, kind: Damage) {
-  var contents = read_file_bytes(path) else panic("the store has this file")
-  match kind {
-    :changed => {
-      contents[contents.size - 1] ^= 1
-      write_file(path, contents)
-    }
-    :cut_short => write_file(path, contents[..contents.size - 1])
-    :lost => scenarios.main_host().edit_disk(disk => { _ = disk.files.swap_remove(path) })
-  }
-}
-
 test "any damage to any file is reported by each command that speaks for the whole store"
     with scenarios {
   with_tool(() => {
@@ -284,8 +246,9 @@ test "whichever data files are damaged, doing as told and chasing gives the same
     var remedies = Set<Text>()
     run_with_remedies(each("status db", "chase db"), edit remedies)
     _ = output("chase db")
-    expect output("show db equipment") == equipment and output("show db location") == locations
-    expect output("unknowns db") == unknowns
+    expect output("show db equipment") == example_equipment
+      and output("show db location") == example_locations
+    expect output("unknowns db") == example_unknowns
   })
 }
 
@@ -298,37 +261,18 @@ test "whatever fails, a round is checkpointed whole or not at all" with scenario
   })
 }
 
-const equipment = """
-  serial,kind,owner,location
-  SN1,laptop,Ada,Lab 2
-  SN2,printer,?1,Lobby
-  SN3,monitor,Bo,Lab 2
-  SN4,laptop,Cy,?2
-
-  """
-
-const locations = "name,site\nLab 2,North\nLobby,North\n?2,?3\n"
-
-const unknowns = """
-  placeholder,table,row,column,origin
-  ?1,equipment,3,owner,rule from_north
-  ?2,equipment,5,location,rule from_south
-  ?2,location,4,name,rule from_south
-  ?3,location,4,site,rule located
-
-  """
-
 test "the example's tables and unknowns are printed and exported" with scenarios {
   with_tool(() => {
     load_example()
     _ = output("chase db")
-    expect output("show db equipment") == equipment and output("unknowns db") == unknowns
+    expect output("show db equipment") == example_equipment
+      and output("unknowns db") == example_unknowns
     expect run_command("show db north") == refusal("the mapping has no target called north")
 
     expect output("export db --to out") == "equipment: 4 rows\nlocation: 3 rows\n3 unknowns\n"
-    expect read_file("out/tables/equipment.csv") == equipment
-    expect read_file("out/tables/location.csv") == locations
-    expect read_file("out/unknowns.csv") == unknowns
+    expect read_file("out/tables/equipment.csv") == example_equipment
+    expect read_file("out/tables/location.csv") == example_locations
+    expect read_file("out/unknowns.csv") == example_unknowns
     expect run_command("export db --to out") == refusal("the folder to export to already exists")
   })
 }
@@ -575,21 +519,6 @@ test "each command refuses a stray byte anywhere in its input, and says where" (
   })
 }
 
-const items_map = """
-  source north(serial, kind, room)
-  target equipment(serial, kind, room) key(serial)
-  rule copy: north(s, k, r) -> equipment(s, k, r)
-  """
-
-const worksheet_header = "conflict,problem,place,row,action,column,value,reason\n"
-
-fn load_january() {
-  write_file("items.map", items_map)
-  write_file("jan.csv", "serial,kind,room\nSN1,tablet,Lab 2\nSN1,laptop,\nSN2,Printr,Lobby\n")
-  expect output("init db items.map") == ""
-  expect output("load db north jan.csv") == "north: 3 rows\n"
-}
-
 test "the worksheet has a pattern for each row of a conflict" with scenarios {
   with_tool(() => {
     load_january()
@@ -613,10 +542,6 @@ test "without conflicts the worksheet is only a header, and nothing is saved" wi
     expect output("conflicts db") == worksheet_header
     expect ["manifest", "data-4"].map(name => read_file_bytes("db/{name}")) == before
   })
-}
-
-fn csv_output(command: Str) -> List<List<Text>> {
-  csv.rows(output(command), ',') catch e { panic("{command} writes CSV: {e}") }
 }
 
 // Expects the worksheet to have the conflicts and rows that a chase then reports, in their order.
@@ -674,48 +599,6 @@ test "a conflict that's several rounds away is found, and those rounds aren't sa
   })
 }
 
-const fixes_header = "row,action,column,value,reason\n"
-
-const fixes = [
-  "conflict,row,action,column,value,reason",
-  `1,"north(""SN1"", ""tablet"", ""Lab 2"")",set,kind,laptop,"Seen on the desk, by Ada"`,
-  `1,"north(""SN1"", ""laptop"", """")",,,,`,
-  `,"north(_, ""Printr"", _)",set,kind,printer,Misspelled`,
-  `,"north(_, _, ""Attic"")",drop,,,Scrapped`,
-  `,"north(_, _, ""n/a"")",set,room,,Not a room`,
-  `,"north(_, ""printer"", _)",set,room,Print room,Moved`,
-  `,"north(_, """", _)",set,kind,monitor,Only monitors have no kind`,
-].join("\n")
-
-const february = """
-  serial,kind,room
-  SN2,Printr,Lobby
-  SN3,Printr,Attic
-  SN1,laptop,
-  SN1,tablet,Lab 2
-  SN4,Printr,n/a
-  SN5,,Lab 2
-  """
-
-const corrected_equipment = """
-  serial,kind,room
-  SN2,printer,Lobby
-  SN1,laptop,Lab 2
-  SN4,printer,?1
-  SN5,monitor,Lab 2
-
-  """
-
-// Leaves the corrections in data-2, the rows in data-3 and the checkpoints in data-4.
-fn chase_corrected_february() {
-  load_january()
-  write_file("fixes.csv", fixes)
-  write_file("feb.csv", february)
-  expect output("correct db fixes.csv") == "6 corrections\n"
-  expect output("load db north feb.csv") == "north: 6 rows\n"
-  expect output("chase db") == "round 1: 5 firings, 1 merge\nfinished after 1 round\n"
-}
-
 test "corrections settle a conflict, and outlast a reload" with scenarios {
   with_tool(() => {
     chase_corrected_february()
@@ -729,14 +612,14 @@ test "the same corrections or a bad file change nothing, and others start the ch
   with_tool(() => {
     chase_corrected_february()
     expect output("correct db fixes.csv") == "6 corrections, as before\n"
-    write_file("bad.csv", "{fixes}\n,\"north(_, _, _)\",drop,,,")
+    write_file("bad.csv", "{february_fixes}\n,\"north(_, _, _)\",drop,,,")
     expect run_command("correct db bad.csv") == refusal("bad.csv:9: a correction needs a reason")
     expect output("show db equipment") == corrected_equipment
 
     (name, text) = each(
-      ("renamed.csv", fixes),
-      ("fixes.csv", "\n{fixes}"),
-      ("fixes.csv", fixes.replace("Moved", "Gone")),
+      ("renamed.csv", february_fixes),
+      ("fixes.csv", "\n{february_fixes}"),
+      ("fixes.csv", february_fixes.replace("Moved", "Gone")),
     )
     write_file(name, text)
     expect output("correct db {name}") == "6 corrections, so the chase will start again\n"
@@ -761,7 +644,10 @@ test "a file without corrections clears them, and changes no store that has none
 test "two sets that differ on a cell stop the chase, until either file changes" with scenarios {
   with_tool(() => {
     load_january()
-    write_file("fixes.csv", "{fixes}\n" + `,"north(""SN2"", _, _)",set,kind,copier,It copies`)
+    write_file(
+      "fixes.csv",
+      "{february_fixes}\n" + `,"north(""SN2"", _, _)",set,kind,copier,It copies`,
+    )
     expect output("correct db fixes.csv") == "7 corrections\n"
     for command in ["chase db", "conflicts db"] {
       expect run_command(command)
@@ -800,8 +686,6 @@ test "damaged corrections are reported, and correcting again mends or clears the
     }
   })
 }
-
-const trail_header = "correction,place,action,column,old,new,reason\n"
 
 const february_trail = trail_header + """
   fixes.csv:2,feb.csv:5,set,kind,tablet,laptop,"Seen on the desk, by Ada"
@@ -1004,19 +888,6 @@ test "a store from when a source had one file answers as it did" with scenarios 
   })
 }
 
-// Leaves hq.csv's rows in data-1, annex.csv's in data-2 and the checkpoints in data-3.
-fn chase_two_sites() {
-  write_file("sites.map", items_map)
-  write_file("hq.csv", "serial,kind,room\nSN1,laptop,Lab 2\nSN2,printer,\n")
-  write_file("annex.csv", "room,note,serial,kind\nLobby,moved here,SN2,printer\n,,SN3,monitor\n")
-  expect output("init db sites.map") == ""
-  expect output("load db north hq.csv") == "north: 2 rows\n"
-  expect output("load db north annex.csv --add") == "north: 2 rows from annex.csv, 4 in all\n"
-  expect output("chase db") == "round 1: 4 firings, 1 merge\nfinished after 1 round\n"
-}
-
-const two_sites = "serial,kind,room\nSN1,laptop,Lab 2\nSN2,printer,Lobby\nSN3,monitor,?1\n"
-
 test "an added file's rows come last, and a file that's sent again keeps its place" with scenarios {
   with_tool(() => {
     chase_two_sites()
@@ -1204,7 +1075,7 @@ test "--add mends a source's only file, but adds nothing beside it" with scenari
     expect output("load db north north.csv --add")
       == "north: 3 rows from north.csv in place of 3, 3 in all\n"
     _ = output("chase db")
-    expect output("show db equipment") == equipment
+    expect output("show db equipment") == example_equipment
   })
 }
 
@@ -1331,11 +1202,7 @@ fn point_current_at(name: Path) {
 
 test "a chase leaves alone the store that its link is then pointed at" with scenarios {
   with_tool(() => {
-    for name in ["jan", "feb"] {
-      _ = output("init {name} inventory.map")
-      for table in ["north", "south", "models"] { _ = output("load {name} {table} {table}.csv") }
-    }
-
+    for name in ["jan", "feb"] { load_example(name) }
     for command in ["load feb north north-feb.csv", "correct feb fixes.csv", "chase feb"] {
       _ = output(command)
     }
@@ -1350,7 +1217,7 @@ test "a chase leaves alone the store that its link is then pointed at" with scen
     )
 
     expect ["status feb", "corrections feb"].map(command => output(command)) == before
-    expect chased.exit_code == 0 and output("show jan equipment") == equipment
+    expect chased.exit_code == 0 and output("show jan equipment") == example_equipment
   })
 }
 
@@ -1476,17 +1343,8 @@ test "whenever another store takes its name, a command keeps to one store or say
     mapping = read_file("inventory.map") else panic("the example has this file")
     write_file("leeds.map", mapping.replace(`"North"`, `"Leeds"`))
     load_example()
-    for step in [
-      "chase db",
-      "init new leeds.map",
-      "load new north north-feb.csv",
-      "load new south south.csv",
-      "load new models models.csv",
-      "correct new fixes.csv",
-      "chase new",
-    ] {
-      _ = output(step)
-    }
+    load_example("new", mapping: "leeds.map", north: "north-feb.csv")
+    for step in ["chase db", "correct new fixes.csv", "chase new"] { _ = output(step) }
 
     stores = [snapshot("db"), snapshot("new")]
     effects = stores.map(files => undisturbed(command, files))
