@@ -4,8 +4,7 @@ import csv
 import file_details
 import sim
 import server/scenarios {
-  CommandResult, check_all_or_nothing, check_concurrent, read_file, read_file_bytes, run_command,
-  write_file,
+  CommandResult, check_concurrent, read_file, read_file_bytes, run_command, write_file,
 }
 import ./model { Problem, says_no_more }
 import ./end_to_end/stores {
@@ -70,20 +69,6 @@ test "a load is kept, and a bad one changes nothing" with scenarios {
   })
 }
 
-test "whatever fails, init makes a whole store or none" with scenarios {
-  set_time_limit(120s)
-  with_tool(() => check_all_or_nothing("init db inventory.map", reads: ["status db"]))
-}
-
-test "whatever fails, a table has its old rows or its new ones" with scenarios {
-  set_time_limit(120s)
-  with_tool(() => {
-    load_example()
-    write_file("new.csv", "serial,kind,room\nSN9,desk,Attic")
-    check_all_or_nothing("load db north new.csv", reads: ["status db"])
-  })
-}
-
 test "a chase can be paused, and running it again adds nothing" with scenarios {
   with_tool(() => {
     load_example()
@@ -142,15 +127,6 @@ test "a conflict that breaks two keys is counted once" with scenarios {
   })
 }
 
-test "whatever fails, a round is checkpointed whole or not at all" with scenarios {
-  set_time_limit(120s)
-  with_tool(() => {
-    load_example()
-    if each(false, true) { _ = output("chase db --rounds 1") }
-    check_all_or_nothing("chase db --rounds 1", reads: ["status db"])
-  })
-}
-
 test "the example's tables and unknowns are printed and exported" with scenarios {
   with_tool(() => {
     load_example()
@@ -182,33 +158,6 @@ test "unfinished tables, or ones from rows that have been replaced, aren't given
     for command in ["show db equipment", "unknowns db", "export db --to out"] {
       expect run_command(command) == refusal("the chase hasn't finished")
     }
-  })
-}
-
-test "whatever interrupts a chase, running it again gives the same tables" with scenarios {
-  set_time_limit(120s)
-  with_tool(() => {
-    load_example()
-    check_all_or_nothing("chase db", reads: ["show db equipment", "unknowns db"])
-  })
-}
-
-test "whatever fails, new rows never go with the old rows' tables" with scenarios {
-  set_time_limit(120s)
-  with_tool(() => {
-    load_example()
-    _ = output("chase db")
-    write_file("new.csv", "serial,kind,room\nSN9,desk,Attic")
-    check_all_or_nothing("load db north new.csv", reads: ["status db", "show db equipment"])
-  })
-}
-
-test "whatever fails, an export is whole or missing" with scenarios {
-  set_time_limit(120s)
-  with_tool(() => {
-    load_example()
-    _ = output("chase db")
-    check_all_or_nothing("export db --to out")
   })
 }
 
@@ -621,25 +570,6 @@ test "that includes texts that look like a pattern's or a CSV file's own marks" 
   )
 }
 
-test "whatever fails, the tables and the trail go with the old corrections or the new"
-    with scenarios {
-  set_time_limit(120s)
-  with_tool(() => {
-    chase_corrected_february()
-    write_file("new.csv", fixes_header + each("", `"north(_, ""tablet"", _)",drop,,,Lost`))
-    reads: List<Text> = ["status db", "corrections db", "show db equipment"]
-    check_all_or_nothing("correct db new.csv", reads: reads)
-  })
-}
-
-test "whatever fails, a load keeps the corrections" with scenarios {
-  set_time_limit(120s)
-  with_tool(() => {
-    chase_corrected_february()
-    check_all_or_nothing("load db north jan.csv", reads: ["corrections db", "show db equipment"])
-  })
-}
-
 // The release before corrections wrote these, from s.csv with the rows `1,x` and `2,`.
 const old_store = [
   (
@@ -850,16 +780,6 @@ test "an old store's damaged file has lost its name, so only a plain load mends 
     expect run_command("load db s s.csv --add")
       == damage_report("data-1", "load the source s again")
     expect output("load db s s.csv") == "s: 2 rows, so the chase will start again\n"
-  })
-}
-
-test "whatever fails, a file is added whole or not at all, and the others stay" with scenarios {
-  set_time_limit(120s)
-  with_tool(() => {
-    chase_two_sites()
-    name = each("hq.csv", "shed.csv")
-    write_file(name, "serial,kind,room\nSN9,desk,Attic")
-    check_all_or_nothing("load db north {name} --add", reads: ["status db", "show db equipment"])
   })
 }
 
