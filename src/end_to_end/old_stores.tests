@@ -1,6 +1,5 @@
-// Stores that earlier releases wrote still open. Each has this mapping:
-//
-//     source s(a, b) target t(a, b) rule r: s(x, y) -> t(x, y)
+// Stores that earlier releases wrote still open and resume. Each has the mapping
+// `source s(a, b) target t(a, b) rule r: s(x, y) -> t(x, y)`, and one has a second rule.
 import codec
 import server/scenarios { run_command, write_file }
 import ./stores { fixes_header }
@@ -35,6 +34,28 @@ test "a store from before corrections answers as it did, and can be corrected" w
     expect output("correct db fixes.csv") == "1 correction, so the chase will start again\n"
     _ = output("chase db")
     expect output("show db t") == "a,b\n1,x\n2,y\n"
+  })
+}
+
+// The same release wrote these, from the same s.csv, and was paused before the round that runs
+// `rule next: t(x, _) -> u(x, _)`.
+const paused_store = [
+  (
+    "manifest",
+    "65786368616e67652073746f726520310ac4ef098486d7020333817bed808ca92fea01035865736f75726365"
+      + "207328612c20622920746172676574207428612c20622920746172676574207528612c2062292072756c6520"
+      + "723a207328782c207929202d3e207428782c2079292072756c65206e6578743a207428782c205f29202d3e20"
+      + "7528782c205f298387abfcfaa9fd1b9a56bfb11602006241738387abfcfaa9fd1b8579b02d181801",
+  ),
+  ("data-1", "83f812d8c7a9fd644131417841324042020345732e637376"),
+  ("data-2", "c1d39f82af99fdbc410000c1d39f82af99fdbc410100"),
+]
+
+test "a chase that an earlier release paused goes on from its checkpoint" with scenarios {
+  with_tool(() => {
+    write_store(paused_store)
+    expect output("chase db") == "round 2: 2 firings, 0 merges\nfinished after 2 rounds\n"
+    expect output("show db u") == "a,b\n1,?2\n2,?3\n"
   })
 }
 
