@@ -1,5 +1,6 @@
 // The stores that several subjects' tests start from, and what those stores give.
 import server/scenarios { write_file }
+import ../model { Problem }
 import ./tool { output }
 
 // Leaves north's rows in data-1, south's in data-2 and those of models in data-3.
@@ -100,3 +101,12 @@ pub fn chase_two_sites() {
 }
 
 pub const two_sites = "serial,kind,room\nSN1,laptop,Lab 2\nSN2,printer,Lobby\nSN3,monitor,?1\n"
+
+pub fn load_problem(problem: Problem) {
+  write_file("random.map", problem.mapping_text())
+  _ = output("init db random.map")
+  for table, text in problem.source_files() {
+    write_file("t{table}.csv", text)
+    _ = output("load db t{table} t{table}.csv")
+  }
+}
