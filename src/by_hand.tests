@@ -262,7 +262,8 @@ test "in any order, loads and corrections give what editing the files by hand wo
   compare_random_history(each(0..200), false)
 }
 
-test "with added files too, they give what pasting those together first would" with scenarios {
+test "in any order, added files and corrections give what pasting and editing by hand would"
+    with scenarios {
   set_time_limit(120s)
   compare_random_history(each(0..200), true)
 }
