@@ -4,6 +4,8 @@
 // checksum. A change writes and syncs its data, and then takes effect all at once when the manifest
 // is replaced. So whatever a crash leaves past those sizes is ignored, and damage within them can't
 // be mistaken for a crash.
+part store/disk, store/manifest
+
 import bytes { Bytes }
 import crc
 import file_details
@@ -12,60 +14,6 @@ import io
 import ./correction { Corrections }
 import ./instance { Step }
 import ./source { Source, SourceFile }
-
-const magic = "exchange store 1\n"
-const data_prefix = "data-"
-
-// The part of a data file that has been committed.
-data Extent { file: Int, size: Size = 0, checksum: u32 = 0 }
-
-// One of a source's files. Only a source's sole file, from a ManifestV1, has no label.
-data Part { extent: Extent, label: Label? }
-
-// What has to be known of a file even when its data is damaged.
-data Label { name: Text, row_count: Int }
-
-data Manifest {
-  mapping: Text,
-  sources: Map<Text, List<Part>> = Map(),  // A source that's loaded has at least one file.
-  rounds: Extent? = none,                  // The steps of each round in turn.
-  round_count: Int = 0,
-  is_finished: Bool = false,
-  next_file: Int = 1,
-  corrections: Extent? = none,
-}
-
-Manifest is Bytes {
-  is_saved = true
-  version = 2
-
-  fn upgrade(take old: ManifestV1) -> Manifest {
-    var sources = Map<Text, List<Part>>()
-    for table, extent in old.sources { sources[table] = [Part { extent, label: none }] }
-    Manifest {
-      mapping: old.mapping,
-      sources,
-      rounds: old.rounds,
-      round_count: old.round_count,
-      is_finished: old.is_finished,
-      next_file: old.next_file,
-      corrections: old.corrections,
-    }
-  }
-}
-
-// The manifest from when a source had just one file.
-data ManifestV1 {
-  mapping: Text,
-  sources: Map<Text, Extent> = Map(),
-  rounds: Extent? = none,
-  round_count: Int = 0,
-  is_finished: Bool = false,
-  next_file: Int = 1,
-  corrections: Extent? = none,
-}
-
-ManifestV1 is Bytes
 
 // What one of the store's files holds, which decides how it can be mended.
 pub type Contents =
@@ -134,20 +82,6 @@ pub fn open(path: Path, access: Access) -> Store {
 
 fn leads_to(path: Path, folder: io.Folder) -> Bool {
   io.stat(path) is some(named) and folder.stat() is some(held) and named.is_same_file(held)
-}
-
-// The lock only keeps out other commands, and not `rm` or a restore from a backup.
-fn Store.fail_if_replaced(self) {
-  if read_manifest(@folder) != @manifest { fail StoreError.replaced }
-}
-
-// Each change to an open store's files goes through this.
-fn Store.change(self, write: fn() fails io.Error) {
-  @fail_if_replaced()
-  write() catch e {
-    if not @folder.exists("manifest") { fail StoreError.replaced }
-    fail e
-  }
 }
 
 pub fn Store.mapping(self) -> Str { @manifest.mapping }
@@ -313,8 +247,6 @@ fn Store.save_part(edit self, table: Str, earlier: [Part], file: SourceFile, lat
   @remove_unused()
 }
 
-fn Label.of(file: SourceFile) -> Label { Label { name: file.file, row_count: file.lines.size } }
-
 fn Store.read_part(self, table: Str, part: Part) -> SourceFile {
   contents = @contents_of(table, part)
   bytes.try_decode<SourceFile>(@read(part.extent, contents)) else fail part.extent.damaged(contents)
@@ -377,10 +309,6 @@ pub fn Store.add_round(edit self, steps: [Step]) {
   if is_moved { @remove_unused() }
 }
 
-fn Store.has_other_names(self, extent: Extent) -> Bool {
-  file_details.metadata_in(@folder, extent.name()) is some(file) and file.links > 1
-}
-
 pub fn Store.finish(edit self) {
   if not @is_finished() { @commit(Manifest { ..@manifest, is_finished: true }) }
 }
@@ -388,90 +316,4 @@ pub fn Store.finish(edit self) {
 pub fn Store.drop_rounds(edit self) {
   @commit(@manifest.without_rounds())
   @remove_unused()
-}
-
-fn Manifest.without_rounds(self) -> Manifest {
-  Manifest { ..self, rounds: none, round_count: 0, is_finished: false }
-}
-
-fn Manifest.new_extent(edit self) -> Extent {
-  @next_file += 1
-  Extent { file: @next_file - 1 }
-}
-
-fn Extent.name(self) -> Text { "{data_prefix}{@file}" }
-
-fn Extent.damaged(self, contents: Contents) -> StoreError { :damaged(@name(), contents) }
-
-// Returns none unless a data file could have just this name.
-fn file_number(name: Str) -> Int? {
-  file = try name.trim_prefix(data_prefix).to_int()
-  if file >= 1 and name == Extent { file }.name() { file } else { none }
-}
-
-fn Store.read(self, extent: Extent, contents: Contents) -> List<u8> {
-  claim if succeeds {
-    result.size == extent.size and crc.crc32c(0, result) == extent.checksum
-  }
-
-  file = @folder.open(extent.name()) catch io.Error { reason: :missing, .. } { none }
-  saved = file?.read_exact(0, extent.size)
-  if take saved is some(whole) and crc.crc32c(0, whole) == extent.checksum { return whole }
-
-  @fail_if_replaced()
-  fail extent.damaged(contents)
-}
-
-// Writes durably after the extent's end, over anything that a crash left there.
-fn Store.append(self, extent: Extent, data: [u8]) -> Extent {
-  claim if succeeds {
-    after io.File.write_at(file, _, _) returned _ { io.File.sync(file) returned _ }
-  }
-
-  claim if succeeds { io.File.write_at(_, extent.size, data) returned _ }
-
-  @change(() => {
-    file = @folder.open_to_write(extent.name(), create: extent.size == 0)
-    file.resize(extent.size)
-    file.write_at(extent.size, data)
-    file.sync()
-  })
-
-  Extent { ..extent, size: extent.size + data.size, checksum: crc.crc32c(extent.checksum, data) }
-}
-
-fn Store.commit(edit self, take manifest: Manifest) {
-  @change(() => save_manifest(@folder, manifest))
-  @manifest = manifest
-}
-
-// A crash can leave the next file behind, but any with a later number is someone else's.
-fn Store.remove_unused(self) {
-  var used = Set<Int>()
-  for _, parts in @manifest.sources { used.extend(parts.map(part => part.extent.file)) }
-  if @manifest.corrections is some(extent) { used.put(extent.file) }
-  if @manifest.rounds is some(extent) { used.put(extent.file) }
-  @change(() => {
-    for name in @folder.list_names() {
-      file = file_number(name) else continue
-      if file <= @manifest.next_file and not used.has(file) { @folder.remove(name) }
-    }
-  })
-}
-
-fn save_manifest(folder: io.Folder, manifest: Manifest) {
-  body = bytes.encode(manifest)
-  folder.save("manifest", concat([magic, crc.crc32c(0, body).le_bytes(), body]))
-}
-
-fn read_manifest(folder: io.Folder) -> Manifest? {
-  saved = folder.read("manifest") catch io.Error { reason: :missing, .. } { return none }
-  decode_manifest(saved) else fail StoreError.damaged("manifest", :manifest)
-}
-
-fn decode_manifest(saved: [u8]) -> Manifest? {
-  rest = try saved.strip_prefix(magic)
-  checksum = try rest.le32(0)
-  if crc.crc32c(0, rest[4..]) != checksum { return none }
-  bytes.try_decode<Manifest>(rest[4..])
 }
