@@ -4,7 +4,7 @@
 // checksum. A change writes and syncs its data, and then takes effect all at once when the manifest
 // is replaced. So whatever a crash leaves past those sizes is ignored, and damage within them can't
 // be mistaken for a crash.
-part store/disk, store/manifest
+part store/disk, store/manifest, store/sources
 
 import bytes { Bytes }
 import crc
@@ -104,153 +104,7 @@ pub fn Store.verify(self) {
   if @manifest.rounds is some(extent) { _ = @read(extent, :checkpoints) }
 }
 
-fn Store.verify_parts(self, table: Str, parts: [Part]) {
-  claim if succeeds {
-    every part in parts { Store.read(_, part.extent, _) returned _ }
-  }
-
-  for part in parts { _ = @read(part.extent, @contents_of(table, part)) }
-}
-
-fn Store.contents_of(self, table: Str, part: Part) -> Contents {
-  if @manifest.sources[table].size == 1 { return :source(table) }
-  :source_file(table, part.label?.name else panic("adding a file labels the one that was there"))
-}
-
-// Returns none if the table hasn't been loaded.
-pub fn Store.source(self, table: Str) -> Source? {
-  parts = try @manifest.sources.get(table)
-  var source = Source.of(@read_part(table, parts[0]))
-  for part in parts[1..] { source.add(@read_part(table, part)) }
-  source
-}
-
-// Replaces all of a table's files with this one, and drops the checkpoints, which came from the old
-// rows. Returns false, and changes nothing, if it has just this file already.
-pub fn Store.put_source(edit self, table: Str, file: SourceFile) -> Bool {
-  claim before save_manifest(_, _) { Store.append returned _ }
-  claim before save_manifest(_, manifest) { manifest.rounds is none and not manifest.is_finished }
-
-  if @manifest.sources.get(table) is some([only]) {
-    // Loading a table again is how to mend it.
-    saved = @read_part(table, only) catch StoreError(_) { none }
-    if saved == file { return false }
-  }
-
-  @save_part(table, [], file, [])
-  true
-}
-
 pub type Added = as_before | last | in_place_of(row_count: Int)
-
-// Like put_source, but keeps the table's other files. This one goes in the place of the one that
-// has its name, or else last.
-pub fn Store.add_source(edit self, table: Str, file: SourceFile) -> Added {
-  claim before save_manifest(_, _) { Store.append returned _ }
-  claim before save_manifest(_, manifest) { manifest.rounds is none and not manifest.is_finished }
-
-  claim if succeeds and result is :as_before {
-    @manifest == old @manifest and any Store.read_part(_, _, _) returned saved { saved == file }
-  }
-
-  claim if succeeds and result is not :as_before {
-    @manifest.sources.get(table) is some(now) and match old @manifest.sources.get(table) {
-      some(was) => adds_file(now, was, file)
-      none => adds_file(now, [], file)
-    }
-  }
-
-  claim every other: Text {
-    other == table or @manifest.sources.get(other) == old @manifest.sources.get(other)
-  }
-
-  parts = @labeled_parts(table)
-  at = parts.find_where(part => part.label?.name == file.file) else {
-    @verify_parts(table, parts)
-    @save_part(table, parts, file, [])
-    prove adds_file_at(parts.size, @manifest.sources[table], parts, file)
-    return :last
-  }
-
-  // A damaged file is replaced whatever state the others are in, so each can be mended in turn.
-  (earlier, later) = (parts[..at], parts[at + 1..])
-  saved = @read_part(table, parts[at]) catch StoreError(_) { none }
-  if saved is not none { @verify_parts(table, earlier + later) }
-
-  if saved == file { return :as_before }
-  @save_part(table, earlier, file, later)
-  prove adds_file_at(at, @manifest.sources[table], parts, file)
-  :in_place_of(@label_of(table, parts[at]).row_count)
-}
-
-// `now` has the file, and each file of another name that `was` has, with its data and in its place.
-spec fn adds_file(now: [Part], was: [Part], file: SourceFile) -> Bool {
-  any at in 0..now.size { adds_file_at(at, now, was, file) }
-}
-
-spec fn adds_file_at(at: Int, now: [Part], was: [Part], file: SourceFile) -> Bool {
-  now.get(at)?.label is some(label)
-    and label.name == file.file
-    and label.row_count == file.lines.size
-    and now.size == max(was.size, at + 1)
-    and at <= was.size
-    and every place, part in was {
-      if place == at {
-        part.label is not some(replaced) or replaced.name == file.file
-      } else {
-        now[place].extent == part.extent
-          and (part.label is none or now[place].label == part.label)
-          and (place > at or now[place].label?.name != file.file)
-      }
-    }
-}
-
-// Counts the rows of a table that's loaded.
-pub fn Store.row_count(self, table: Str) -> Int {
-  @manifest.sources[table].sum(part => @label_of(table, part).row_count)
-}
-
-fn Store.labeled_parts(self, table: Str) -> List<Part> {
-  claim if succeeds {
-    match @manifest.sources.get(table) {
-      none => result.is_empty()
-      some(parts) => result.size == parts.size and every at, part in parts {
-        result[at].extent == part.extent
-          and result[at].label is not none
-          and (part.label is none or result[at].label == part.label)
-      }
-    }
-  }
-
-  parts = @manifest.sources.get(table) else return []
-  parts.map(part => Part { ..part, label: @label_of(table, part) })
-}
-
-fn Store.label_of(self, table: Str, part: Part) -> Label {
-  part.label else Label.of(@read_part(table, part))
-}
-
-// Saves the file, and gives the table just `earlier`, that file and `later`.
-fn Store.save_part(edit self, table: Str, earlier: [Part], file: SourceFile, later: [Part]) {
-  claim if succeeds {
-    @manifest.sources.get(table) is some(now)
-      and now.size == earlier.size + 1 + later.size
-      and now[..earlier.size] == earlier
-      and now[earlier.size].label == Label.of(file)
-      and now[earlier.size + 1..] == later
-  }
-
-  var manifest = @manifest.without_rounds()
-  extent = @append(manifest.new_extent(), bytes.encode(file))
-  manifest.sources[table] = earlier + [Part { extent, label: Label.of(file) }] + later
-  @commit(manifest)
-  @remove_unused()
-}
-
-fn Store.read_part(self, table: Str, part: Part) -> SourceFile {
-  contents = @contents_of(table, part)
-  bytes.try_decode<SourceFile>(@read(part.extent, contents)) else fail part.extent.damaged(contents)
-}
 
 pub fn Store.corrections(self) -> Corrections {
   extent = @manifest.corrections else return Corrections {}
