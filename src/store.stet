@@ -130,7 +130,6 @@ pub fn Store.put_corrections(edit self, corrections: Corrections) -> Bool {
   }
 
   @commit(manifest)
-  @remove_unused()
   true
 }
 
@@ -148,26 +147,23 @@ pub fn Store.replay(self, apply: fn(Step) -> Bool) {
 pub fn Store.add_round(edit self, steps: [Step]) {
   claim before save_manifest(_, _) { Store.append returned _ }
 
-  // Checkpoints that a hard link shares with another store are moved to a file of this one's own.
-  var manifest = @manifest, encoded = List<u8>(), is_moved = false
-  if @manifest.rounds is some(earlier) and @has_other_names(earlier) {
-    (encoded, manifest.rounds, is_moved) = (@read(earlier, :checkpoints), none, true)
+  var manifest = @manifest, encoded = List<u8>()
+  for step in steps { bytes.encode_to(step, edit encoded) }
+  manifest.rounds = match @manifest.rounds {
+    none => @append(manifest.new_extent(), encoded)
+    some(earlier) if not @has_other_names(earlier) => @append(earlier, encoded)
+
+    // A hard link shares the file with another store, so this one moves to a file of its own.
+    some(shared) => @append(manifest.new_extent(), @read(shared, :checkpoints) + encoded)
   }
 
-  for step in steps { bytes.encode_to(step, edit encoded) }
-  extent = manifest.rounds else manifest.new_extent()
-  manifest.rounds = @append(extent, encoded)
   manifest.round_count += 1
   manifest.is_finished = false
   @commit(manifest)
-  if is_moved { @remove_unused() }
 }
 
 pub fn Store.finish(edit self) {
   if not @is_finished() { @commit(Manifest { ..@manifest, is_finished: true }) }
 }
 
-pub fn Store.drop_rounds(edit self) {
-  @commit(@manifest.without_rounds())
-  @remove_unused()
-}
+pub fn Store.drop_rounds(edit self) { @commit(@manifest.without_rounds()) }

@@ -61,17 +61,18 @@ fn Store.has_other_names(self, extent: Extent) -> Bool {
   file_details.metadata_in(@folder, extent.name()) is some(file) and file.links > 1
 }
 
+// Makes a change take effect, and then removes the data files that are no longer used.
 fn Store.commit(edit self, take manifest: Manifest) {
+  // A chase may have thousands of rounds, so one that keeps every file doesn't list the folder.
+  is_tidy = manifest.round_count > 0 and manifest.data_files().has_all(@manifest.data_files())
   @change(() => save_manifest(@folder, manifest))
   @manifest = manifest
+  if not is_tidy { @remove_unused() }
 }
 
 // A crash can leave the next file behind, but any with a later number is someone else's.
 fn Store.remove_unused(self) {
-  var used = Set<Int>()
-  for _, parts in @manifest.sources { used.extend(parts.map(part => part.extent.file)) }
-  if @manifest.corrections is some(extent) { used.put(extent.file) }
-  if @manifest.rounds is some(extent) { used.put(extent.file) }
+  used = @manifest.data_files()
   @change(() => {
     for name in @folder.list_names() {
       file = file_number(name) else continue

@@ -67,6 +67,15 @@ fn Manifest.new_extent(edit self) -> Extent {
   Extent { file: @next_file - 1 }
 }
 
+// The numbers of the data files that it lists.
+fn Manifest.data_files(self) -> Set<Int> {
+  var files = Set<Int>()
+  for _, parts in @sources { files.extend(parts.map(part => part.extent.file)) }
+  if @corrections is some(extent) { files.put(extent.file) }
+  if @rounds is some(extent) { files.put(extent.file) }
+  files
+}
+
 fn Extent.name(self) -> Text { "{data_prefix}{@file}" }
 
 // Returns none unless a data file could have just this name.

@@ -144,5 +144,4 @@ fn Store.save_part(edit self, table: Str, earlier: [Part], file: SourceFile, lat
   extent = @append(manifest.new_extent(), bytes.encode(file))
   manifest.sources[table] = earlier + [Part { extent, label: Label.of(file) }] + later
   @commit(manifest)
-  @remove_unused()
 }
