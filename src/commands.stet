@@ -13,7 +13,7 @@ import ./parser
 import ./plan
 import ./solution { Solution }
 import ./source { BadFile, Source }
-import ./store { Store }
+import ./store { Outcome, Store }
 import ./trail { Trail }
 
 // The user asked for something that can't be done, and nothing has changed.
@@ -101,16 +101,16 @@ pub fn load(folder: Path, table: Str, file: Input, adds: Bool) {
   }
 
   had_rounds = saved.round_count() > 0
-  (detail, is_changed) = if adds {
-    added = saved.add_source(table, rows)
-    replaced = if added is :in_place_of(count) { " in place of {count.with_commas()}" } else { "" }
-    total = saved.row_count(table).with_commas()
-    (" from {file.name}{replaced}, {total} in all", added is not :as_before)
-  } else {
-    ("", saved.put_source(table, rows))
+  outcome = if adds { saved.add_source(table, rows) } else { saved.put_source(table, rows) }
+
+  var message = "{table}: {count_rows(rows.lines.size)}"
+  if adds {
+    message.add(" from {file.name}")
+    if outcome is :saved_in_place_of(count) { message.add(" in place of {count.with_commas()}") }
+    message.add(", {saved.row_count(table).with_commas()} in all")
   }
 
-  print("{table}: {count_rows(rows.lines.size)}{detail}{ending(is_changed, had_rounds)}")
+  print("{message}{ending(outcome, had_rounds)}")
 }
 
 pub fn correct(folder: Path, file: Input) {
@@ -120,12 +120,12 @@ pub fn correct(folder: Path, file: Input) {
   }
 
   had_rounds = saved.round_count() > 0
-  is_changed = saved.put_corrections(fixes)
-  print("{count_corrections(fixes.all.size)}{ending(is_changed, had_rounds)}")
+  outcome = saved.put_corrections(fixes)
+  print("{count_corrections(fixes.all.size)}{ending(outcome, had_rounds)}")
 }
 
-fn ending(is_changed: Bool, had_rounds: Bool) -> Str {
-  if not is_changed { return ", as before" }
+fn ending(outcome: Outcome, had_rounds: Bool) -> Str {
+  if outcome is :as_before { return ", as before" }
   if had_rounds { ", so the chase will start again" } else { "" }
 }
 

@@ -30,6 +30,12 @@ pub type StoreError =
   | replaced  // It was removed, or its files were replaced, after the command had opened it.
   | damaged(file: Text, Contents)
 
+// What became of the rows or corrections that a store was given.
+pub type Outcome =
+  | as_before  // It had just these already, so nothing has changed.
+  | saved
+  | saved_in_place_of(row_count: Int)  // An added file took the place of one with this many rows.
+
 pub type Access = reading | writing
 
 // Other commands wait while one has the store open for writing. It holds the folder itself and not
@@ -104,15 +110,13 @@ pub fn Store.verify(self) {
   if @manifest.rounds is some(extent) { _ = @read(extent, :checkpoints) }
 }
 
-pub type Added = as_before | last | in_place_of(row_count: Int)
-
 pub fn Store.corrections(self) -> Corrections {
   extent = @manifest.corrections else return Corrections {}
   bytes.try_decode<Corrections>(@read(extent, :corrections)) else fail extent.damaged(:corrections)
 }
 
 // Does for the corrections what put_source does for a table's rows.
-pub fn Store.put_corrections(edit self, corrections: Corrections) -> Bool {
+pub fn Store.put_corrections(edit self, corrections: Corrections) -> Outcome {
   claim before save_manifest(_, manifest) {
     manifest.corrections is none or Store.append returned _
   }
@@ -120,7 +124,7 @@ pub fn Store.put_corrections(edit self, corrections: Corrections) -> Bool {
   claim before save_manifest(_, manifest) { manifest.rounds is none and not manifest.is_finished }
 
   saved = @corrections() catch StoreError(_) { none }
-  if saved == corrections { return false }
+  if saved == corrections { return :as_before }
 
   var manifest = @manifest.without_rounds()
   manifest.corrections = if corrections.all.is_empty() {
@@ -130,7 +134,7 @@ pub fn Store.put_corrections(edit self, corrections: Corrections) -> Bool {
   }
 
   @commit(manifest)
-  true
+  :saved
 }
 
 // Passes `apply` each step of each checkpoint. It returns false for one that makes no sense.

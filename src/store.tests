@@ -33,16 +33,16 @@ fn contents() -> (Source?, List<Step>) {
   (store.source("s"), steps)
 }
 
-fn put(source: SourceFile) -> Bool {
+fn put(source: SourceFile) -> Outcome {
   var store = open("db", :writing)
   store.put_source("s", source)
 }
 
 test "the same rows keep the checkpoints, and other rows drop them" {
   fill()
-  expect not put(rows("a"))
+  expect put(rows("a")) is :as_before
   expect contents() == (Source.of(rows("a")), [step(1), step(2), step(3)])
-  expect put(rows("b"))
+  expect put(rows("b")) is :saved
   expect contents() == (Source.of(rows("b")), []) and not open("db", :reading).is_finished()
   expect io.list_names("db") == ["data-3", "manifest"]
 }
@@ -83,7 +83,7 @@ test "a lost source is reported, and loading it again mends it" {
   fill()
   io.remove("db/data-1")
   expect contents() fails StoreError.damaged("data-1", :source("s"))
-  expect put(rows("a")) and contents() == (Source.of(rows("a")), [])
+  expect put(rows("a")) is :saved and contents() == (Source.of(rows("a")), [])
 }
 
 test "a store is only made in an empty folder, and keeps its mapping" {
@@ -111,7 +111,7 @@ test "whatever it's asked to do, a store only touches the names that it has give
   create("db", "mapping")
   io.save("db/{name}", "the user's")
   fill()
-  expect put(rows("b"))
+  expect put(rows("b")) is :saved
 
   var store = open("db", :writing)
   store.add_round([step(1)])
@@ -122,7 +122,7 @@ test "whatever it's asked to do, a store only touches the names that it has give
 
 test "a data file that a crash left behind is removed" {
   fill()
-  expect put(rows("b"))
+  expect put(rows("b")) is :saved
   io.save("db/{each("data-1", "data-4")}", "replaced, or never committed")
   _ = open("db", :writing)
   expect io.list_names("db") == ["data-3", "manifest"]

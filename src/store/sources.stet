@@ -15,24 +15,24 @@ pub fn Store.row_count(self, table: Str) -> Int {
 }
 
 // Replaces all of a table's files with this one, and drops the checkpoints, which came from the old
-// rows. Returns false, and changes nothing, if it has just this file already.
-pub fn Store.put_source(edit self, table: Str, file: SourceFile) -> Bool {
+// rows.
+pub fn Store.put_source(edit self, table: Str, file: SourceFile) -> Outcome {
   claim before save_manifest(_, _) { Store.append returned _ }
   claim before save_manifest(_, manifest) { manifest.rounds is none and not manifest.is_finished }
 
   if @manifest.sources.get(table) is some([only]) {
     // Loading a table again is how to mend it.
     saved = @read_part(table, only) catch StoreError(_) { none }
-    if saved == file { return false }
+    if saved == file { return :as_before }
   }
 
   @save_part(table, [], file, [])
-  true
+  :saved
 }
 
 // Like put_source, but keeps the table's other files. This one goes in the place of the one that
 // has its name, or else last.
-pub fn Store.add_source(edit self, table: Str, file: SourceFile) -> Added {
+pub fn Store.add_source(edit self, table: Str, file: SourceFile) -> Outcome {
   claim before save_manifest(_, _) { Store.append returned _ }
   claim before save_manifest(_, manifest) { manifest.rounds is none and not manifest.is_finished }
 
@@ -56,7 +56,7 @@ pub fn Store.add_source(edit self, table: Str, file: SourceFile) -> Added {
     @verify_parts(table, parts)
     @save_part(table, parts, file, [])
     prove adds_file_at(parts.size, @manifest.sources[table], parts, file)
-    return :last
+    return :saved
   }
 
   // A damaged file is replaced whatever state the others are in, so each can be mended in turn.
@@ -67,7 +67,7 @@ pub fn Store.add_source(edit self, table: Str, file: SourceFile) -> Added {
   if saved == file { return :as_before }
   @save_part(table, earlier, file, later)
   prove adds_file_at(at, @manifest.sources[table], parts, file)
-  :in_place_of(@label_of(table, parts[at]).row_count)
+  :saved_in_place_of(@label_of(table, parts[at]).row_count)
 }
 
 // `now` has the file, and each file of another name that `was` has, with its data and in its place.
