@@ -105,7 +105,7 @@ pub fn Store.verify(self) {
       and if @manifest.rounds is some(extent) { Store.read(_, extent, _) returned _ }
   }
 
-  for table, parts in @manifest.sources { @verify_parts(table, parts) }
+  for table, _ in @manifest.sources { @verify_source(table) }
   if @manifest.corrections is some(extent) { _ = @read(extent, :corrections) }
   if @manifest.rounds is some(extent) { _ = @read(extent, :checkpoints) }
 }

@@ -8,7 +8,8 @@ const data_prefix = "data-"
 // The part of a data file that has been committed.
 data Extent { file: Int, size: Size = 0, checksum: u32 = 0 }
 
-// One of a source's files. Only a source's sole file, from a ManifestV1, has no label.
+// One of a source's files. Only a source's sole file, from a ManifestV1, has no label, so get
+// one by `Store.label_of`.
 data Part { extent: Extent, label: Label? }
 
 // What has to be known of a file even when its data is damaged.

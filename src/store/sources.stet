@@ -26,7 +26,7 @@ pub fn Store.put_source(edit self, table: Str, file: SourceFile) -> Outcome {
     if saved == file { return :as_before }
   }
 
-  @save_part(table, [], file, [])
+  @save_file(table, [], file, [])
   :saved
 }
 
@@ -51,23 +51,20 @@ pub fn Store.add_source(edit self, table: Str, file: SourceFile) -> Outcome {
     other == table or @manifest.sources.get(other) == old @manifest.sources.get(other)
   }
 
-  parts = @labeled_parts(table)
-  at = parts.find_where(part => part.label?.name == file.file) else {
-    @verify_parts(table, parts)
-    @save_part(table, parts, file, [])
-    prove adds_file_at(parts.size, @manifest.sources[table], parts, file)
+  listed = @listed_files(table)
+  at = listed.find_where(each => each.label.name == file.file) else {
+    @verify_source(table)
+    @save_file(table, listed, file, [])
     return :saved
   }
 
   // A damaged file is replaced whatever state the others are in, so each can be mended in turn.
-  (earlier, later) = (parts[..at], parts[at + 1..])
-  saved = @read_part(table, parts[at]) catch StoreError(_) { none }
-  if saved is not none { @verify_parts(table, earlier + later) }
+  saved = @read_part(table, @manifest.sources[table][at]) catch StoreError(_) { none }
+  if saved is not none { @verify_source(table, except: at) }
 
   if saved == file { return :as_before }
-  @save_part(table, earlier, file, later)
-  prove adds_file_at(at, @manifest.sources[table], parts, file)
-  :saved_in_place_of(@label_of(table, parts[at]).row_count)
+  @save_file(table, listed[..at], file, listed[at + 1..])
+  :saved_in_place_of(listed[at].label.row_count)
 }
 
 // `now` has the file, and each file of another name that `was` has, with its data and in its place.
@@ -92,56 +89,76 @@ spec fn adds_file_at(at: Int, now: [Part], was: [Part], file: SourceFile) -> Boo
     }
 }
 
-fn Store.labeled_parts(self, table: Str) -> List<Part> {
+// A Part whose label is known.
+data ListedFile { extent: Extent, label: Label }
+
+fn ListedFile.to_part(self) -> Part { Part { extent: @extent, label: @label } }
+
+// It's empty if the table hasn't been loaded.
+fn Store.listed_files(self, table: Str) -> List<ListedFile> {
   claim if succeeds {
     match @manifest.sources.get(table) {
       none => result.is_empty()
       some(parts) => result.size == parts.size and every at, part in parts {
-        result[at].extent == part.extent
-          and result[at].label is not none
-          and (part.label is none or result[at].label == part.label)
+        result[at].extent == part.extent and (part.label is none or part.label == result[at].label)
       }
     }
   }
 
   parts = @manifest.sources.get(table) else return []
-  parts.map(part => Part { ..part, label: @label_of(table, part) })
+  parts.map(part => ListedFile { extent: part.extent, label: @label_of(table, part) })
 }
 
+// Only this function deals with a missing label. A file that was loaded before there were labels is
+// its source's only one, and has to be read to learn its name and count its rows.
 fn Store.label_of(self, table: Str, part: Part) -> Label {
-  part.label else Label.of(@read_part(table, part))
-}
-
-fn Store.contents_of(self, table: Str, part: Part) -> Contents {
-  if @manifest.sources[table].size == 1 { return :source(table) }
-  :source_file(table, part.label?.name else panic("adding a file labels the one that was there"))
-}
-
-fn Store.read_part(self, table: Str, part: Part) -> SourceFile {
-  contents = @contents_of(table, part)
-  bytes.try_decode<SourceFile>(@read(part.extent, contents)) else fail part.extent.damaged(contents)
-}
-
-fn Store.verify_parts(self, table: Str, parts: [Part]) {
-  claim if succeeds {
-    every part in parts { Store.read(_, part.extent, _) returned _ }
-  }
-
-  for part in parts { _ = @read(part.extent, @contents_of(table, part)) }
+  part.label else Label.of(@read_rows(part.extent, :source(table)))
 }
 
 // Saves the file, and gives the table just `earlier`, that file and `later`.
-fn Store.save_part(edit self, table: Str, earlier: [Part], file: SourceFile, later: [Part]) {
+fn Store.save_file(
+  edit self,
+  table: Str,
+  earlier: [ListedFile],
+  file: SourceFile,
+  later: [ListedFile],
+) {
   claim if succeeds {
     @manifest.sources.get(table) is some(now)
       and now.size == earlier.size + 1 + later.size
-      and now[..earlier.size] == earlier
+      and (every at, each in earlier { now[at] == each.to_part() })
       and now[earlier.size].label == Label.of(file)
-      and now[earlier.size + 1..] == later
+      and every at, each in later { now[earlier.size + 1 + at] == each.to_part() }
   }
 
   var manifest = @manifest.without_rounds()
   extent = @append(manifest.new_extent(), bytes.encode(file))
-  manifest.sources[table] = earlier + [Part { extent, label: Label.of(file) }] + later
+  listed = earlier + [ListedFile { extent, label: Label.of(file) }] + later
+  manifest.sources[table] = listed.map(each => each.to_part())
   @commit(manifest)
+}
+
+// Fails if one of the table's files is damaged, other than the one at the position `except`.
+fn Store.verify_source(self, table: Str, except: Int? = none) {
+  claim if succeeds and @manifest.sources.get(table) is some(parts) {
+    every at, part in parts { at == except or Store.read(_, part.extent, _) returned _ }
+  }
+
+  parts = @manifest.sources.get(table) else return
+  for at, part in parts {
+    if at != except { _ = @read(part.extent, @contents_of(table, part)) }
+  }
+}
+
+fn Store.read_part(self, table: Str, part: Part) -> SourceFile {
+  @read_rows(part.extent, @contents_of(table, part))
+}
+
+fn Store.read_rows(self, extent: Extent, contents: Contents) -> SourceFile {
+  bytes.try_decode<SourceFile>(@read(extent, contents)) else fail extent.damaged(contents)
+}
+
+fn Store.contents_of(self, table: Str, part: Part) -> Contents {
+  if @manifest.sources[table].size == 1 { return :source(table) }
+  :source_file(table, @label_of(table, part).name)
 }
