@@ -14,14 +14,27 @@ data Question { is_found: List<Bool>, values: List<Value?> }
 // a good place to start.
 data Bookmark { position: Int, step_count: Int }
 
+// Goes through an atom's candidates from `start` to the last, and then, if it wraps, through those
+// before `start`.
+data Cursor { row_count: Int, start: Int = 0, wraps: Bool = false, passed_over: Int = 0 }
+
+// Returns none once there are no more candidates.
+fn Cursor.position(self) -> Int? {
+  ahead = @start + @passed_over
+  if ahead < @row_count { return ahead }
+  if @wraps and @passed_over < @row_count { ahead - @row_count } else { none }
+}
+
 // One of these can be used for many searches, even as the live rows change.
 pub type HeadSearch {
   atoms: List<Atom>,
   values: List<Value?>,
   is_found: List<Bool>,   // For each atom, whether it has a row.
-  trail: List<Int> = [],  // The variables that those rows have set, in order.
+  bound: List<Int> = [],  // The variables that those rows have set, in order.
   bookmarks: Map<Question, Bookmark> = Map(),
-  few: Int = few_rows,
+
+  // This is only a field so that a test can bookmark every search, or none.
+  bookmark_threshold: Int = few_rows,
 }
 
 pub fn HeadSearch.new(rule: Rule) -> HeadSearch {
@@ -39,42 +52,48 @@ pub fn HeadSearch.has_match(edit self, live: Live, probes: [Probe]) -> Bool {
   @finds_rest(live, probes, @is_found.size)
 }
 
-// Looks for the `count` atoms that have no row yet.
+// Looks for the `count` atoms that have no row yet, and leaves the values as they were.
 fn HeadSearch.finds_rest(edit self, live: Live, probes: [Probe], count: Int) -> Bool {
   (probe, rows) = @next_probe(live, probes)
   step_count = live.instance.steps.size
-  var start = 0, end = rows.size
-  if rows.size > @few
-      and not @bookmarks.is_empty()
-      and @bookmarks.get(@question()) is some(bookmark) {
-    start = min(bookmark.position, rows.size)
+  bound_count = @bound.size
+  var cursor = @start_cursor(rows.size, step_count), is_matched = false
 
-    // The earlier candidates may fit by now, so it goes round to them.
-    if bookmark.step_count != step_count { end += start }
-  }
-
-  mark = @trail.size
-  var is_matched = false, position = rows.size, passed_over = 0
   @is_found[probe.atom] = true
-  for turn in start..end {
-    at = if turn < rows.size { turn } else { turn - rows.size }
+  while cursor.position() is some(at) {
     fits = @try_row(live, probe, rows[at])
     is_matched = fits and (count == 1 or @finds_rest(live, probes, count - 1))
-    for variable in @trail[mark..] { @values[variable] = none }
-    @trail.truncate(mark)
+    @unbind_after(bound_count)
 
     // If the atom only has to exist, its other rows would lead to the same.
-    if is_matched or (fits and probe.outputs.is_empty()) {
-      position = at
-      break
-    }
-
-    passed_over += 1
+    if is_matched or (fits and probe.outputs.is_empty()) { break }
+    cursor.passed_over += 1
   }
 
   @is_found[probe.atom] = false
-  if passed_over > @few { @bookmarks[@question()] = Bookmark { position, step_count } }
+  @leave_bookmark(cursor, step_count)
   is_matched
+}
+
+fn HeadSearch.unbind_after(edit self, count: Int) {
+  for variable in @bound[count..] { @values[variable] = none }
+  @bound.truncate(count)
+}
+
+// Starts at the bookmark for this question, if there is one.
+fn HeadSearch.start_cursor(self, row_count: Int, step_count: Int) -> Cursor {
+  if row_count <= @bookmark_threshold or @bookmarks.is_empty() { return Cursor { row_count } }
+  bookmark = @bookmarks.get(@question()) else return Cursor { row_count }
+
+  // After a step the earlier candidates may fit, so the cursor has to go round to them.
+  wraps = bookmark.step_count != step_count
+  Cursor { row_count, start: min(bookmark.position, row_count), wraps }
+}
+
+fn HeadSearch.leave_bookmark(edit self, cursor: Cursor, step_count: Int) {
+  if cursor.passed_over <= @bookmark_threshold { return }
+  position = cursor.position() else cursor.row_count
+  @bookmarks[@question()] = Bookmark { position, step_count }
 }
 
 fn HeadSearch.question(self) -> Question {
@@ -117,7 +136,7 @@ fn HeadSearch.try_row(edit self, live: Live, probe: Probe, row: Int) -> Bool {
     value = live.instance.value(probe.table, row, column)
     if term is :variable(variable) and @values[variable] is none {
       @values[variable] = value
-      @trail.push(variable)
+      @bound.push(variable)
     } else if @value_of(term) != value {
       return false
     }

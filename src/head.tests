@@ -16,14 +16,14 @@ test "bookmarks change no answer, whatever happens to the rows between searches"
     plans = rules.map(rule => plan_rule(live.instance.mapping, rule))
     for plan in plans { ensure_indexes(edit live, plan.head) }
 
-    var searches = rules.map(rule => HeadSearch { ..HeadSearch.new(rule), few: 0 })
+    var searches = rules.map(rule => HeadSearch { ..HeadSearch.new(rule), bookmark_threshold: 0 })
     for _ in 0..200 {
       rule = rng.below(rules.size)
       rows = rules[rule].body.map(atom => rng.below(max(live.instance.row_count(atom.table), 1)))
       firing = Firing { rule, rows }
       if live.instance.is_justified(:fired(firing)) and rng.below(3) == 0 { live.fire(firing) }
 
-      var plain = HeadSearch { ..HeadSearch.new(rules[rule]), few: Int.max_value() }
+      var plain = HeadSearch { ..HeadSearch.new(rules[rule]), bookmark_threshold: Int.max_value() }
       for variable in plans[rule].shared {
         value =
           live.instance.equalities.resolve(rng.below(min(live.instance.equalities.leaders.size, 6)))
@@ -39,4 +39,24 @@ test "bookmarks change no answer, whatever happens to the rows between searches"
   }
 
   expect bookmark_count >= 1000
+}
+
+fn positions(row_count: Int, start: Int, wraps: Bool) -> List<Int> {
+  var cursor = Cursor { row_count, start, wraps }, visited = List<Int>()
+  while cursor.position() is some(at) {
+    visited.push(at)
+    cursor.passed_over += 1
+  }
+
+  visited
+}
+
+test positions {
+  3, 0, false => [0, 1, 2]
+  3, 0, true  => [0, 1, 2]
+  3, 2, false => [2]
+  3, 2, true  => [2, 0, 1]
+  3, 3, false => []
+  3, 3, true  => [0, 1, 2]
+  0, 0, true  => []
 }
