@@ -14,10 +14,15 @@ import ./sieve { are_enough, passing_rows }
 // The values that a search has found so far, for some of a rule's variables.
 type Partial = List<Value?>
 
-// For some atoms of the head and the values in them, how many candidates a long search passed over.
-// It only says where to start, so the proof needs nothing of it.
-type Bookmarks = Map<(List<Int>, List<Value?>), Int>
+type Verdict =
+  | covered  // Each match has its head.
+  | broken   // One of them doesn't.
+  | gave_up  // The budget ran out first.
 
+// The atoms of the head that have no row yet, and the values of their terms.
+data Question { waiting: List<Int>, values: List<Value?> }
+
+// What a rule's audit looks in. It never changes, so the cores can share it.
 type Search {
   lookup: read Lookup,
   rule: read Rule,
@@ -30,6 +35,16 @@ type Search {
     @rule.body.get(at) is some(atom)
       and are_enough(@passing.tables[table], atom, @rule.body, @lookup.tables)
   }
+
+// One way through a search, with all that changes as it goes.
+type Walk {
+  search: read Search,
+  budget: Int = Int.max_value(),  // How many more of the body's rows it may try.
+
+  // How many candidates a long search for a head passed over. That only says where to start, so the
+  // proof needs nothing of it.
+  bookmarks: Map<Question, Int> = Map(),
+}
 
 // `more` has all the values that `fewer` has.
 spec fn extends(more: [Value?], fewer: [Value?]) -> Bool {
@@ -64,18 +79,19 @@ pub fn check_rule(edit lookup: Lookup, mapping: Mapping, rule: Rule) -> Bool {
   // One start can take far longer than another, so first look for one that takes linear time.
   row_count = (rule.body + rule.head).sum(atom => lookup.tables[atom.table].size)
   for start in Set.of(plan.body.map(join => join.anchor)) {
-    if check_from(edit lookup, rule, plan, start, 2 * row_count) is some(verdict) { return verdict }
+    verdict = check_from(edit lookup, rule, plan, start, 2 * row_count)
+    if verdict is not :gave_up { return verdict is :covered }
   }
 
   // Otherwise start at a target if there is one, as the chase did when that first had rows.
   start = rule.body.find_where(atom => mapping.tables[atom.table].side is :target) else 0
-  check_from(edit lookup, rule, plan, plan.body[start].anchor, none) == true
+  check_from(edit lookup, rule, plan, plan.body[start].anchor, none) is :covered
 }
 
-// Runs the join that starts at this atom. Returns none if that would try more than `limit` rows.
-fn check_from(edit lookup: Lookup, rule: Rule, plan: RulePlan, start: Int, limit: Int?) -> Bool? {
+// Runs the join that starts at this atom. It gives up if that would try more than `limit` rows.
+fn check_from(edit lookup: Lookup, rule: Rule, plan: RulePlan, start: Int, limit: Int?) -> Verdict {
   claim identical(lookup.tables, old lookup.tables)
-  claim if result == true { satisfies_rule(lookup.tables, rule) }
+  claim if result is :covered { satisfies_rule(lookup.tables, rule) }
 
   probes = plan.body[start].probes
   ensure_indexes(edit lookup, probes.filter(probe => probe.tests.is_empty()))
@@ -89,10 +105,9 @@ fn check_from(edit lookup: Lookup, rule: Rule, plan: RulePlan, start: Int, limit
   head_atoms = List.filled_by(rule.head.size, atom => atom)
   search = Search { lookup, rule, head_probes: plan.head, head_atoms, tested, passing }
   unset = List<Value?>.filled(rule.variables.size, none)
-  var budget = limit else return search.covers_in_parallel(probes, unset)
-  var bookmarks = Bookmarks()
-  if search.covers(probes, unset, edit budget, edit bookmarks) { return true }
-  if budget >= 0 { false } else { none }
+  budget = limit else return search.check_in_parallel(probes, unset)
+  var walk = Walk { search, budget }
+  walk.check(probes, unset)
 }
 
 fn ensure_indexes(edit lookup: Lookup, probes: [Probe]) {
@@ -105,81 +120,81 @@ fn ensure_indexes(edit lookup: Lookup, probes: [Probe]) {
 
 const share_count = 8
 
-fn Search.covers_in_parallel(self, probes: [Probe], values: Partial) -> Bool {
-  claim if result { is_covered(@rule, values, @lookup.tables) }
+fn Search.check_in_parallel(self, probes: [Probe], values: Partial) -> Verdict {
+  claim if result is :covered { is_covered(@rule, values, @lookup.tables) }
 
   atom = @rule.body[probes[0].atom]
   (table, rows) = @body_candidates(probes[0], values)
   shares =
     List.filled_by(share_count, share => rows.filter(row => row.floor_mod(share_count) == share))
-  verdicts = parallel.map(shares, share => @covers_share(probes, table, share, values))
-  if verdicts.has(false) { return false }
+  verdicts = parallel.map(shares, share => @check_share(probes, table, share, values))
+  if verdicts.has(:broken) { return :broken }
+  if verdicts.has(:gave_up) { return :gave_up }
 
   // Each row is in one of the shares.
   prove every row in rows { @covers_row(atom, probes[0].ignored, table, row, values) }
 
-  true
+  :covered
 }
 
-fn Search.covers_share(self, probes: [Probe], table: [Row], rows: [Int], values: Partial) -> Bool {
-  require probes.size > 0, 0 <= probes[0].atom < @rule.body.size
-  claim if result {
-    every row in rows {
-      @covers_row(@rule.body[probes[0].atom], probes[0].ignored, table, row, values)
-    }
-  }
-
-  var unlimited = Int.max_value(), bookmarks = Bookmarks()
-  @covers_rows(probes, table, rows, values, edit unlimited, edit bookmarks)
-}
-
-// Each row that's tried comes out of the budget, and it gives up if that goes below 0.
-fn Search.covers(
-  self,
-  probes: [Probe],
-  values: Partial,
-  edit budget: Int,
-  edit bookmarks: Bookmarks,
-) -> Bool {
-  claim if result { is_covered(@rule, values, @lookup.tables) }
-
-  probe = probes.first() else return @finds_head(values, edit bookmarks)
-  (table, rows) = @body_candidates(probe, values)
-  @covers_rows(probes, table, rows, values, edit budget, edit bookmarks)
-}
-
-// Tries these rows of the table for the first probe.
-fn Search.covers_rows(
+fn Search.check_share(
   self,
   probes: [Probe],
   table: [Row],
   rows: [Int],
   values: Partial,
-  edit budget: Int,
-  edit bookmarks: Bookmarks,
-) -> Bool {
+) -> Verdict {
   require probes.size > 0, 0 <= probes[0].atom < @rule.body.size
-  claim if result {
+  claim if result is :covered {
     every row in rows {
       @covers_row(@rule.body[probes[0].atom], probes[0].ignored, table, row, values)
     }
   }
 
+  var walk = Walk { search: self }
+  walk.check_rows(probes, table, rows, values)
+}
+
+// Joins the rest of the body with these probes, and looks for each match's head.
+fn Walk.check(edit self, probes: [Probe], values: Partial) -> Verdict {
+  claim if result is :covered { is_covered(@search.rule, values, @search.lookup.tables) }
+
+  probe = probes.first() else return if @finds_head(values) { :covered } else { :broken }
+  (table, rows) = @search.body_candidates(probe, values)
+  @check_rows(probes, table, rows, values)
+}
+
+// Tries these rows of the table for the first probe.
+fn Walk.check_rows(
+  edit self,
+  probes: [Probe],
+  table: [Row],
+  rows: [Int],
+  values: Partial,
+) -> Verdict {
+  require probes.size > 0, 0 <= probes[0].atom < @search.rule.body.size
+  claim if result is :covered {
+    every row in rows {
+      @search.covers_row(@search.rule.body[probes[0].atom], probes[0].ignored, table, row, values)
+    }
+  }
+
   probe = probes[0]
-  atom = @rule.body[probe.atom]
+  atom = @search.rule.body[probe.atom]
   for row in rows {
-    budget -= 1
-    if budget < 0 { return false }
+    if @budget <= 0 { return :gave_up }
+    @budget -= 1
 
     bound = bind(atom, probe.ignored, table[row], values) else continue
     next = without_unneeded(bound, probe)
-    if not @covers(probes[1..], next, edit budget, edit bookmarks) { return false }
+    verdict = @check(probes[1..], next)
+    if verdict is not :covered { return verdict }
 
     // The atom only has to exist, so its other rows would lead to the same.
-    if next == values { return true }
+    if next == values { return :covered }
   }
 
-  true
+  :covered
 }
 
 // The same as `is_covered`, for the matches that use this row for the atom.
@@ -201,18 +216,23 @@ spec fn Search.covers_row(
   }
 }
 
-fn Search.finds_head(self, values: Partial, edit bookmarks: Bookmarks) -> Bool {
-  claim if result { is_covered(@rule, values, @lookup.tables) }
+fn Walk.finds_head(edit self, values: Partial) -> Bool {
+  claim if result { is_covered(@search.rule, values, @search.lookup.tables) }
 
-  if not @is_ready(values) {
+  if not @search.is_ready(values) {
     panic("a plan sets the shared variables, and joins the whole head")
   }
 
-  filled = @fill(@head_atoms, values, edit bookmarks) else return false
-  prove is_match(@rule.head, filled, @lookup.tables)
+  filled = @fill(@search.head_atoms, values) else return false
+  prove is_match(@search.rule.head, filled, @search.lookup.tables)
   prove every choice: Choice {
     if extends(choice.values, values) {
-      fills_head(@rule, choice.values, Choice { values: filled }.values, @lookup.tables)
+      fills_head(
+        @search.rule,
+        choice.values,
+        Choice { values: filled }.values,
+        @search.lookup.tables,
+      )
     }
   }
 
@@ -228,36 +248,39 @@ fn Search.is_ready(self, values: Partial) -> Bool {
 }
 
 // Looks for values that make rows of these atoms of the head.
-fn Search.fill(self, waiting: [Int], take values: Partial, edit bookmarks: Bookmarks) -> Partial? {
+fn Walk.fill(edit self, waiting: [Int], take values: Partial) -> Partial? {
   claim if result is some(filled) {
     extends(filled, old values) and every at in waiting {
-      @rule.head.get(at) is some(atom) and is_match([atom], filled, @lookup.tables)
+      @search.rule.head.get(at) is some(atom) and is_match([atom], filled, @search.lookup.tables)
     }
   }
 
   if waiting.is_empty() { return values }
 
-  (probe, rows) = @next_probe(waiting, values)
-  atom = @rule.head[probe.atom]
+  (probe, rows) = @search.next_probe(waiting, values)
+  atom = @search.rule.head[probe.atom]
   others = waiting.filter(at => at != probe.atom)
-  may_be_marked = rows.size > few_rows and not bookmarks.is_empty()
-  start = if may_be_marked { bookmarks.get(@question(waiting, values)) else 0 } else { 0 }
+  may_be_marked = rows.size > few_rows and not @bookmarks.is_empty()
+  start = if may_be_marked { @bookmarks.get(@search.question(waiting, values)) else 0 } else { 0 }
   var filled: Partial? = none, at = start
   while at < rows.size {
-    if bind(atom, [], @lookup.tables[atom.table][rows[at]], values) is some(bound) {
-      filled = @fill(others, bound, edit bookmarks)
+    if bind(atom, [], @search.lookup.tables[atom.table][rows[at]], values) is some(bound) {
+      filled = @fill(others, bound)
       if filled is not none or probe.outputs.is_empty() { break }
     }
 
     at += 1
   }
 
-  if at - start > few_rows { bookmarks[@question(waiting, values)] = at }
+  if at - start > few_rows { @bookmarks[@search.question(waiting, values)] = at }
   filled
 }
 
-fn Search.question(self, waiting: [Int], values: Partial) -> (List<Int>, List<Value?>) {
-  (waiting, waiting.flat_map(at => @rule.head[at].terms.map(term => known(term, values))))
+fn Search.question(self, waiting: [Int], values: Partial) -> Question {
+  Question {
+    waiting,
+    values: waiting.flat_map(at => @rule.head[at].terms.map(term => known(term, values))),
+  }
 }
 
 // The cheapest way to look up one of these atoms of the head, and its candidates.
