@@ -39,7 +39,8 @@ pub fn Chase.new(take instance: Instance) -> Chase {
 pub fn Chase.into_instance(take self) -> Instance { (take @live).into_instance() }
 
 pub fn Chase.run_round(edit self) -> Round {
-  changed = List.filled_by(@live.instance.mapping.tables.size, table => @live.take_changed(table))
+  changed =
+    List.filled_by(@live.instance.mapping.tables.size, table => rows_to_join(edit @live, table))
   triggers = @order.map(rule => find_triggers(edit @live, rule, @plans[rule], changed))
   for position, matches in take triggers {
     rule = @order[position]
@@ -67,6 +68,14 @@ pub fn Chase.run_to_end(edit self) -> List<Merge> {
       :clashed(clashes) => return clashes
     }
   }
+}
+
+// Takes the table's changed rows. A source's repeats among them are retired, since they would
+// multiply a join, and only the earliest of them can be in an earliest match.
+fn rows_to_join(edit live: Live, table: Int) -> List<Int> {
+  var rows = live.take_changed(table)
+  if live.instance.mapping.tables[table].side is :source { live.retire_repeats(table, edit rows) }
+  rows
 }
 
 // For each head that's missing, finds the earliest rows that call for it. A match of rows that

@@ -1,12 +1,14 @@
 // The rows that joins can see, with their indexes. Between calls they obey every key, and of any
-// target rows that have become the same, only the earliest is live.
+// target rows that have become the same, only the earliest is live. A source has no keys, so its
+// repeated rows stay live until they're passed to `retire_repeats`.
 import ./equalities { Value }
 import ./index { Index, hash_of }
 import ./instance { Firing, Instance, Merge, RowId }
 import ./repeats
 
 // A row waits, out of the indexes, from when it's added or changed until its keys are checked.
-// If an earlier row has its key, it's retired as a repeat of that one, or has clashed with it.
+// If an earlier row has its key, it's retired as a repeat of that one, or has clashed with it. A
+// source's row is only retired by `retire_repeats`.
 type State = waiting | live | retired | clashed
 
 data LiveTable {
@@ -53,20 +55,19 @@ pub fn Live.fire(edit self, take firing: Firing) {
 
 pub fn Live.live_count(self, table: Int) -> Int { @tables[table].live_count }
 
-// Returns the live rows that have been added or changed since the last call, in order. A source's
-// repeats among them are retired first, since they would multiply a join.
+// Returns the live rows that have been added or changed since the last call, in order.
 pub fn Live.take_changed(edit self, table: Int) -> List<Int> {
   var rows = replace(edit @tables[table].changed, [])
   rows.retain(row => @tables[table].states[row] is :live)
   rows.sort()
   rows.dedup()
-  if @instance.mapping.tables[table].side is :source { @retire_repeats(table, edit rows) }
   rows
 }
 
-// Keeps just the earliest of any of these rows that are the same, as only that one can be in an
-// earliest match. A unique index would do it too, but would slow down a source that has no repeats.
-fn Live.retire_repeats(edit self, table: Int, edit rows: List<Int>) {
+// Of any of these live rows that are the same, retires all but the earliest, and removes them from
+// the list, which has to be in order. A unique index would do it too, but would slow down a source
+// that has no repeats.
+pub fn Live.retire_repeats(edit self, table: Int, edit rows: List<Int>) {
   columns = List.filled_by(@instance.mapping.tables[table].columns.size, column => column)
   hashes = rows.map(row => hash_row(@instance, RowId { table, row }, columns))
   var seen = Set<List<Value>>()

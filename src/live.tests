@@ -40,3 +40,11 @@ test "an index finds a row by the value that its placeholder has taken" {
   for row in 0..2 { live.fire(Firing { rule: 0, rows: [row] }) }
   expect live.rows(0, [1], lab).sorted() == [0, 1]
 }
+
+test "a source's repeats stay live until they're retired, and then only the earliest does" {
+  var live = Live.new(instance_of(mapping, ["item,room,floor\na,lab,2\nb,lab,2\na,lab,2"]))
+  var rows = live.take_changed(0)
+  expect rows == [0, 1, 2] and live.live_count(0) == 3
+  live.retire_repeats(0, edit rows)
+  expect rows == [0, 1] and live.live_count(0) == 2
+}
