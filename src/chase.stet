@@ -3,10 +3,9 @@
 //
 // What a round does depends only on the instance, and not on the order of any index or on how many
 // rows count as changed. That's why a resumed chase gives exactly the same tables.
-import ./equalities { Value }
 import ./head { HeadSearch }
 import ./instance { Firing, Instance, Merge, Step }
-import ./join { Match, ensure_indexes, for_each_match }
+import ./join { Earliest, Match, ensure_indexes, for_each_match }
 import ./live { Live }
 import ./plan { RulePlan, plan_rule }
 
@@ -92,8 +91,7 @@ fn find_triggers(
   // If all of one atom's rows have changed, then its join alone finds every match.
   whole = rule.body.find_where(atom => changed[atom.table].size == live.live_count(atom.table))
 
-  var earliest = Map<List<Value>, List<Int>>(), shared = List<Value>()
-  var body = Match.new(rule), head = HeadSearch.new(rule)
+  var earliest = Earliest(), body = Match.new(rule), head = HeadSearch.new(rule)
   for start, join in plan.body {
     rows = changed[rule.body[start].table]
     if rows.is_empty() or (whole is some(only) and only != start) { continue }
@@ -103,16 +101,11 @@ fn find_triggers(
     ensure_indexes(edit live, plan.head)
     for_each_match(live, join, rows, edit body, found => {
       for variable in plan.shared { head.set(variable, found.values[variable]) }
-      if head.has_match(live, plan.head) { return }
-
-      shared.clear()
-      for variable in plan.shared { shared.push(found.values[variable]) }
-      edit best = earliest.get_or_insert_by(shared, () => copy found.rows)
-      if found.rows < best { best = found.rows }
+      if not head.has_match(live, plan.head) { found.keep_if_earliest(plan.shared, edit earliest) }
     })
   }
 
-  var triggers = earliest.values()
+  var triggers = earliest.rows.values()
   triggers.sort()
   triggers
 }

@@ -1,5 +1,6 @@
 import ./conflict
 import ./cycles
+import ./equalities { Value }
 import ./mapping { Atom, Rule, mentions }
 import ./model { Fact, Problem, says_no_more }
 import ./samples { instance_of }

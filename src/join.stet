@@ -28,11 +28,17 @@ pub fn ensure_indexes(edit live: Live, probes: [Probe]) {
 }
 
 // For each set of values that some variables have had, the earliest rows that gave it.
-type Earliest = Map<List<Value>, List<Int>>
+pub type Earliest {
+  pub readonly rows: Map<List<Value>, List<Int>>,
+  key: List<Value> = [],  // This is reused, so that values which were seen before need no new list.
+}
 
-fn Match.keep_if_earliest(self, variables: [Int], edit earliest: Earliest) {
-  edit best =
-    earliest.get_or_insert_by(variables.map(variable => @values[variable]), () => copy @rows)
+pub fn Earliest.new() -> Earliest { Earliest { rows: Map() } }
+
+pub fn Match.keep_if_earliest(self, variables: [Int], edit earliest: Earliest) {
+  earliest.key.clear()
+  for variable in variables { earliest.key.push(@values[variable]) }
+  edit best = earliest.rows.get_or_insert_by(earliest.key, () => copy @rows)
   if @rows < best { best = @rows }
 }
 
@@ -60,7 +66,7 @@ pub fn for_each_match(live: Live, join: Join, rows: [Int], edit found: Match, vi
 
   for at, variables in join.stages {
     rest = join.probes[at + 1..]
-    for values, earliest in replace(edit reached, Earliest()) {
+    for values, earliest in replace(edit reached.rows, Map()) {
       found.restore(variables, values, earliest)
       if join.stages.get(at + 1) is some(next) {
         visit_matches(
@@ -158,7 +164,7 @@ fn distinct_rows(
     }
   }
 
-  earliest.map((_, best) => best[probe.atom])
+  earliest.rows.map((_, best) => best[probe.atom])
 }
 
 fn candidates(live: Live, probe: Probe, found: Match) -> [Int] {
