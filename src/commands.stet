@@ -154,7 +154,7 @@ pub fn status(folder: Path) {
   for table in mapping_of(saved).tables {
     if table.side is :target { continue }
     print(match saved.source(table.name) {
-      some(rows) => "{table.name}: {count_rows(rows.lines.size)} from {rows.files.map(file => file.name).join(", ")}"
+      some(rows) => "{table.name}: {count_rows(rows.running_lines.size)} from {rows.files.map(file => file.name).join(", ")}"
       none => "{table.name}: not loaded"
     })
   }

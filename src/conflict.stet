@@ -72,7 +72,7 @@ fn trace_sources(
     if needed.rows.pop() is some(id) {
       if not seen.add(id) { continue }
       match instance.origin(id) {
-        :line(_) => sources.push(id)
+        :running_line(_) => sources.push(id)
         :step(step) => reasons.push(step)
       }
     } else if needed.pairs.pop() is some((a, b)) {
@@ -126,7 +126,7 @@ pub fn Conflict.describe(self, instance: Instance, trail: Trail) -> List<Text> {
   var lines: List<Text> = [@problem(instance)]
   for id in @sources {
     cells = instance.written(id.table, id.row).map(value => quote(instance, value))
-    places = trail.corrected_by(id.table, line_of(instance, id))
+    places = trail.corrected_by(id.table, running_line_of(instance, id))
     note = if places.is_empty() { "" } else { " corrected by {places.join(", ")}" }
     lines.push("  {place_of(instance, id)}: {atom_text(instance, id.table, cells)}{note}")
   }
@@ -160,18 +160,18 @@ fn Conflict.problem(self, instance: Instance) -> Text {
   "{table.name} with {key_text} has two values for {table.columns[column]}: {values.join(" and ")}"
 }
 
-fn line_of(instance: Instance, id: RowId) -> Int {
-  :line(line) = instance.origin(id) else panic("a source row comes from a file")
-  line
+fn running_line_of(instance: Instance, id: RowId) -> Int {
+  :running_line(running_line) = instance.origin(id) else panic("a source row comes from a file")
+  running_line
 }
 
 fn place_of(instance: Instance, id: RowId) -> Text {
-  instance.place(id.table, line_of(instance, id))
+  instance.place(id.table, running_line_of(instance, id))
 }
 
 // A source row's cells, before any correction changed them or any key filled them in.
 fn loaded_cells(instance: Instance, trail: Trail, id: RowId) -> List<Text> {
-  if trail.loaded_cells(id.table, line_of(instance, id)) is some(cells) { return cells }
+  if trail.loaded_cells(id.table, running_line_of(instance, id)) is some(cells) { return cells }
   instance.written(id.table, id.row).map(value => {
     if instance.equalities.is_known(value) { Text(instance.text_of(value)) } else { "" }
   })

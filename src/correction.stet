@@ -21,9 +21,10 @@ const columns: List<Text> = ["row", "action", "column", "value", "reason"]
 
 // Fails with the first line that's wrong.
 pub fn read_csv(file: Str, text: Str, mapping: Mapping) -> Corrections {
+  // With just one file, the running lines are that file's own.
   rows = Source.of(source.read_csv(file, text, columns))
   var all = List<Correction>()
-  for row, line in rows.lines {
+  for row, line in rows.running_lines {
     cells = rows.row(row, columns.size)
     if cells[1..].any(cell => cell != "") { all.push(read_line(line, cells, mapping)) }
   }

@@ -73,10 +73,12 @@ pub spec fn has_edited_rows(
   width: Int,
   loaded: Source,
 ) -> Bool {
-  edited.files == loaded.files and edited.lines.size == rows.size and every at, row in rows {
-    loaded.lines.get(row) == edited.lines[at]
-      and is_edited_row(row_of(edited, at, width), all, table, row_of(loaded, row, width))
-  }
+  edited.files == loaded.files
+    and edited.running_lines.size == rows.size
+    and every at, row in rows {
+      loaded.running_lines.get(row) == edited.running_lines[at]
+        and is_edited_row(row_of(edited, at, width), all, table, row_of(loaded, row, width))
+    }
 }
 
 pub spec fn is_edited(
@@ -86,7 +88,7 @@ pub spec fn is_edited(
   width: Int,
   loaded: Source,
 ) -> Bool {
-  rows = kept_rows(all, table, width, loaded, loaded.lines.size)
+  rows = kept_rows(all, table, width, loaded, loaded.running_lines.size)
   has_edited_rows(edited, rows, all, table, width, loaded)
 }
 

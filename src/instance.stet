@@ -8,7 +8,7 @@ import ./source { FileStart, Source, place }
 import ./texts { Texts }
 
 pub data RowId { table: Int, row: Int }
-pub type Origin = line(Int) | step(Int)
+pub type Origin = running_line(Int) | step(Int)
 
 // A rule's body matched these rows, one for each of its atoms, so its head is added.
 pub data Firing { rule: Int, rows: List<Int> }
@@ -50,8 +50,8 @@ pub type Instance {
 // each empty cell.
 pub spec fn Instance.holds_source(self, table: Int, source: Source) -> Bool {
   0 <= table < @tables.size
-    and @tables[table].origins.size == source.lines.size
-    and @tables[table].cells.size == source.lines.size * @tables[table].width
+    and @tables[table].origins.size == source.running_lines.size
+    and @tables[table].cells.size == source.running_lines.size * @tables[table].width
     and spell_cells(@texts, @tables[table].cells, source.cells)
 }
 
@@ -141,9 +141,9 @@ fn Instance.add_source(edit self, table: Int, source: Source, numbered: [Value?]
 
   width = @tables[table].width
   @tables[table].files = source.files
-  for row, line in source.lines {
+  for row, running_line in source.running_lines {
     values = @fill_in(numbered[row * width..(row + 1) * width])
-    _ = @add_row(table, values, :line(line))
+    _ = @add_row(table, values, :running_line(running_line))
   }
 }
 
@@ -183,7 +183,11 @@ fn Instance.add_row(edit self, table: Int, values: [Value], origin: Origin) -> R
 }
 
 pub fn Instance.row_count(self, table: Int) -> Int { @tables[table].origins.size }
-pub fn Instance.place(self, table: Int, line: Int) -> Text { place(@tables[table].files, line) }
+
+pub fn Instance.place(self, table: Int, running_line: Int) -> Text {
+  place(@tables[table].files, running_line)
+}
+
 pub fn Instance.origin(self, id: RowId) -> Origin { @tables[id.table].origins[id.row] }
 pub fn Instance.text_of(self, known: Value) -> Str { @texts.text_of(known) }
 

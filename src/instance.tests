@@ -22,7 +22,7 @@ test "a firing copies the body's values, and invents the rest" {
   expect instance.apply(firing(1)) == [RowId { table: 1, row: 0 }]
   expect instance.written(1, 0) == [1, 6, 7]
   expect instance.origin(RowId { table: 1, row: 0 }) == :step(0)
-  expect instance.origin(RowId { table: 0, row: 1 }) == :line(3)
+  expect instance.origin(RowId { table: 0, row: 1 }) == :running_line(3)
 }
 
 test "a merge changes every row that holds the placeholder, but not what was written" {

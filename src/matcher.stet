@@ -41,12 +41,15 @@ spec fn Candidates.lists(self, number: Int, pattern: Pattern) -> Bool {
 
 // For each row, returns the numbers of the corrections that match it, in order.
 pub fn match_rows(all: [Correction], table: Int, width: Int, source: Source) -> List<List<Int>> {
-  claim result.size == source.lines.size and every row, numbers in result {
+  claim result.size == source.running_lines.size and every row, numbers in result {
     lists_matches(numbers, all, table, row_of(source, row, width))
   }
 
   candidates = list_candidates(all, table, count_texts(all, table, width, source))
-  List.filled_by(source.lines.size, row => candidates.matching(all, table, source.row(row, width)))
+  List.filled_by(
+    source.running_lines.size,
+    row => candidates.matching(all, table, source.row(row, width)),
+  )
 }
 
 // For each column, counts the rows that have each text that a pattern asks for.

@@ -14,7 +14,7 @@ fn correction_of(table: Int, take texts: List<Text?>, action: Action) -> Correct
 
 fn source_of(rows: [List<Text>]) -> Source {
   lines = List.filled_by(rows.size, row => row + 2)
-  Source { files: [FileStart { name: "f" }], lines, cells: rows.join([]) }
+  Source { files: [FileStart { name: "f" }], running_lines: lines, cells: rows.join([]) }
 }
 
 test "a row gets the corrections that fit it, or just the drops if there are any" (

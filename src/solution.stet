@@ -207,7 +207,7 @@ fn escape(known: Str) -> Text {
 fn Solution.origin(self, placeholder: Value) -> Text {
   first = @instance.uses_of(placeholder)[0]
   match @instance.origin(first) {
-    :line(line) => "empty cell at {@instance.place(first.table, line)}"
+    :running_line(running_line) => "empty cell at {@instance.place(first.table, running_line)}"
     :step(step) => {
       :fired(firing) = @instance.steps[step] else panic("only a firing adds a row")
       "rule {@instance.mapping.rules[firing.rule].name}"

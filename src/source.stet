@@ -4,41 +4,41 @@ import csv
 
 pub data SourceFile {
   file: Text,              // The name that messages use.
-  lines: List<Int> = [],   // The line that each row starts on.
+  lines: List<Int> = [],   // The line of this file that each row starts on.
   cells: List<Text> = [],  // Row after row. An empty cell is an unknown value.
 }
 
 pub SourceFile is Bytes { is_saved = true }
 
-// The rows of all of a source's files, in order. Lines are counted on from one file to the next, so
-// a line is enough to tell which row is meant. `place` gives it as the user knows it.
-pub data Source { files: List<FileStart>, lines: List<Int> = [], cells: List<Text> = [] }
+// The rows of all of a source's files, in order. A running line is counted on from one file to the
+// next, so it's enough to tell which row is meant. Only show one by `place`.
+pub data Source { files: List<FileStart>, running_lines: List<Int> = [], cells: List<Text> = [] }
 
 pub data FileStart { name: Text, lines_before: Int = 0 }
 
 pub fn Source.of(take first: SourceFile) -> Source {
-  claim result.cells == (old first).cells and result.lines == (old first).lines
+  claim result.cells == (old first).cells and result.running_lines == (old first).lines
 
   SourceFile { file, lines, cells } = take first
-  Source { files: [FileStart { name: file }], lines, cells }
+  Source { files: [FileStart { name: file }], running_lines: lines, cells }
 }
 
 // Puts the file's rows after those that the source has.
 pub fn Source.add(edit self, take next: SourceFile) {
   claim @cells == old @cells + (old next).cells
-  claim @lines.size == (old @lines).size + (old next).lines.size
+  claim @running_lines.size == (old @running_lines).size + (old next).lines.size
 
   SourceFile { file, lines, cells } = take next
-  lines_before = @lines.last() else 0
+  lines_before = @running_lines.last() else 0
   @files.push(FileStart { name: file, lines_before })
-  for line in lines { @lines.push(lines_before + line) }
+  for line in lines { @running_lines.push(lines_before + line) }
   @cells.append(cells)
 }
 
-// The FILE:LINE of one of a source's lines.
-pub fn place(files: [FileStart], line: Int) -> Text {
-  file = files[files.partition_point(each => each.lines_before < line) - 1]
-  "{file.name}:{line - file.lines_before}"
+// The FILE:LINE of one of a source's running lines.
+pub fn place(files: [FileStart], running_line: Int) -> Text {
+  file = files[files.partition_point(each => each.lines_before < running_line) - 1]
+  "{file.name}:{running_line - file.lines_before}"
 }
 
 // `width` is the number of the table's columns.

@@ -56,7 +56,8 @@ test "each row of a source keeps its own file and line" (gaps_by_file: List<List
 
   var source = Source.of(files.first() else return)
   for file in files[1..] { source.add(file) }
-  expect source.cells == places and source.lines.map(line => place(source.files, line)) == places
+  expect source.cells == places
+    and source.running_lines.map(line => place(source.files, line)) == places
   expect source.files.map(file => file.name) == files.map(file => file.file)
 }
 

@@ -23,7 +23,7 @@ pub type Trail {
   }
 
 spec fn Marked.is_for(self, all: [Correction], table: Int, width: Int) -> Bool {
-  @matches.size == @source.lines.size and every row, numbers in @matches {
+  @matches.size == @source.running_lines.size and every row, numbers in @matches {
     lists_matches(numbers, all, table, row_of(@source, row, width))
   }
 }
@@ -72,14 +72,20 @@ pub fn Trail.correct(edit self, table: Int, take source: Source) -> Source {
   }
 
   claim if fails {
-    any row in 0..(old source).lines.size {
+    any row in 0..(old source).running_lines.size {
       sets_differ(@corrections.all, table, row_of(old source, row, @width(table)))
     }
   }
 
   if not @names(table) {
     proof if 0 <= table < @mapping.tables.size {
-      editing.all_are_kept(@corrections.all, table, @width(table), source, source.lines.size)
+      editing.all_are_kept(
+        @corrections.all,
+        table,
+        @width(table),
+        source,
+        source.running_lines.size,
+      )
     }
 
     return source
@@ -87,21 +93,21 @@ pub fn Trail.correct(edit self, table: Int, take source: Source) -> Source {
 
   @add(table, source)
   edit_rows(@corrections.all, table, @width(table), @marked[table]) catch SetsDiffer(e) {
-    row_place = place(@marked[table].source.files, e.line)
+    row_place = place(@marked[table].source.files, e.running_line)
     sets = "{@place(e.first)} and {@place(e.second)}"
     column = @mapping.tables[table].columns[e.column]
     fail Contradiction { message: "{row_place}: {sets} set {column} to different values" }
   }
 }
 
-data SetsDiffer { line: Int, column: Int, first: Int, second: Int }
+data SetsDiffer { running_line: Int, column: Int, first: Int, second: Int }
 
 fn edit_rows(all: [Correction], table: Int, width: Size, marked: Marked) -> Source {
   proved require marked.is_for(all, table, width)
   claim if succeeds {
     is_edited(result, all, table, width, marked.source)
   } else {
-    any row in 0..marked.source.lines.size {
+    any row in 0..marked.source.running_lines.size {
       sets_differ(all, table, row_of(marked.source, row, width))
     }
   }
@@ -109,7 +115,7 @@ fn edit_rows(all: [Correction], table: Int, width: Size, marked: Marked) -> Sour
   loaded = marked.source
   var edited = Source { files: loaded.files }
   for row, numbers in marked.matches {
-    invariant edited.cells.size == edited.lines.size * width
+    invariant edited.cells.size == edited.running_lines.size * width
 
     // So far, it's what editing the earlier rows by hand gives.
     invariant has_edited_rows(
@@ -123,24 +129,28 @@ fn edit_rows(all: [Correction], table: Int, width: Size, marked: Marked) -> Sour
 
     if numbers.any(number => all[number].action is :drop) { continue }
 
-    line = loaded.lines[row]
-    add_row(edit edited, line, set_cells(all, table, numbers, line, loaded.row(row, width)))
+    running_line = loaded.running_lines[row]
+    add_row(
+      edit edited,
+      running_line,
+      set_cells(all, table, numbers, running_line, loaded.row(row, width)),
+    )
   }
 
   edited
 }
 
-fn add_row(edit source: Source, line: Int, take cells: List<Text>) {
-  proved require source.cells.size == source.lines.size * cells.size
+fn add_row(edit source: Source, running_line: Int, take cells: List<Text>) {
+  proved require source.cells.size == source.running_lines.size * cells.size
   claim source.files == old source.files
-    and source.lines == old source.lines + [line]
-    and source.cells.size == source.lines.size * (old cells).size
-  claim row_of(source, (old source.lines).size, (old cells).size) == old cells
-  claim every row in 0..(old source.lines).size {
+    and source.running_lines == old source.running_lines + [running_line]
+    and source.cells.size == source.running_lines.size * (old cells).size
+  claim row_of(source, (old source.running_lines).size, (old cells).size) == old cells
+  claim every row in 0..(old source.running_lines).size {
     row_of(source, row, (old cells).size) == row_of(old source, row, (old cells).size)
   }
 
-  source.lines.push(line)
+  source.running_lines.push(running_line)
   source.cells.append(cells)
 }
 
@@ -148,7 +158,7 @@ fn set_cells(
   all: [Correction],
   table: Int,
   numbers: [Int],
-  line: Int,
+  running_line: Int,
   loaded: [Text],
 ) -> List<Text> {
   proved require lists_matches(numbers, all, table, loaded) and not is_dropped(all, table, loaded)
@@ -179,7 +189,9 @@ fn set_cells(
 
     :set(column, value) = all[number].action else continue
     if setters[column] is some(first) {
-      if cells[column] != value { fail SetsDiffer { line, column, first, second: number } }
+      if cells[column] != value {
+        fail SetsDiffer { running_line, column, first, second: number }
+      }
     } else {
       cells[column] = value
       setters[column] = number
@@ -190,23 +202,25 @@ fn set_cells(
 }
 
 // The cells that were loaded from this line, or none if no correction names the table.
-pub fn Trail.loaded_cells(self, table: Int, line: Int) -> [Text]? {
+pub fn Trail.loaded_cells(self, table: Int, running_line: Int) -> [Text]? {
   marked = try @marked.get(table)
-  marked.source.row(marked.row_at(line), @width(table))
+  marked.source.row(marked.row_at(running_line), @width(table))
 }
 
 // The FILE:LINE of each correction that matches the row on this line.
-pub fn Trail.corrected_by(self, table: Int, line: Int) -> List<Text> {
+pub fn Trail.corrected_by(self, table: Int, running_line: Int) -> List<Text> {
   marked = @marked.get(table) else return []
-  marked.matches[marked.row_at(line)].map(number => @place(number))
+  marked.matches[marked.row_at(running_line)].map(number => @place(number))
 }
 
-fn Marked.row_at(self, line: Int) -> Int { @source.lines.partition_point(each => each < line) }
+fn Marked.row_at(self, running_line: Int) -> Int {
+  @source.running_lines.partition_point(each => each < running_line)
+}
 
 // For each correction, the loaded rows that it matches, in order.
 fn Trail.rows_by_correction(self) -> List<List<Int>> {
   claim result.size == @corrections.all.size and every table, marked in @marked {
-    every row in 0..marked.source.lines.size {
+    every row in 0..marked.source.running_lines.size {
       every number, rows in result {
         if matches_row(@corrections.all, number, table, row_of(marked.source, row, @width(table))) {
           rows.has(row)
@@ -242,25 +256,26 @@ fn add_matches(edit rows: List<List<Int>>, matches: [List<Int>]) {
 
 pub fn Trail.unused_count(self) -> Int { @rows_by_correction().count(rows => rows.is_empty()) }
 
-// A line for each correction and each row that it matches, or just one if it matches none.
+// A CSV row for each correction and each loaded row that it matches, or just one if it matches
+// none.
 pub fn Trail.to_csv(self) -> Text {
   var out = csv.Writer.for_programs(',', line_ending: :lf)
   out.write_row(["correction", "place", "action", "column", "old", "new", "reason"])
   for number, rows in @rows_by_correction() {
-    if rows.is_empty() { out.write_row(@line(number, "unused", none)) }
+    if rows.is_empty() { out.write_row(@csv_row(number, "unused", none)) }
 
     table = @corrections.all[number].pattern.table
     for row in rows {
       source = @marked[table].source
-      row_place = place(source.files, source.lines[row])
-      out.write_row(@line(number, row_place, source.row(row, @width(table))))
+      row_place = place(source.files, source.running_lines[row])
+      out.write_row(@csv_row(number, row_place, source.row(row, @width(table))))
     }
   }
 
   out.take_text()
 }
 
-fn Trail.line(self, number: Int, row_place: Str, loaded: [Text]?) -> List<Text> {
+fn Trail.csv_row(self, number: Int, row_place: Str, loaded: [Text]?) -> List<Text> {
   each = @corrections.all[number]
   match each.action {
     :drop => [@place(number), row_place, "drop", "", "", "", each.reason]

@@ -2,7 +2,7 @@ import ./parser
 import ./source { FileStart, SourceFile }
 
 const files: List<FileStart> = [FileStart { name: "s.csv" }]
-const rows = Source { files, lines: [2, 3, 5], cells: ["1", "x", "2", "x", "3", ""] }
+const rows = Source { files, running_lines: [2, 3, 5], cells: ["1", "x", "2", "x", "3", ""] }
 
 // `lines` has a row, an action, a column and a value for each correction. They start on line 2.
 fn trail_of(lines: [(Str, Str)]) -> Trail {
@@ -18,7 +18,7 @@ fn corrected(lines: [(Str, Str)]) -> Source {
 
 test "a set changes each row that matches, and a drop leaves the others on their lines" {
   expect corrected([(`s(_, "x")`, "set,b,"), (`s(_, "")`, "set,b,y"), (`s("2", _)`, "drop,,")])
-    == Source { files, lines: [2, 5], cells: ["1", "", "3", "y"] }
+    == Source { files, running_lines: [2, 5], cells: ["1", "", "3", "y"] }
 }
 
 test "patterns match rows as loaded, and only those of their own source" {
@@ -42,7 +42,7 @@ test "two sets may agree on a cell, but can't differ, even if one changes nothin
 
 test "sets can't differ on a row that's dropped" {
   expect corrected([(`s(_, "x")`, "set,b,z"), (`s("2", _)`, "set,b,y"), (`s("2", _)`, "drop,,")])
-    == Source { files, lines: [2, 5], cells: ["1", "z", "3", ""] }
+    == Source { files, running_lines: [2, 5], cells: ["1", "z", "3", ""] }
 }
 
 test "the trail has each correction's rows in turn, and a set on dropped rows alone is unused" {
@@ -77,8 +77,8 @@ test "a row is named by its own file, even after a file whose rows are all dropp
 
   var trail = trail_of([(`s(_, "x")`, "drop,,"), (`s(_, "")`, "drop,,"), (`s("5", _)`, "set,b,w")])
   edited = trail.correct(0, both)
-  expect edited.lines.map(line => place(edited.files, line)) == ["t.csv:2", "t.csv:3"]
-  expect edited.lines.map(line => trail.corrected_by(0, line)) == [[], ["f:4"]]
+  expect edited.running_lines.map(line => place(edited.files, line)) == ["t.csv:2", "t.csv:3"]
+  expect edited.running_lines.map(line => trail.corrected_by(0, line)) == [[], ["f:4"]]
   expect trail.to_csv().ends_with("\nf:3,s.csv:5,drop,,,,why\nf:4,t.csv:3,set,b,z,w,why\n")
 
   var differing = trail_of([(`s("4", _)`, "set,b,v"), (`s(_, "y")`, "set,b,w")])
