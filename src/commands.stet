@@ -57,16 +57,22 @@ fn count_rows(count: Int) -> Text { count.with_noun("row", "rows") }
 fn count_corrections(count: Int) -> Text { count.with_noun("correction", "corrections") }
 fn count_rounds(saved: Store) -> Text { saved.round_count().with_noun("round", "rounds") }
 
+// Reads each of the mapping's sources in turn, and passes on its table's number, its name, and its
+// rows if it's loaded.
+fn for_each_source<E>(saved: Store, mapping: Mapping, visit: fn(Int, Str, take Source?) fails E) {
+  for number, table in mapping.tables {
+    if table.side is :source { visit(number, table.name, saved.source(table.name)) }
+  }
+}
+
 // Rebuilds the tables as they were at the last checkpoint, and the trail that corrected their rows.
 fn restore(saved: Store) -> (Instance, Trail) {
   mapping = mapping_of(saved)
   var sources = Map<Text, Source>(), trail = Trail.new(mapping, saved.corrections())
-  for number, table in mapping.tables {
-    if table.side is :target { continue }
-    loaded = saved.source(table.name)
-      else fail Refused { message: "the source {table.name} hasn't been loaded" }
-    sources[table.name] = trail.correct(number, loaded)
-  }
+  for_each_source(saved, mapping, (table, name, loaded) => {
+    rows = take loaded else fail Refused { message: "the source {name} hasn't been loaded" }
+    sources[name] = trail.correct(table, rows)
+  })
 
   var instance = Instance.new(mapping, sources)
   saved.replay(step => {
@@ -76,6 +82,17 @@ fn restore(saved: Store) -> (Instance, Trail) {
   })
 
   (instance, trail)
+}
+
+// Unlike `restore`, this works before every source is loaded, and while two sets differ.
+fn trail_of(saved: Store) -> Trail {
+  mapping = mapping_of(saved)
+  var trail = Trail.new(mapping, saved.corrections())
+  for_each_source(saved, mapping, (table, _, loaded) => {
+    if take loaded is some(rows) { trail.add(table, rows) }
+  })
+
+  trail
 }
 
 pub fn check(file: Input) {
@@ -129,17 +146,6 @@ fn ending(outcome: Outcome, had_rounds: Bool) -> Str {
   if had_rounds { ", so the chase will start again" } else { "" }
 }
 
-// Unlike `restore`, this works before every source is loaded, and while two sets differ.
-fn trail_of(saved: Store) -> Trail {
-  mapping = mapping_of(saved)
-  var trail = Trail.new(mapping, saved.corrections())
-  for number, table in mapping.tables {
-    if saved.source(table.name) is some(rows) { trail.add(number, rows) }
-  }
-
-  trail
-}
-
 pub fn corrections(folder: Path) {
   trail = trail_of(store.open(folder, :reading))
   io.with_stdout(add => add(trail.to_csv()))
@@ -151,13 +157,9 @@ pub fn status(folder: Path) {
 
   saved = store.open(folder, :reading)
   saved.verify()
-  for table in mapping_of(saved).tables {
-    if table.side is :target { continue }
-    print(match saved.source(table.name) {
-      some(rows) => "{table.name}: {count_rows(rows.running_lines.size)} from {rows.files.map(file => file.name).join(", ")}"
-      none => "{table.name}: not loaded"
-    })
-  }
+  for_each_source(saved, mapping_of(saved), (_, name, loaded) => {
+    print("{name}: {describe_source(loaded)}")
+  })
 
   if saved.has_corrections() {
     trail = trail_of(saved)
@@ -166,6 +168,11 @@ pub fn status(folder: Path) {
   }
 
   print(progress(saved))
+}
+
+fn describe_source(loaded: Source?) -> Text {
+  rows = loaded else return "not loaded"
+  "{count_rows(rows.running_lines.size)} from {rows.files.map(file => file.name).join(", ")}"
 }
 
 fn progress(saved: Store) -> Text {
