@@ -4,10 +4,10 @@ import io
 import scan
 import system
 import ./chase { Chase }
-import ./conflict
+import ./conflict { Report }
 import ./correction
 import ./cycles
-import ./instance { Instance, Step }
+import ./instance { Instance, Merge, Step }
 import ./mapping { Mapping, Side }
 import ./parser
 import ./plan
@@ -189,7 +189,24 @@ pub fn run_chase(folder: Path, max_rounds: Int?, restarts: Bool) {
   if restarts { saved.drop_rounds() }
 
   (restored, trail) = restore(saved)
-  var chase = Chase.new(restored), rounds_run = 0
+  var chase = Chase.new(restored)
+  match run_rounds(edit saved, edit chase, max_rounds) {
+    :paused => {}
+    :finished => audit_and_finish(edit saved, chase.into_instance())
+    :clashed(clashes) => {
+      report = Report.of(chase.live.instance, trail, clashes)
+      fail Conflicts { count: report.count(), lines: report.lines() }
+    }
+  }
+
+  print(progress(saved))
+}
+
+type Stop = paused | finished | clashed(List<Merge>)
+
+// Checkpoints and announces each round that makes progress, and returns why it stopped.
+fn run_rounds(edit saved: Store, edit chase: Chase, max_rounds: Int?) -> Stop {
+  var rounds_run = 0
   while rounds_run != max_rounds {
     match chase.run_round() {
       :progress(steps) => {
@@ -197,22 +214,23 @@ pub fn run_chase(folder: Path, max_rounds: Int?, restarts: Bool) {
         rounds_run += 1
         print("round {saved.round_count()}: {summary(steps)}")
       }
-      :finished => {
-        instance = chase.into_instance()
-        _ = Solution.of(instance)  // This audits the tables, in case a round missed a step.
-        saved.finish()
-        break
-      }
-      :clashed(clashes) => {
-        instance = chase.live.instance
-        conflicts = conflict.explain(instance, clashes)
-        lines = conflicts.flat_map(each => each.describe(instance, trail))
-        fail Conflicts { count: conflicts.size, lines }
-      }
+      :finished => return :finished
+      :clashed(clashes) => return :clashed(clashes)
     }
   }
 
-  print(progress(saved))
+  :paused
+}
+
+fn audit_and_finish(edit saved: Store, instance: Instance) {
+  _ = Solution.of(instance)  // This audits the tables, in case a round missed a step.
+  saved.finish()
+}
+
+fn summary(steps: [Step]) -> Text {
+  firings = steps.count(step => step is :fired(_))
+  merges = steps.size - firings
+  "{firings.with_noun("firing", "firings")}, {merges.with_noun("merge", "merges")}"
 }
 
 // Chases in memory, from the last checkpoint, with the store already let go.
@@ -220,15 +238,8 @@ pub fn conflicts(folder: Path) {
   (restored, trail) = restore(store.open(folder, :reading))
   var chase = Chase.new(restored)
   clashes = chase.run_to_end()
-  instance = chase.live.instance
-  found = conflict.explain(instance, clashes)
-  io.with_stdout(add => add(conflict.worksheet_csv(instance, trail, found)))
-}
-
-fn summary(steps: [Step]) -> Text {
-  firings = steps.count(step => step is :fired(_))
-  merges = steps.size - firings
-  "{firings.with_noun("firing", "firings")}, {merges.with_noun("merge", "merges")}"
+  report = Report.of(chase.live.instance, trail, clashes)
+  io.with_stdout(add => add(report.worksheet_csv()))
 }
 
 // This lets go of the store before anything is printed, so a slow reader holds nobody up.

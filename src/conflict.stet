@@ -121,29 +121,44 @@ fn highest_traced(edit traced: Map<Value, Value>, value: Value) -> Value {
   top
 }
 
-// A line that says what clashed, and an indented one for each source row, as corrected.
-pub fn Conflict.describe(self, instance: Instance, trail: Trail) -> List<Text> {
-  var lines: List<Text> = [@problem(instance)]
-  for id in @sources {
-    cells = instance.written(id.table, id.row).map(value => quote(instance, value))
-    places = trail.corrected_by(id.table, running_line_of(instance, id))
-    note = if places.is_empty() { "" } else { " corrected by {places.join(", ")}" }
-    lines.push("  {place_of(instance, id)}: {atom_text(instance, id.table, cells)}{note}")
+// The conflicts that stopped a chase, ready to be shown to the user.
+pub type Report { instance: read Instance, trail: read Trail, conflicts: List<Conflict> }
+
+pub fn Report.of(instance: Instance, trail: Trail, clashes: [Merge]) -> Report {
+  Report { instance, trail, conflicts: explain(instance, clashes) }
+}
+
+pub fn Report.count(self) -> Int { @conflicts.size }
+
+// For each conflict, a line that says what clashed, and an indented one for each source row.
+pub fn Report.lines(self) -> List<Text> {
+  var lines = List<Text>()
+  for conflict in @conflicts {
+    lines.push(conflict.problem(@instance))
+    for id in conflict.sources { lines.push(@describe_row(id)) }
   }
 
   lines
 }
 
+// The row is shown as corrected.
+fn Report.describe_row(self, id: RowId) -> Text {
+  cells = @instance.written(id.table, id.row).map(value => quote(@instance, value))
+  places = @trail.corrected_by(id.table, running_line_of(@instance, id))
+  note = if places.is_empty() { "" } else { " corrected by {places.join(", ")}" }
+  "  {place_of(@instance, id)}: {atom_text(@instance, id.table, cells)}{note}"
+}
+
 // A line for each source row of each conflict, with empty cells in which to correct it.
-pub fn worksheet_csv(instance: Instance, trail: Trail, conflicts: [Conflict]) -> Text {
+pub fn Report.worksheet_csv(self) -> Text {
   var out = csv.Writer.for_programs(',', line_ending: :lf)
   out.write_row(["conflict", "problem", "place", "row", "action", "column", "value", "reason"])
-  for at, conflict in conflicts {
-    problem = conflict.problem(instance)
+  for at, conflict in @conflicts {
+    problem = conflict.problem(@instance)
     for id in conflict.sources {
-      terms = loaded_cells(instance, trail, id).map(cell => quote_text(cell))
-      pattern = atom_text(instance, id.table, terms)
-      out.write_row(["{at + 1}", problem, place_of(instance, id), pattern, "", "", "", ""])
+      terms = loaded_cells(@instance, @trail, id).map(cell => quote_text(cell))
+      pattern = atom_text(@instance, id.table, terms)
+      out.write_row(["{at + 1}", problem, place_of(@instance, id), pattern, "", "", "", ""])
     }
   }
 

@@ -5,19 +5,11 @@ import ./samples { instance_of }
 
 fn report(mapping: Str, files: [Text]) -> Text {
   var chase = Chase.new(instance_of(mapping, files))
-  loop {
-    match chase.run_round() {
-      :finished => return "none"
-      :progress(_) => {}
-      :clashed(clashes) => {
-        instance = chase.live.instance
-        trail = Trail.new(instance.mapping, Corrections {})
-        return explain(instance, clashes)
-          .flat_map(each => each.describe(instance, trail))
-          .join("\n")
-      }
-    }
-  }
+  clashes = chase.run_to_end()
+  if clashes.is_empty() { return "none" }
+
+  trail = Trail.new(chase.live.instance.mapping, Corrections {})
+  Report.of(chase.live.instance, trail, clashes).lines().join("\n")
 }
 
 test "a conflict names the rows that gave the values, and not others with that key" {
