@@ -66,31 +66,6 @@ test "a value that a key fills in lets an old row join" {
   expect outline(mapping, ["id,room\n1,x\n2,x", "id,room\n1,kiln", "room\nkiln"]) == ([3, 2, 1], 1)
 }
 
-test "an atom that only has to exist doesn't multiply the work" {
-  body = each("item(i, s), staff(_, s)", "staff(_, s), item(i, s)")
-  mapping = "source item(id, site) source staff(id, site) target t(id) rule r: {body} -> t(i)"
-  rows = "id,site\n" + List.filled_by(20_000, id => "{id},main").join("\n")
-  expect outline(mapping, [rows, rows]) == ([20_000], 20_000)
-}
-
-// With any step that's quadratic, this runs out of time.
-test "rows that differ only where a rule doesn't look don't multiply the chase or the audit" {
-  set_time_limit(120s)
-  other = each("other", "copied")
-  var body: List<Text> = ["{other}(_, m, k)", "{other}(unused, {each("m, j", "j, k")})"]
-  body.insert(each(0..3), "item(i, m, _)")
-  mapping = """
-    source item(id, model, kind) source other(id, model, kind)
-    target copied(id, model, kind) target t(id, a, b)
-    rule copy: other(i, m, k) -> copied(i, m, k)
-    rule r: {body.join(", ")} -> t(i, k, j)
-    """
-  rows = "id,model,kind\n" + List.filled_by(40_000, id => "{id},T14,laptop").join("\n")
-  var chase = Chase.new(instance_of(mapping, [rows, rows]))
-  while chase.run_round() is :progress(_) {}
-  expect Solution.of(chase.live.instance).row_count(3) == 40_000
-}
-
 test "empty cells don't join with each other" {
   mapping = "source s(a) source r(a) target t(a) rule both: s(x), r(x) -> t(x)"
   expect outline(mapping, ["a,b\n,1", "a,b\n,1"]) == ([], 0)

@@ -1,4 +1,5 @@
 // Helpers that several modules' tests share.
+import ./chase { Chase }
 import ./instance { Instance }
 import ./parser
 import ./source { Source, read_csv }
@@ -12,4 +13,11 @@ pub fn instance_of(mapping_text: Str, files: [Text]) -> Instance {
   }
 
   Instance.new(mapping, sources)
+}
+
+// The same tables once their chase has finished, which it has to do without a clash.
+pub fn chased(mapping_text: Str, files: [Text]) -> Instance {
+  var chase = Chase.new(instance_of(mapping_text, files))
+  expect chase.run_to_end().is_empty()
+  chase.into_instance()
 }

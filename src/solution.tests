@@ -1,5 +1,4 @@
-import ./chase { Chase }
-import ./samples { instance_of }
+import ./samples { chased }
 
 test "merged rows appear once, and each unknown has one label everywhere" {
   mapping = """
@@ -7,9 +6,8 @@ test "merged rows appear once, and each unknown has one label everywhere" {
     target item(id, room, owner) key(id) target owner(id)
     rule copy: s(i, r) -> exists o: item(i, r, o), owner(o)
     """
-  var chase = Chase.new(instance_of(mapping, ["id,room\n1,\n?1,\n1,\"a,b\""]))
-  while chase.run_round() is :progress(_) {}
-  solution = Solution.of(chase.live.instance)
+  instance = chased(mapping, ["id,room\n1,\n?1,\n1,\"a,b\""])
+  solution = Solution.of(instance)
   expect solution.table_csv(1) == "id,room,owner\n1,\"a,b\",?1\n??1,?2,?3\n"
   expect solution.table_csv(2) == "id\n?1\n?3\n"
   expect solution.unknowns_csv() == """

@@ -1,8 +1,9 @@
-// Draws rules with long chains, in any order and with any keys. There are enough rows that a
-// quadratic step, in the chase or the audit, runs out of time.
+// The kinds of rule that have to take linear time, most of them drawn in any order and with any
+// keys. There are enough rows that a quadratic step, in the chase or the audit, runs out of time.
+// The scripts in test/ run larger inputs through the built program.
 import random { Rng }
 import ./chase { Chase }
-import ./samples { instance_of }
+import ./samples { chased, instance_of }
 import ./solution { Solution }
 
 const item_count = 30_000
@@ -12,9 +13,7 @@ fn file_of(row: fn(Int) -> Text) -> Text { "a,b\n" + List.filled_by(item_count, 
 // Chases and audits, and returns how many rows the last table has. Chasing again, as a finished
 // store would be, has to find every head.
 fn last_row_count(mapping: Str, files: [Text]) -> Int {
-  var chase = Chase.new(instance_of(mapping, files))
-  while chase.run_round() is :progress(_) {}
-  var again = Chase.new(chase.into_instance())
+  var again = Chase.new(chased(mapping, files))
   expect again.run_round() is :finished
 
   instance = again.into_instance()
@@ -47,7 +46,7 @@ test "a chain of placeholders takes linear time" {
 }
 
 // From either end alone, the search would go through all the roads of the hub.
-test "so does one that has to be found from both ends" {
+test "a chain of placeholders that has to be found from both ends takes linear time" {
   set_time_limit(120s)
   var head: List<Text> = ["at(i, p)", "at(j, q)"]
   head.insert(each(0..3), "road(p, q)")
@@ -102,6 +101,31 @@ test "chains of tables that only serve as a test take linear time" {
 
   mapping = "{tables} target covered(a) rule r: {shuffled(edit rng, body)} -> covered(i)"
   expect last_row_count(mapping, files) == item_count / 2
+}
+
+test "an atom that only has to exist doesn't multiply the work" {
+  body = each("item(i, s), staff(_, s)", "staff(_, s), item(i, s)")
+  mapping = "source item(id, site) source staff(id, site) target t(id) rule r: {body} -> t(i)"
+  rows = "id,site\n" + List.filled_by(20_000, id => "{id},main").join("\n")
+  var chase = Chase.new(instance_of(mapping, [rows, rows]))
+  expect chase.run_round() is :progress(steps) and steps.size == 20_000
+  expect chase.run_round() is :finished and chase.live.live_count(2) == 20_000
+}
+
+test "rows that differ only where a rule doesn't look don't multiply the chase or the audit" {
+  set_time_limit(120s)
+  other = each("other", "copied")
+  var body: List<Text> = ["{other}(_, m, k)", "{other}(unused, {each("m, j", "j, k")})"]
+  body.insert(each(0..3), "item(i, m, _)")
+  mapping = """
+    source item(id, model, kind) source other(id, model, kind)
+    target copied(id, model, kind) target t(id, a, b)
+    rule copy: other(i, m, k) -> copied(i, m, k)
+    rule r: {body.join(", ")} -> t(i, k, j)
+    """
+  rows = "id,model,kind\n" + List.filled_by(40_000, id => "{id},T14,laptop").join("\n")
+  instance = chased(mapping, [rows, rows])
+  expect Solution.of(instance).row_count(3) == 40_000
 }
 
 // Each table of the chain has four different rows, which lead from a site to itself. Its file has
