@@ -53,12 +53,11 @@ None.
   the first known one for its key. Mending those may bring out more.
 - The same two values of a column, from the same source rows, are one conflict. Its rows aren't always
   the fewest possible, and if several give a rule the same values, only the first is named.
-- Nothing is shown or exported until the chase has finished. If the audit fails, the message names
-  the rule, or the table whose key is broken.
+- If the audit fails, the message names the rule, or the table whose key is broken.
 - Once a key fills in an empty source cell, rules see that value in the source row too.
 - Placeholders are numbered from `?1` as they appear in the target tables, so a new load may renumber them.
-- A known value looks like a placeholder if it's one or more `?` and then digits. It gets no extra `?`
-  in the worksheet or the trail, which have no labels.
+- A known value looks like a placeholder, and so gets one more `?` in a table, if it's one or more `?`
+  and then digits. It's written as it is in the worksheet and the trail, which have no labels.
 - In the list of unknowns, rows are numbered as in a spreadsheet, with the header as row 1.
 - A store's files are `manifest`, and `data-1`, `data-2` and so on, up to the next number that it will
   use. Anything else in its folder is left alone. A store can be reached through a link, but
